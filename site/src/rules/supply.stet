@@ -8,10 +8,23 @@ pub data Feed { source: Section, route: List<Switch> }
 // The feed of each section that has power.
 pub type Supply = Map<Section, Feed>
 
-// Every feed is a real path, and every source feeds itself.
+// Whether the feed on one side of a switch is that of the other side, carried through it.
+pub fn carries(supply: Supply, switch: Switch) -> Bool {
+  near = supply.get(switch.near) else return false
+  far = supply.get(switch.far) else return false
+  far.follows(near, switch) or near.follows(far, switch)
+}
+
+fn Feed.follows(self, before: Feed, switch: Switch) -> Bool {
+  @source == before.source and @route.last() == switch and @route[..@route.size - 1] == before.route
+}
+
+// Every feed is a real path whose switches all carry power, and every source feeds itself.
 pub spec fn is_sound(closed: Set<Switch>, supply: Supply) -> Bool {
   (every section, feed in supply {
-    feed.source.is_source() and leads(closed, feed.source, feed.route, section)
+    feed.source.is_source()
+      and leads(closed, feed.source, feed.route, section)
+      and every switch in feed.route { carries(supply, switch) }
   })
     and every source: Section {
       if source.is_source() { supply.get(source) == Feed { source, route: [] } }

@@ -1,0 +1,133 @@
+// The state of the town's lines. Nothing outside this file can make or change a Network, and every
+// function here has to keep it safe, so no button, proposal or storm can reach an unsafe state.
+import ./hazard { Hazard }
+import ./paths { depends_on, feeds, has_power, is_safe, load_on }
+import ./supply { Feed, Supply, finds_every_path, is_settled, is_sound }
+import ./town { Circuit, Section, Switch }
+
+pub type Position = open | closed
+
+// One operation of one switch.
+pub data Step { switch: Switch, to: Position }
+
+pub fn open(switch: Switch) -> Step { Step { switch, to: :open } }
+
+pub fn close(switch: Switch) -> Step { Step { switch, to: :closed } }
+
+// `tagged` has the sections where a crew is working.
+pub type Network {
+  pub readonly closed: Set<Switch>,
+  pub readonly tagged: Set<Section>,
+  supply: Supply,
+}
+  claim is_safe(@closed, @tagged)
+  claim is_sound(@closed, @supply)
+    and is_settled(@closed, @supply)
+    and hazard.is_radial(@closed, @supply)
+
+// Fails with the Hazard if this arrangement isn't safe.
+pub fn Network.new(take closed: Set<Switch>, take tagged: Set<Section>) -> Network {
+  claim succeeds == is_safe(closed, tagged)
+  claim if succeeds {
+    identical(result.closed, closed) and identical(result.tagged, tagged)
+  }
+
+  traced = supply.trace(closed)
+  if hazard.find(closed, tagged, traced) is some(found) { fail found }
+  Network { closed, tagged, supply: traced }
+}
+
+pub fn Network.normal() -> Network {
+  closed = Set.of(Switch.all.filter(switch => not switch.is_tie()))
+  Network(closed, Set<Section>()) catch _ { panic("the town's normal arrangement is safe") }
+}
+
+// The network as it would be after a step. It fails with the Hazard if that isn't safe.
+pub fn Network.after(self, step: Step) -> Network {
+  claim if succeeds { result.follows(self, step) }
+
+  var closed = @closed
+  if step.to == :closed { closed.add(step.switch) } else { closed.swap_remove(step.switch) }
+  Network(closed, @tagged)
+}
+
+// Whether this is `before` with one step taken, and nothing else changed.
+pub spec fn Network.follows(self, before: Network, step: Step) -> Bool {
+  identical(@tagged, before.tagged) and every switch: Switch {
+    @closed.has(switch)
+      == if switch == step.switch { step.to == :closed } else { before.closed.has(switch) }
+  }
+}
+
+// Holds a section dead for a crew. That's refused if it's live.
+pub fn Network.tag(edit self, section: Section) -> Bool {
+  claim result == not has_power(@closed, section)
+  claim identical(@closed, old @closed)
+  claim every other: Section {
+    @tagged.has(other) == ((old @tagged).has(other) or (result and other == section))
+  }
+
+  if @is_live(section) { return false }
+  @tagged.add(section)
+  true
+}
+
+pub fn Network.untag(edit self, section: Section) {
+  claim identical(@closed, old @closed)
+  claim every other: Section {
+    @tagged.has(other) == ((old @tagged).has(other) and other != section)
+  }
+
+  @tagged.swap_remove(section)
+}
+
+pub fn Network.position(self, switch: Switch) -> Position {
+  if @closed.has(switch) { :closed } else { :open }
+}
+
+pub fn Network.is_live(self, section: Section) -> Bool {
+  claim result == has_power(@closed, section)
+
+  proof finds_every_path(@closed, @supply)
+  @supply.has(section)
+}
+
+// The circuit that feeds a section now, if any does.
+pub fn Network.feeder(self, section: Section) -> Circuit? {
+  claim (result is not none) == has_power(@closed, section)
+  claim if result is some(circuit) { feeds(@closed, circuit.source, section) }
+
+  proof finds_every_path(@closed, @supply)
+  (try @supply.get(section)).source.circuit
+}
+
+// The sections whose power comes through a switch.
+pub fn Network.beyond(self, switch: Switch) -> List<Section> {
+  Section.all.filter(section => hazard.passes(@supply, section, switch))
+}
+
+pub fn Network.load(self, switch: Switch) -> Int {
+  claim result == load_on(@closed, switch)
+
+  proof hazard.loads_agree(@closed, @supply, switch)
+  hazard.load(@supply, switch)
+}
+
+pub fn Network.live_sections(self) -> List<Section> {
+  Section.all.filter(section => @is_live(section))
+}
+
+pub fn Network.dark_sections(self) -> List<Section> {
+  Section.all.filter(section => not @is_live(section))
+}
+
+pub spec fn without_power(closed: Set<Switch>) -> Int {
+  Section.all.sum(section => if has_power(closed, section) { 0 } else { Int(section.customers) })
+}
+
+pub fn Network.customers_out(self) -> Int {
+  claim result == without_power(@closed)
+
+  proof finds_every_path(@closed, @supply)
+  Section.all.sum(section => if @supply.has(section) { 0 } else { Int(section.customers) })
+}

@@ -1,0 +1,60 @@
+fn after_steps(steps: [Step]) -> Network {
+  var network = Network.normal()
+  for step in steps { network = network.after(step) }
+  network
+}
+
+test "normally everyone has power, and each breaker carries its own circuit" {
+  network = Network.normal()
+  expect network.customers_out() == 0
+  expect Circuit.all.map(circuit => network.load(circuit.breaker)) == [280, 270, 280, 300]
+  expect network.load(:q4) == 115 and network.load(:t4) == 0
+}
+
+test "a tie can't be closed between two live circuits" {
+  for tie in Switch.all.filter(switch => switch.is_tie()) {
+    expect after_steps([close(tie)]) fails :joins_sources(_, _)
+  }
+}
+
+test "a section that has been cut off can borrow from a neighbor" {
+  expect after_steps([open(:q4)]).customers_out() == 600
+  network = after_steps([open(:q4), close(:t4)])
+  expect network.customers_out() == 0 and network.feeder(:market_square) == :mill
+  expect network.load(:mb) == 395 and network.beyond(:t4) == [:school_lane, :market_square]
+}
+
+test "borrowing too much is refused" {
+  expect after_steps([open(:q2), close(:t2)]) fails :overloads(:ab, 470)
+  expect after_steps([open(:h4), close(:t3)]).load(:q5) == 190
+
+  // Harbor's breaker could take these 170 amps with Old Town off, but the spur to the tie can't.
+  expect after_steps([open(:h5), open(:m2), close(:t7)]) fails :overloads(:h3, 210)
+}
+
+test "a tagged section can't be energized from either end" {
+  var network = after_steps([open(:q4)])
+  expect not network.tag(:chapel_street)
+  expect network.tag(:market_square)
+  for switch in [Switch.q4, Switch.t3, Switch.t4] {
+    expect network.after(close(switch)) fails :endangers_crew(:market_square)
+  }
+
+  network.untag(:market_square)
+  expect network.after(close(:q4)).customers_out() == 0
+}
+
+test "a ring of dead lines can't be energized" {
+  ring = [open(:qb), open(:mb), close(:t1), close(:t4)]
+  expect after_steps(ring + [close(:qb)]) fails :makes_loop(_)
+}
+
+// A breaker has to be able to trip whatever else is going on.
+test "opening a switch is never refused" (steps: List<Step>, switch: Switch) {
+  var network = Network.normal()
+  for step in steps {
+    network = network.after(step) catch _ { continue }
+  }
+
+  expect network.after(open(switch)).position(switch) == :open
+}
