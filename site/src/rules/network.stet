@@ -131,3 +131,9 @@ pub fn Network.customers_out(self) -> Int {
   proof finds_every_path(@closed, @supply)
   Section.all.sum(section => if @supply.has(section) { 0 } else { Int(section.customers) })
 }
+
+// How many more amps a live section could pass on before a line on its route was full.
+pub fn Network.spare_amps(self, section: Section) -> Int {
+  feed = @supply.get(section) else return 0
+  feed.route.map(switch => switch.rating - @load(switch)).min() else Int.max_value()
+}

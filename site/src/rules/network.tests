@@ -1,8 +1,4 @@
-fn after_steps(steps: [Step]) -> Network {
-  var network = Network.normal()
-  for step in steps { network = network.after(step) }
-  network
-}
+import ./helpers { after_steps, after_trying }
 
 test "normally everyone has power, and each breaker carries its own circuit" {
   network = Network.normal()
@@ -51,10 +47,5 @@ test "a ring of dead lines can't be energized" {
 
 // A breaker has to be able to trip whatever else is going on.
 test "opening a switch is never refused" (steps: List<Step>, switch: Switch) {
-  var network = Network.normal()
-  for step in steps {
-    network = network.after(step) catch _ { continue }
-  }
-
-  expect network.after(open(switch)).position(switch) == :open
+  expect after_trying(steps).after(open(switch)).position(switch) == :open
 }

@@ -1,0 +1,61 @@
+// A switching sequence, which is safe at every step and not just at its end.
+import ./network { Network, Step }
+import ./paths { has_power, is_safe }
+import ./town { Section }
+
+// A step, and the network just after it.
+pub data Stage { step: Step, network: Network }
+
+// `avoided` has the sections that may be faulted. The only way to lengthen a Sequence is `add`, so
+// a planner can try what it likes and needs no proof of its own.
+pub type Sequence {
+  pub readonly start: Network,
+  pub readonly avoided: List<Section>,
+  pub readonly stages: List<Stage>,
+}
+  // Each stage is what its step makes of the one before.
+  claim every i, stage in @stages {
+    stage.network.follows(if i == 0 { @start } else { @stages[i - 1].network }, stage.step)
+  }
+  // No stage joins two sources, overloads a line or energizes a section where a crew is working.
+  claim every stage in @stages { is_safe(stage.network.closed, @start.tagged) }
+  // No stage turns on a section that may be faulted.
+  claim every stage in @stages {
+    every section in @avoided {
+      has_power(@start.closed, section) or not has_power(stage.network.closed, section)
+    }
+  }
+  claim every stage in @stages { identical(stage.network.tagged, @start.tagged) }
+
+pub fn Sequence.new(take start: Network, take avoided: List<Section>) -> Sequence {
+  claim identical(result.start, start) and result.avoided == avoided and result.stages.is_empty()
+
+  Sequence { start, avoided, stages: [] }
+}
+
+pub fn Sequence.end(self) -> read Network {
+  if @stages.is_empty() { @start } else { @stages[@stages.size - 1].network }
+}
+
+// Adds a step unless it's unsafe, and says whether it did.
+pub fn Sequence.add(edit self, step: Step) -> Bool {
+  claim identical(@start, old @start) and @avoided == old @avoided
+  claim if result { @steps() == old @steps() + [step] } else { identical(self, old self) }
+
+  network = @end().after(step) catch _ { return false }
+  if @avoided.any(section => network.is_live(section) and not @start.is_live(section)) {
+    return false
+  }
+
+  @stages.push(Stage { step, network })
+  true
+}
+
+pub fn Sequence.steps(self) -> List<Step> { @stages.map(stage => stage.step) }
+
+// The sections that are dark at the start and have power at the end.
+pub fn Sequence.restored(self) -> List<Section> {
+  @start.dark_sections().filter(section => @end().is_live(section))
+}
+
+pub fn Sequence.crew_steps(self) -> Int { @stages.count(stage => stage.step.switch.needs_crew()) }
