@@ -1,0 +1,81 @@
+// A fault, and what the console has worked out about where it is.
+import ./town { Circuit, Section, Switch }
+
+pub table Cause | label: Str               | sighting: Str                                        | repair_minutes: Int {
+  limb          | "Branch across the line" | "There's a branch on the wires, and it was sparking" | 30
+  insulator     | "Shattered insulator"    | "Lightning hit a pole and something shattered"       | 40
+  wire          | "Wire down"              | "There's a wire lying in the road"                   | 55
+  pole          | "Broken pole"            | "A tree has brought a pole down"                     | 80
+}
+
+// Where a clue came from.
+pub type Witness =
+  | breaker(Circuit)
+  | indicator(Switch)
+  | caller(Section)
+  | patrol(Section)
+  | power_held
+
+// A clue says that the fault is inside an area, or that it isn't.
+pub data Clue { minute: Int, witness: Witness, area: List<Section>, is_inside: Bool }
+
+pub fn Clue.allows(self, section: Section) -> Bool { @area.has(section) == @is_inside }
+
+// `site` is where the fault really is. The simulation reads it, and the console goes by `suspects`.
+pub type Fault {
+  pub readonly site: Section,
+  pub readonly cause: Cause,
+  pub readonly clues: List<Clue> = [],
+  pub readonly suspects: List<Section> = Section.all,
+  pub readonly minutes_worked: Int = 0,
+  pub readonly repaired_at: Int? = none,
+}
+  // The suspects are exactly the sections that every clue allows.
+  claim every section: Section {
+    @suspects.has(section) == @clues.all(clue => clue.allows(section))
+  }
+  // The real site is never ruled out.
+  claim @suspects.has(@site)
+
+pub fn Fault.new(site: Section, cause: Cause) -> Fault { Fault { site, cause } }
+
+// Learns whether the fault is in `area`, and returns the answer.
+pub fn Fault.observe(edit self, minute: Int, witness: Witness, area: [Section]) -> ignorable Bool {
+  claim result == area.has(@site) and @site == old @site
+
+  is_inside = area.has(@site)
+  @clues.push(Clue { minute, witness, area, is_inside })
+  @suspects.retain(section => area.has(section) == is_inside)
+  is_inside
+}
+
+// Clears the suspects that have power, since a fault there would have tripped a breaker.
+pub fn Fault.rule_out_live(edit self, minute: Int, live: [Section]) {
+  cleared = @suspects.filter(section => live.has(section))
+  if not cleared.is_empty() { @observe(minute, :power_held, cleared) }
+}
+
+// Does a minute of the repair.
+pub fn Fault.work(edit self, minute: Int) {
+  @minutes_worked += 1
+  if @minutes_left() == 0 { @repaired_at = minute }
+}
+
+pub fn Fault.minutes_left(self) -> Int { @cause.repair_minutes - @minutes_worked }
+
+pub fn Fault.is_repaired(self) -> Bool { @repaired_at is not none }
+
+// A fault on a line that's already dead trips nothing, so nobody knows of it at first.
+pub fn Fault.is_known(self) -> Bool { not @clues.is_empty() }
+
+// Whether the console knows of it and it hasn't been repaired.
+pub fn Fault.is_open(self) -> Bool { @is_known() and not @is_repaired() }
+
+pub fn Fault.known_since(self) -> Int? { @clues.first()?.minute }
+
+// Whether a crew has set eyes on it.
+pub fn Fault.is_found(self) -> Bool { @found_at() is not none }
+
+pub fn Fault.found_at(self) -> Int? {
+  @clues.first_where(clue => clue.witness is :patrol(_) and clue.is_inside)?.minute
+}
