@@ -65,12 +65,6 @@ pub fn Fault.minutes_left(self) -> Int { @cause.repair_minutes - @minutes_worked
 
 pub fn Fault.is_repaired(self) -> Bool { @repaired_at is not none }
 
-// A fault on a line that's already dead trips nothing, so nobody knows of it at first.
-pub fn Fault.is_known(self) -> Bool { not @clues.is_empty() }
-
-// Whether the console knows of it and it hasn't been repaired.
-pub fn Fault.is_open(self) -> Bool { @is_known() and not @is_repaired() }
-
 pub fn Fault.known_since(self) -> Int? { @clues.first()?.minute }
 
 // Whether a crew has set eyes on it.

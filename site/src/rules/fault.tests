@@ -3,7 +3,7 @@ import ./network { Network }
 test "each clue narrows the stretch that a fault may be on" {
   network = Network.normal()
   var fault = Fault(:school_lane, :wire)
-  expect not fault.is_known()
+  expect fault.known_since() is none
 
   fault.observe(3, :breaker(:quarry), network.beyond(:qb))
   expect fault.suspects.size == 6 and fault.known_since() == 3

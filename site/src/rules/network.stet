@@ -46,9 +46,9 @@ pub fn Network.normal() -> Network {
 pub fn Network.after(self, step: Step) -> Network {
   claim if succeeds { result.follows(self, step) }
 
-  var closed = @closed
+  var closed = copy @closed
   if step.to == :closed { closed.add(step.switch) } else { closed.swap_remove(step.switch) }
-  Network(closed, @tagged)
+  Network(closed, copy @tagged)
 }
 
 // Whether this is `before` with one step taken, and nothing else changed.

@@ -1,0 +1,54 @@
+// One trainee's shift, played a minute at a time.
+import random
+import ./event { Entry, Event }
+import ./fault { Fault }
+import ./network { Network, open, without_power }
+import ./reports { Call, Reading }
+import ./storm { Storm, Strike }
+import ./town { Section, Switch, customers_in }
+
+part shift_faults
+
+// The day shift takes over after this long, whatever is left.
+pub const longest_shift = 720
+
+pub type Shift {
+  pub readonly storm: Storm,
+  pub readonly network: Network,
+  // How many customers were without power in each minute so far.
+  pub readonly outages: List<Int> = [],
+  pub readonly faults: List<Fault> = [],
+  pub readonly log: List<Entry> = [],
+  // The strikes that are still to come, or that hit a dead line and haven't been noticed.
+  unseen: List<Strike>,
+  // The readings and calls that haven't reached the console yet.
+  pub readonly readings: List<Reading> = [],
+  calls: List<Call> = [],
+  polls: List<Poll> = [],
+}
+
+pub fn Shift.new(storm: Storm) -> Shift {
+  Shift { storm, network: Network.normal(), unseen: storm.strikes }
+}
+
+pub fn Shift.minute(self) -> Int { @outages.size }
+
+pub fn Shift.customer_minutes(self) -> Int { @outages.sum() }
+
+pub fn Shift.is_restored(self) -> Bool {
+  @unseen.is_empty() and @faults.all(fault => fault.is_repaired()) and @network.customers_out() == 0
+}
+
+pub fn Shift.is_over(self) -> Bool { @is_restored() or @minute() >= longest_shift }
+
+// Lets a minute pass.
+pub fn Shift.advance(edit self) {
+  // The tally grows by exactly the customers who had no path to a source.
+  claim @outages.sum() == old @outages.sum() + without_power(old @network.closed)
+
+  @outages.push(@network.customers_out())
+  @trip_breakers(Section.all)
+  @take_reports()
+}
+
+fn Shift.record(edit self, take event: Event) { @log.push(Entry { minute: @minute(), event }) }
