@@ -1,4 +1,4 @@
-// What the console's log records. A fault is known by its index among the shift's faults.
+// What the console's log records. Faults and crews are known by their indexes in the shift.
 import ./reports { Remark }
 import ./town { Circuit, Section, Switch }
 
@@ -8,5 +8,11 @@ pub type Event =
   // The radio has given all that it will about a trip.
   | polled(fault_index: Int, silent: List<Switch>)
   | called(fault_index: Int, Section, Remark)
+  | dispatched(crew_index: Int, Section)
+  | called_off(crew_index: Int, Section)
+  | stood_down(crew_index: Int, Section)
+  | cleared(crew_index: Int, Section)
+  | found(crew_index: Int, fault_index: Int)
+  | repaired(crew_index: Int, fault_index: Int)
 
 pub data Entry { minute: Int, event: Event }

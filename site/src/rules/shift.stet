@@ -1,12 +1,16 @@
 // One trainee's shift, played a minute at a time.
 import random
+import ./crew { Crew, nearest_free, patrol_minutes }
 import ./event { Entry, Event }
 import ./fault { Fault }
 import ./network { Network, open, without_power }
+import ./paths { has_power }
 import ./reports { Call, Reading }
 import ./storm { Storm, Strike }
+import ./streets
 import ./town { Section, Switch, customers_in }
 
+part shift_crews
 part shift_faults
 
 // The day shift takes over after this long, whatever is left.
@@ -15,6 +19,7 @@ pub const longest_shift = 720
 pub type Shift {
   pub readonly storm: Storm,
   pub readonly network: Network,
+  pub readonly crews: List<Crew>,
   // How many customers were without power in each minute so far.
   pub readonly outages: List<Int> = [],
   pub readonly faults: List<Fault> = [],
@@ -26,9 +31,16 @@ pub type Shift {
   calls: List<Call> = [],
   polls: List<Poll> = [],
 }
+  // A section where a crew is working is tagged, and never has power.
+  claim every crew in @crews {
+    if crew.worksite() is some(section) {
+      @network.tagged.has(section) and not has_power(@network.closed, section)
+    }
+  }
 
 pub fn Shift.new(storm: Storm) -> Shift {
-  Shift { storm, network: Network.normal(), unseen: storm.strikes }
+  crews = List.filled_by(storm.crews, index => Crew { name: "Crew {index + 1}" })
+  Shift { storm, network: Network.normal(), crews, unseen: storm.strikes }
 }
 
 pub fn Shift.minute(self) -> Int { @outages.size }
@@ -49,6 +61,7 @@ pub fn Shift.advance(edit self) {
   @outages.push(@network.customers_out())
   @trip_breakers(Section.all)
   @take_reports()
+  @work_crews()
 }
 
 fn Shift.record(edit self, take event: Event) { @log.push(Entry { minute: @minute(), event }) }

@@ -1,0 +1,114 @@
+// What the crews do: drive, patrol and repair.
+part of shift
+
+// Why a crew can't be sent to a section.
+pub type NoDispatch = section_is_live | already_attended | no_free_crew
+
+pub fn Shift.crew_on(self, section: Section) -> read Crew? {
+  @crews.first_where(crew => crew.section() == section)
+}
+
+pub fn Shift.has_free_crew(self) -> Bool { @crews.any(crew => crew.is_free()) }
+
+// The index of the crew that would be sent to a section. It fails with a NoDispatch if none would.
+pub fn Shift.crew_for(self, section: Section) -> Int {
+  if @network.is_live(section) { fail NoDispatch.section_is_live }
+  if @crew_on(section) is not none { fail NoDispatch.already_attended }
+  nearest_free(@crews, streets.worksite(section)) else fail NoDispatch.no_free_crew
+}
+
+// Sends the nearest free crew to patrol a dark section, and to repair what it finds.
+pub fn Shift.send_crew(edit self, section: Section) {
+  index = @crew_for(section)
+  @crews[index].assign(:heading_to(section))
+  @record(:dispatched(index, section))
+  if @crews[index].minutes_away() == 0 { @arrive(index, section) }
+}
+
+// Takes a crew off a section. A repair keeps the work that has been done on it.
+pub fn Shift.call_off(edit self, index: Int) {
+  section = @crews[index].section() else return
+  @release(index)
+  @record(:called_off(index, section))
+}
+
+fn Shift.work_crews(edit self) {
+  for index in 0..@crews.size {
+    if @crews[index].minutes_away() > 0 { @drive(index) } else { @work(index) }
+  }
+}
+
+fn Shift.drive(edit self, index: Int) {
+  place = @crews[index].place.toward(@crews[index].destination())
+  @crews[index].place = place
+  @read_indicators(@readings.filter(reading => streets.pole(reading.pole) == place))
+  if @crews[index].minutes_away() == 0 and @crews[index].job is some(:heading_to(section)) {
+    @arrive(index, section)
+  }
+}
+
+// A crew tags a section before it touches the wires, and can't if the power has come back.
+fn Shift.arrive(edit self, index: Int, section: Section) {
+  if not @network.tag(section) {
+    @crews[index].assign(none)
+    @record(:stood_down(index, section))
+    return
+  }
+
+  is_found = @fault_at(section) is some(at) and @faults[at].is_found()
+  @crews[index].assign(if is_found { :repairing(section) } else { :patrolling(section) })
+}
+
+fn Shift.work(edit self, index: Int) {
+  job = @crews[index].job else return
+  @crews[index].minutes_on_site += 1
+  match job {
+    :patrolling(section) if @crews[index].minutes_on_site >= patrol_minutes =>
+      @finish_patrol(index, section)
+    :repairing(section) => @repair(index, section)
+    else => {}
+  }
+}
+
+fn Shift.finish_patrol(edit self, index: Int, section: Section) {
+  proved require @network.tagged.has(section)
+
+  _ = @discover([section])
+  minute = @minute()
+  for edit fault in @faults {
+    if not fault.is_repaired() and fault.suspects.has(section) {
+      fault.observe(minute, :patrol(section), [section])
+    }
+  }
+
+  if @fault_at(section) is some(found) {
+    @crews[index].assign(:repairing(section))
+    @record(:found(index, found))
+  } else {
+    @release(index)
+    @record(:cleared(index, section))
+  }
+}
+
+fn Shift.repair(edit self, index: Int, section: Section) {
+  at = @fault_at(section) else panic("a crew stops repairing when its fault is mended")
+  @faults[at].work(@minute())
+  if not @faults[at].is_repaired() { return }
+  @readings.retain(reading => reading.fault_index != at)
+  @release(index)
+  @record(:repaired(index, at))
+}
+
+// The index of the unrepaired fault that's really in this section.
+fn Shift.fault_at(self, section: Section) -> Int? {
+  @faults.find_where(fault => not fault.is_repaired() and fault.site == section)
+}
+
+// Frees a crew, and lifts its tag once nobody is on the wires.
+fn Shift.release(edit self, index: Int) {
+  worksite = @crews[index].worksite()
+  @crews[index].assign(none)
+  if worksite is some(section) and @crews.all(crew => crew.worksite() != section) {
+    @network.untag(section)
+  }
+}
