@@ -1,4 +1,6 @@
 // What the console's log records. Faults and crews are known by their indexes in the shift.
+import ./network { Step }
+import ./order { Objection }
 import ./reports { Remark }
 import ./town { Circuit, Section, Switch }
 
@@ -14,5 +16,10 @@ pub type Event =
   | cleared(crew_index: Int, Section)
   | found(crew_index: Int, fault_index: Int)
   | repaired(crew_index: Int, fault_index: Int)
+  | sent_to_switch(crew_index: Int, Switch)
+  // `gain` is how many customers came back, and is negative if some went off.
+  | switched(Step, gain: Int)
+  | closed_onto_fault(Switch)
+  | halted(Step, Objection)
 
 pub data Entry { minute: Int, event: Event }

@@ -1,9 +1,10 @@
 // One trainee's shift, played a minute at a time.
 import random
-import ./crew { Crew, nearest_free, patrol_minutes }
+import ./crew { Crew, nearest_free, patrol_minutes, switching_minutes }
 import ./event { Entry, Event }
 import ./fault { Fault }
-import ./network { Network, open, without_power }
+import ./network { Network, Step, open, without_power }
+import ./order { Order, Purpose, take_step }
 import ./paths { has_power }
 import ./reports { Call, Reading }
 import ./storm { Storm, Strike }
@@ -12,6 +13,7 @@ import ./town { Section, Switch, customers_in }
 
 part shift_crews
 part shift_faults
+part shift_orders
 
 // The day shift takes over after this long, whatever is left.
 pub const longest_shift = 720
@@ -20,6 +22,8 @@ pub type Shift {
   pub readonly storm: Storm,
   pub readonly network: Network,
   pub readonly crews: List<Crew>,
+  pub readonly orders: List<Order> = [],
+  orders_given: Int = 0,
   // How many customers were without power in each minute so far.
   pub readonly outages: List<Int> = [],
   pub readonly faults: List<Fault> = [],
@@ -62,6 +66,7 @@ pub fn Shift.advance(edit self) {
   @trip_breakers(Section.all)
   @take_reports()
   @work_crews()
+  @work_orders()
 }
 
 fn Shift.record(edit self, take event: Event) { @log.push(Entry { minute: @minute(), event }) }

@@ -1,4 +1,5 @@
 import ./fault { Cause }
+import ./network { close }
 
 fn shift_with(strikes: [(Int, Section)], crews: Int = 2, radio_loss: F64 = 0.0) -> Shift {
   hits = strikes.map(((minute, site)) => Strike { minute, site, cause: Cause.limb })
@@ -110,4 +111,119 @@ test "a repair that's called off goes on from where it was" {
   shift.send_crew(:school_lane)
   shift.wait_until(120)
   expect shift.faults[0].repaired_at == 120
+}
+
+test "remote steps take a minute each, and a manual one takes the drive and three more" {
+  var shift = shift_with([(1, :chapel_street)])
+  shift.wait_until(10)
+  shift.give_order(:restoring(:quarry), [open(:q2), close(:qb), open(:q3), close(:t2)])
+  shift.wait_until(30)
+
+  // The crew leaves at 12 for Q3, which is five blocks from the depot.
+  switched = shift.log.filter(entry => entry.event is :switched(_, _))
+  expect switched.map(entry => entry.minute) == [10, 11, 20, 21]
+  expect shift.has_logged(:switched(close(:qb), 470))
+    and shift.has_logged(:switched(close(:t2), 180))
+  expect shift.customer_minutes() == 1590 * 10 + 1120 * 10 + 940 * 9
+  expect shift.orders.is_empty() and shift.crews.all(crew => crew.is_free())
+}
+
+test "a manual step waits for a crew to come free" {
+  var shift = shift_with([(1, :chapel_street)], crews: 1)
+  shift.wait_until(1)
+  shift.send_crew(:school_lane)
+  shift.give_order(:by_hand, [open(:q5)])
+  shift.wait_until(16)
+  expect shift.network.position(:q5) == :closed
+  shift.wait_until(17)
+  expect shift.network.position(:q5) == :open
+}
+
+test "closing onto a fault trips the lender too" {
+  var shift = shift_with([(1, :school_lane)])
+  shift.wait_until(5)
+  shift.give_order(:by_hand, [open(:q4)])
+  shift.give_order(:by_hand, [close(:t4)])
+  expect shift.has_logged(:closed_onto_fault(:t4)) and shift.network.position(:mb) == :open
+  expect shift.network.customers_out() == 1590 + 1540 and shift.faults.size == 1
+}
+
+test "a section that holds when it's tried is cleared" {
+  var shift = shift_with([(1, :school_lane)], radio_loss: 1.0)
+  shift.wait_until(1)
+  shift.give_order(:by_hand, [open(:q4)])
+  shift.give_order(:by_hand, [close(:qb)])
+  expect shift.suspects() == [:school_lane, :market_square]
+}
+
+test "a hidden fault shows itself when its section is energized" {
+  var shift = shift_with([(1, :mill_lane), (2, :ferry_road)])
+  shift.wait_until(5)
+  shift.give_order(:restoring(:mill), [open(:m5), close(:t7)])
+  shift.wait_until(30)
+  expect shift.faults[1].suspects == [:ferry_road] and shift.network.position(:hb) == :open
+}
+
+test "an order stops if a crew starts work where it was going to send power" {
+  var shift = shift_with([(1, :chapel_street)])
+  shift.wait_until(5)
+  shift.send_crew(:north_gate)
+  shift.give_order(:restoring(:quarry), [open(:q3), close(:t2)])
+  shift.wait_until(13)
+  expect shift.has_logged(:halted(close(:t2), :unsafe(:endangers_crew(:north_gate))))
+  expect shift.orders.is_empty() and shift.crews[1].is_free()
+}
+
+test "an order stops if the circuit that it was to borrow from trips" {
+  var shift = shift_with([(1, :chapel_street), (7, :abbey_road)])
+  shift.wait_until(5)
+  shift.give_order(:restoring(:quarry), [open(:q3), close(:t2)])
+  shift.wait_until(7)
+  expect shift.has_logged(:halted(close(:t2), :out_of_date))
+}
+
+test "an order stops if a switch that it opened has been closed again" {
+  var shift = shift_with([(1, :chapel_street)])
+  shift.wait_until(5)
+  shift.give_order(:restoring(:quarry), [open(:q2), close(:qb)])
+  shift.give_order(:by_hand, [close(:q2)])
+  shift.advance()
+  expect shift.has_logged(:halted(close(:qb), :may_be_faulted(:chapel_street)))
+}
+
+test "of two orders that each fit a neighbor's spare amps, only the first is carried out" {
+  var shift = shift_with([(1, :quarry_road), (1, :dock_road)])
+  shift.wait_until(5)
+  shift.give_order(:restoring(:quarry), [open(:q2), open(:q4), close(:t2)])
+  shift.give_order(:restoring(:harbor), [open(:h3), open(:h4), close(:t6)])
+  shift.wait_until(30)
+  expect shift.network.feeder(:north_gate) == :abbey and not shift.network.is_live(:rope_walk)
+  expect shift.has_logged(:halted(close(:t6), :unsafe(:overloads(:ab, 480))))
+}
+
+test "a crew that finds the power back on stands down" {
+  var shift = shift_with([(1, :chapel_street)])
+  shift.wait_until(5)
+  shift.send_crew(:quarry_road)
+  shift.give_order(:restoring(:quarry), [open(:q2), close(:qb)])
+  shift.wait_until(13)
+  expect shift.has_logged(:stood_down(0, :quarry_road)) and shift.network.tagged.is_empty()
+}
+
+test "a switch that's ordered twice gets one crew, and canceling frees it" {
+  var shift = shift_with([])
+  for _ in 0..2 { shift.give_order(:by_hand, [open(:q5)]) }
+  expect shift.orders.size == 1 and shift.crews[1].is_free()
+  shift.cancel(shift.orders[0].id)
+  shift.wait_until(20)
+  expect shift.crews[0].is_free() and shift.network.position(:q5) == :closed
+}
+
+test "an order passes over a step that has been taken by hand" {
+  var shift = shift_with([(1, :chapel_street)])
+  shift.wait_until(5)
+  shift.give_order(:restoring(:quarry), [open(:q2), close(:qb), open(:q4), close(:t4)])
+  shift.give_order(:normalizing, [close(:qb)])
+  shift.wait_until(8)
+  expect shift.network.dark_sections() == [:chapel_street, :north_gate]
 }

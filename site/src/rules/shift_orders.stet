@@ -1,0 +1,84 @@
+// How orders are given and carried out. Each takes one step a minute, or waits for its crew.
+part of shift
+
+// Orders some switching, and starts on it at once. A new proposal replaces one for the same
+// circuit.
+pub fn Shift.give_order(edit self, purpose: Purpose, steps: [Step]) {
+  if purpose == :by_hand and steps.any(step => @order_for(step.switch) is not none) { return }
+  if purpose != :by_hand
+      and @orders.first_where(order => order.purpose == purpose)?.id is some(id) {
+    @cancel(id)
+  }
+
+  @orders_given += 1
+  @orders.push(Order { id: @orders_given, purpose, steps })
+  @work_order(@orders_given)
+}
+
+// Drops the steps of an order that haven't been taken, and frees its crew.
+pub fn Shift.cancel(edit self, id: Int) {
+  if @crew_for_order(id) is some(index) { @crews[index].assign(none) }
+  @orders.retain(order => order.id != id)
+}
+
+// The order that has yet to work this switch, if any.
+pub fn Shift.order_for(self, switch: Switch) -> read Order? {
+  @orders.first_where(order => order.steps[order.done..].any(step => step.switch == switch))
+}
+
+pub fn Shift.crew_for_order(self, id: Int) -> Int? {
+  @crews.find_where(crew => crew.job is some(:switching(order_id, _)) and order_id == id)
+}
+
+fn Shift.work_orders(edit self) {
+  for id in @orders.map(order => order.id) { @work_order(id) }
+}
+
+fn Shift.work_order(edit self, id: Int) {
+  order = copy @orders.first_where(order => order.id == id) else return
+  if order.objection(@network, @suspects()) is some((step, objection)) {
+    @cancel(id)
+    @record(:halted(step, objection))
+    return
+  }
+
+  step = order.next_step() else return @cancel(id)
+  is_needed = @network.position(step.switch) != step.to
+  if is_needed and step.switch.needs_crew() and not @has_crew_ready(id, step.switch) { return }
+  @tick_off(id)
+  if is_needed { @operate(step, order.purpose) }
+}
+
+// Sends a crew to the switch if none has been sent, and says whether it has finished there.
+fn Shift.has_crew_ready(edit self, id: Int, switch: Switch) -> Bool {
+  if @crew_for_order(id) is some(index) {
+    return @crews[index].minutes_on_site >= switching_minutes
+  }
+
+  index = nearest_free(@crews, streets.pole(switch)) else return false
+  @crews[index].assign(:switching(id, switch))
+  @record(:sent_to_switch(index, switch))
+  false
+}
+
+fn Shift.tick_off(edit self, id: Int) {
+  if @crew_for_order(id) is some(index) { @crews[index].assign(none) }
+  if edit @orders.first_where(order => order.id == id) is some(order) { order.done += 1 }
+  @orders.retain(order => order.done < order.steps.size)
+}
+
+fn Shift.operate(edit self, step: Step, purpose: Purpose) {
+  (was_dark, were_out) = (@network.dark_sections(), @network.customers_out())
+  @network = take_step(@network, step, purpose, @suspects()) catch _ {
+    panic("an order is checked before each step")
+  }
+
+  gain = were_out - @network.customers_out()
+  if @live_fault() is none {
+    @record(:switched(step, gain))
+  } else {
+    @record(:closed_onto_fault(step.switch))
+  }
+
+  @trip_breakers(was_dark)
+}
