@@ -67,6 +67,13 @@ pub fn Fault.is_repaired(self) -> Bool { @repaired_at is not none }
 
 pub fn Fault.known_since(self) -> Int? { @clues.first()?.minute }
 
+// The one section that's left, once the clues have ruled out the rest.
+pub fn Fault.location(self) -> Section? {
+  claim result is none or result == @site
+
+  if @suspects.size == 1 { @suspects[0] } else { none }
+}
+
 // Whether a crew has set eyes on it.
 pub fn Fault.is_found(self) -> Bool { @found_at() is not none }
 

@@ -1,4 +1,8 @@
+import ./fault { Cause }
 import ./network { Network, Step }
+import ./shift { Shift }
+import ./storm { Storm, Strike }
+import ./town { Section }
 
 // The network after these steps from normal. It fails with the Hazard if one is refused.
 pub fn after_steps(steps: [Step]) -> Network {
@@ -15,4 +19,14 @@ pub fn after_trying(steps: [Step]) -> Network {
   }
 
   network
+}
+
+// A shift in which a branch falls on each of these sections at the given minute.
+pub fn shift_with(strikes: [(Int, Section)], crews: Int = 2, radio_loss: F64 = 0.0) -> Shift {
+  hits = strikes.map(((minute, site)) => Strike { minute, site, cause: Cause.limb })
+  Shift(Storm { seed: 1, strikes: hits, crews, radio_loss })
+}
+
+pub fn wait_until(edit shift: Shift, minute: Int) {
+  while shift.minute() < minute { shift.advance() }
 }

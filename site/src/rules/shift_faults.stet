@@ -11,9 +11,8 @@ pub fn Shift.suspects(self) -> List<Section> {
   )
 }
 
-pub fn Shift.is_polling(self, fault_index: Int) -> Bool {
-  @polls.any(poll => poll.fault_index == fault_index)
-}
+// Whether readings may still come by radio.
+pub fn Shift.is_polling(self) -> Bool { not @polls.is_empty() }
 
 // Opens the breaker of each circuit that's feeding a fault, which has to be among the `candidates`.
 fn Shift.trip_breakers(edit self, candidates: [Section]) {

@@ -1,0 +1,72 @@
+// What an experienced operator would do next, knowing only what the console shows.
+import ./crew { nearest_free }
+import ./fault { Fault }
+import ./proposals { Proposal }
+import ./shift { Shift }
+import ./streets
+import ./town { Section }
+
+pub type Advice =
+  | run(Proposal)
+  | send_crew(fault_index: Int, Section)
+  | await_readings
+  | await_work
+  | stand_by
+
+// Remote switching costs nothing, and then each fault needs a crew. Any that are left over can work
+// manual switches, or else help to search.
+pub fn advise(shift: Shift, offered: [Proposal]) -> Advice {
+  if shift.is_polling() { return :await_readings }
+  if offered.first_where(it => it.reach == :remote_only) is some(remote) { return :run(remote) }
+  if patrol(shift, is_first_crew: true) is some(advice) { return advice }
+  worthwhile = offered.filter(it => beats_the_repair(shift, it))
+  if worthwhile.max_by(it => it.customers()) is some(best) { return :run(best) }
+  if patrol(shift, is_first_crew: false) is some(advice) { return advice }
+  if shift.network.customers_out() > 0 { :await_work } else { :stand_by }
+}
+
+// A section for a free crew to patrol. The first crew goes to a fault that has none yet.
+fn patrol(shift: Shift, is_first_crew: Bool) -> Advice? {
+  for index, fault in shift.faults {
+    if fault.is_repaired() or (is_first_crew and is_attended(shift, fault)) { continue }
+    open = fault.suspects.filter(section => shift.crew_on(section) is none)
+    section = open.min_by(section => drive_to(shift, section) else 0) else continue
+    if shift.has_free_crew() { return :send_crew(index, section) }
+  }
+
+  none
+}
+
+fn is_attended(shift: Shift, fault: Fault) -> Bool {
+  fault.suspects.any(section => shift.crew_on(section) is not none)
+}
+
+// How long the nearest free crew would take to get to a section.
+pub fn drive_to(shift: Shift, section: Section) -> Int? {
+  place = streets.worksite(section)
+  shift.crews[try nearest_free(shift.crews, place)].place.blocks_to(place)
+}
+
+// Whether a crew is free for this, and would finish before a repair on the same circuit does.
+fn beats_the_repair(shift: Shift, proposal: Proposal) -> Bool {
+  minutes = proposal.minutes else return false
+  not shift.faults.any(fault => {
+    section = fault.location() else return false
+    is_under_way = not fault.is_repaired() and shift.crew_on(section)?.job == :repairing(section)
+    is_under_way
+      and proposal.purpose == :restoring(section.circuit)
+      and fault.minutes_left() <= minutes
+  })
+}
+
+pub fn Advice.is_action(self) -> Bool { self is :run(_) | :send_crew(_, _) }
+
+pub fn follow(edit shift: Shift, advice: Advice) {
+  match advice {
+    :run(proposal) => shift.give_order(proposal.purpose, proposal.plan.steps())
+    :send_crew(_, section) => shift.send_crew(section) catch _ {
+      panic("advice only names a crew that can go")
+    }
+    else => {}
+  }
+}

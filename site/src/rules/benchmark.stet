@@ -1,0 +1,54 @@
+// Two made-up operators who face the same storm, to give a trainee's tally some meaning.
+import ./advice { advise, follow }
+import ./proposals { Proposal, proposals }
+import ./shift { Shift }
+import ./storm { Storm }
+
+pub type Operator =
+  // Follows all of the console's advice, the minute that it's given.
+  | veteran
+  // Sends crews just as promptly, but switches nothing on a circuit until it's repaired.
+  | repairs_only
+
+pub fn play(storm: Storm, operator: Operator) -> Shift { finish(Shift(storm), operator) }
+
+pub fn finish(take shift: Shift, operator: Operator) -> Shift {
+  act(edit shift, operator)
+  while not shift.is_over() {
+    entries = shift.log.size
+    shift.advance()
+
+    // There's only something new to decide when something has happened.
+    if shift.log.size > entries { act(edit shift, operator) }
+  }
+
+  shift
+}
+
+fn act(edit shift: Shift, operator: Operator) {
+  loop {
+    next = advise(
+      shift,
+      proposals(shift).filter(it => operator == :veteran or is_after_repair(shift, it)),
+    )
+    if not next.is_action() { return }
+    follow(edit shift, next)
+  }
+}
+
+fn is_after_repair(shift: Shift, proposal: Proposal) -> Bool {
+  not shift.suspects().any(section => proposal.purpose == :restoring(section.circuit))
+}
+
+// From 1 to 3, by how near a tally came to the veteran's. It's 0 if the town was left in the dark.
+pub fn stars(shift: Shift, veteran_tally: Int) -> Int {
+  tally = shift.customer_minutes()
+  if not shift.is_restored() { return 0 }
+  if tally * 100 <= veteran_tally * 110 {
+    3
+  } else if tally * 100 <= veteran_tally * 150 {
+    2
+  } else {
+    1
+  }
+}
