@@ -101,6 +101,9 @@ pub fn Network.feeder(self, section: Section) -> Circuit? {
   (try @supply.get(section)).source.circuit
 }
 
+// The switch through which power comes into a section.
+pub fn Network.inlet(self, section: Section) -> Switch? { @supply.get(section)?.route.last() }
+
 // The sections whose power comes through a switch.
 pub fn Network.beyond(self, switch: Switch) -> List<Section> {
   Section.all.filter(section => hazard.passes(@supply, section, switch))

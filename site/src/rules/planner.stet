@@ -50,7 +50,7 @@ fn first_safe(plan: Sequence, options: [Pickup]) -> Sequence? {
   }
 
   for option in options {
-    if extended(plan, option.steps()) is some(longer) { return longer }
+    if extended(copy plan, option.steps()) is some(longer) { return longer }
   }
 
   none
@@ -102,7 +102,7 @@ fn taking_in(
 // At each closed switch on its edge, a pickup either takes in the next section or makes a cut.
 fn finishing(take pickup: Pickup, plan: Sequence, reach: Reach) -> List<Pickup> {
   (switch, section) = pickup.loose_end(plan.end()) else return [pickup]
-  var found = taking_in(pickup, switch, plan, reach, section)
+  var found = taking_in(copy pickup, switch, plan, reach, section)
   if reach.covers(switch) {
     pickup.cuts.push(switch)
     found.append(finishing(pickup, plan, reach))

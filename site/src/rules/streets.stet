@@ -111,7 +111,7 @@ table side_streets(section: Section) -> List<(Int, Int)> {
   :slate_hill    => [(3, 3)]
   :chapel_street => [(5, 0)]
   :market_square => [(9, 3)]
-  :kings_avenue  => [(9, 4)]
+  :kings_avenue  => [(10, 4)]
   :castle_green  => [(9, 2)]
   :weavers_row   => [(3, 7)]
   :tannery_yard  => [(5, 10)]
