@@ -5,6 +5,9 @@
 :root {
   color-scheme: dark;
   --font-size: 14px;
+  --digits: ui-monospace, "SF Mono", Menlo, Consolas, "DejaVu Sans Mono", monospace;
+  --dim: #93a1c0;
+  --lamp: #ffc75f;
   --land: #0b1325;
   --water: #0d2440;
   --panel: #101a30;

@@ -1,8 +1,21 @@
 // A storm console, on which a trainee operator switches a town's lights back on.
+import ./desk
 import ./map/map { TownMap }
+import ./panels/briefing { Briefing }
+import ./panels/log { EventLog }
+import ./panels/top_bar { TopBar }
 
 view Page() {
-  <div class="console dark">
+  <div class="console dark" class.is-running={desk.is_running}>
+    <TopBar/>
     <main><TownMap/></main>
+    <aside aria-label="Desk">
+      if desk.phase == :briefing {
+        <Briefing/>
+      } else {
+        <div class="work"></div>
+        <EventLog/>
+      }
+    </aside>
   </div>
 }

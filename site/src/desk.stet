@@ -1,13 +1,60 @@
 // The state of the console, and everything that the trainee can do to it.
+import tab
 import ./rules/shift { Shift }
 import ./rules/storm { Scenario }
 import ./rules/town { Section, Switch }
 
+pub type Phase = briefing | on_duty | finished
 pub type Selection = section(Section) | switch(Switch)
 
+// `minute` is how long one of the storm's minutes really takes.
+pub table Pace | label: Str | minute: Duration {
+  steady       | "1×"       | 800ms
+  brisk        | "4×"       | 200ms
+  racing       | "16×"      | 50ms
+}
+
+pub var phase = Phase.briefing
+pub var scenario = Scenario.squall
 pub var shift = Shift(Scenario.squall.storm(0))
 pub var selection: Selection? = none
+pub var pace = Pace.steady
+pub var is_paused = false
 
 pub live suspects = @shift.suspects()
+pub live is_running = @phase == :on_duty and not @is_paused and tab.visible
+
+task run_clock {
+  run while @is_running
+  restart on @pace
+
+  loop {
+    await sleep(@pace.minute)
+    pass_minute()
+  }
+}
+
+fn pass_minute() {
+  faults_before = @shift.faults.size
+  @shift.advance()
+  if @shift.faults.size > faults_before { @pace = :steady }
+  if @shift.is_over() { @phase = :finished }
+}
+
+pub fn start(chosen: Scenario) {
+  @scenario = chosen
+  @shift = Shift(chosen.storm(Random.below(1_000_000)))
+  @phase = :on_duty
+  @selection = none
+  @pace = :steady
+  @is_paused = false
+}
+
+pub fn toggle_pause() { @is_paused = not @is_paused }
+
+pub fn set_pace(chosen: Pace) {
+  @pace = chosen
+  @is_paused = false
+}
 
 pub fn select(target: Selection) { @selection = target }

@@ -1,14 +1,61 @@
 // How the console puts things.
-import ./rules/town { Switch }
+import ./rules/hazard { Hazard }
+import ./rules/network { Step }
+import ./rules/order { Objection }
+import ./rules/town { Section, Switch }
+
+// A shift starts at six in the evening.
+pub fn clock(minute: Int) -> Text {
+  "{((18 + minute / 60) % 24).zero_pad(2)}:{(minute % 60).zero_pad(2)}"
+}
+
+pub fn customers(count: Int) -> Text { "{count.with_commas()} customers" }
+
+// The items as they're said, as in "A, B and C".
+pub fn listed(items: [Text], conjunction: Str = "and") -> Text {
+  last = items.last() else return ""
+  if items.size == 1 { last } else { "{items[..items.size - 1].join(", ")} {conjunction} {last}" }
+}
+
+pub fn sections(named: [Section]) -> Text { listed(named.map(section => "{section.label}")) }
+
+pub fn fault_name(index: Int) -> Text { "Fault {index + 1}" }
 
 pub fn switch_name(switch: Switch) -> Text {
-  kind = if switch.control == :breaker {
-    "Breaker"
-  } else if switch.is_tie() {
-    "Tie"
-  } else {
-    "Switch"
+  kind = match switch.control {
+    :breaker => "Breaker"
+    else => if switch.is_tie() { "Tie" } else { "Switch" }
   }
 
   "{kind} {switch.label()}"
 }
+
+pub fn command(step: Step) -> Text {
+  "{if step.to == :open { "Open" } else { "Close" }} {step.switch.label()}"
+}
+
+// These two finish a sentence that starts "It would".
+pub fn hazard(danger: Hazard) -> Text {
+  match danger {
+    :endangers_crew(section) => "energize {section.label}, where a crew is working"
+    :joins_sources(one, other) =>
+      "join two live sources, {one.circuit.label} and {other.circuit.label}"
+    :makes_loop(_) => "make a live loop"
+    :overloads(switch, amps) =>
+      "overload the line at {switch.label()}, with {amps} A where it can take {switch.rating} A"
+  }
+}
+
+pub fn objection(reason: Objection) -> Text {
+  match reason {
+    :unsafe(danger) => hazard(danger)
+    :may_be_faulted(section) => "energize {section.label}, which may be faulted"
+    :out_of_date => "no longer do what it was proposed for"
+  }
+}
+
+expect clock(0) == "18:00" and clock(365) == "00:05"
+
+expect listed([]) == ""
+  and listed(["A"]) == "A"
+  and listed(["A", "B", "C"], conjunction: "or") == "A, B or C"

@@ -11,7 +11,7 @@ const woods = [
 
 pub view Scenery() {
   <g class="scenery" aria-hidden="true">
-    <path class="sea" d="{shore(0.0)} V900 H-100 Z"/>
+    <path class="sea" d="{shore(0.0)} V1400 H-600 Z"/>
     for depth in 1..=3 { <path class="wave" d={shore(F64(depth) * 0.26)}/> }
     <path class="river" d={river()}/>
     <path class="streets" d={street_grid()}/>
@@ -25,15 +25,15 @@ pub view Scenery() {
 }
 
 fn shore(depth: F64) -> Text {
-  line_through(List.filled_by(81, i => {
-    column = F64(i) / 4.0 - 2.0
+  line_through(List.filled_by(129, i => {
+    column = F64(i) / 4.0 - 8.0
     at(column, 10.58 + depth + 0.07 * (column * 1.9 + depth * 4.0).sin())
   }))
 }
 
 fn river() -> Text {
-  line_through(List.filled_by(49, i => {
-    row = F64(i) / 4.0 - 1.2
+  line_through(List.filled_by(73, i => {
+    row = F64(i) / 4.0 - 7.0
     at(F64(river_column) + 0.5 + 0.07 * (row * 1.7).sin(), row)
   }))
 }

@@ -1,0 +1,36 @@
+// What the trainee sees before a storm.
+import ../desk
+import ../rules/storm { Scenario }
+import ../rules/town { customers_in, districts }
+import ../words
+
+pub view Briefing() {
+  var chosen = desk.scenario
+
+  <form class="briefing" on.submit={desk.start(@chosen)}>
+    <hgroup>
+      <h2>"A storm is coming in."</h2>
+      <p>
+        "You have the night desk in Wickhaven, and {words.customers(customers_in(districts))}. "
+        "When a line goes down, cut it out and borrow power from next door. "
+        "Every minute that a customer spends in the dark goes on your tally."
+      </p>
+    </hgroup>
+    <fieldset>
+      <legend>"Tonight's forecast"</legend>
+      for scenario in Scenario.all {
+        <label class="scenario">
+          <input
+            type="radio"
+            name="scenario"
+            aria-label={scenario.label}
+            checked={@chosen == scenario}
+            on.change={@chosen = scenario}
+          />
+          <span><strong>{scenario.label}</strong><small>{scenario.summary}</small></span>
+        </label>
+      }
+    </fieldset>
+    <button class="primary">"Start the shift"</button>
+  </form>
+}
