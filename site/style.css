@@ -26,3 +26,26 @@ body { background: var(--land) }
 .fed-by-mill { --feed: #58dba4 }
 .fed-by-harbor { --feed: #f59bd5 }
 .fed-by-none { --feed: #46526f }
+
+/* The lists of cards on the desk. */
+.panel { display: grid; gap: 8px }
+.panel > h2 { margin: 0; color: var(--dim); font-size: 0.78rem; letter-spacing: 0.09em; text-transform: uppercase }
+.panel > p { margin: 0; color: var(--dim) }
+
+.slip {
+  display: grid;
+  gap: 8px;
+  padding: 10px 12px;
+  background: var(--raised);
+  border: 1px solid var(--rule);
+  border-radius: 8px;
+}
+
+.slip > header { display: flex; align-items: center; justify-content: space-between; gap: 10px }
+.slip h3 { margin: 0; font-size: 1rem }
+.slip p { margin: 0 }
+.slip small { color: var(--dim); font-size: 0.86rem }
+
+.signal-flashing { --signal: var(--alarm) }
+.signal-clear { --signal: var(--good) }
+.signal-silent { --signal: var(--dim) }

@@ -16,3 +16,14 @@ aside {
 
 .work { display: flex; flex: 1; flex-direction: column; gap: 18px; padding: 14px; overflow-y: auto }
 aside > :global(.log) { flex: 0 0 21vh }
+
+.under-map {
+  display: flex;
+  gap: 24px;
+  align-items: center;
+  justify-content: space-between;
+  height: 96px;
+  padding: 0 18px;
+  background: var(--panel);
+  border-top: 1px solid var(--rule);
+}

@@ -1,21 +1,30 @@
 // A storm console, on which a trainee operator switches a town's lights back on.
+import widgets/toasts
 import ./desk
 import ./map/map { TownMap }
 import ./panels/briefing { Briefing }
+import ./panels/crews { Crews }
+import ./panels/faults { Faults }
 import ./panels/log { EventLog }
 import ./panels/top_bar { TopBar }
 
 view Page() {
   <div class="console dark" class.is-running={desk.is_running}>
     <TopBar/>
-    <main><TownMap/></main>
+    <main>
+      <TownMap/>
+      <div class="under-map">
+        if desk.phase != :briefing { <Crews/> }
+      </div>
+    </main>
     <aside aria-label="Desk">
       if desk.phase == :briefing {
         <Briefing/>
       } else {
-        <div class="work"></div>
+        <div class="work"><Faults/></div>
         <EventLog/>
       }
     </aside>
+    <toasts.ToastList/>
   </div>
 }

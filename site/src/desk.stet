@@ -1,5 +1,6 @@
 // The state of the console, and everything that the trainee can do to it.
 import tab
+import widgets/toasts
 import ./rules/shift { Shift }
 import ./rules/storm { Scenario }
 import ./rules/town { Section, Switch }
@@ -58,3 +59,16 @@ pub fn set_pace(chosen: Pace) {
 }
 
 pub fn select(target: Selection) { @selection = target }
+
+// The buttons that call this are disabled whenever no crew could go.
+pub fn send_crew(section: Section) {
+  @shift.send_crew(section) catch _ { toasts.show("No crew can go there now.", kind: :warning) }
+}
+
+pub fn call_off(crew_index: Int) {
+  if @shift.crews[crew_index].job is some(:switching(order_id, _)) {
+    @shift.cancel(order_id)
+  } else {
+    @shift.call_off(crew_index)
+  }
+}

@@ -1,7 +1,9 @@
 // How the console puts things.
+import ./rules/crew { Crew, patrol_minutes }
 import ./rules/hazard { Hazard }
 import ./rules/network { Step }
 import ./rules/order { Objection }
+import ./rules/shift { Shift }
 import ./rules/town { Section, Switch }
 
 // A shift starts at six in the evening.
@@ -51,6 +53,21 @@ pub fn objection(reason: Objection) -> Text {
     :unsafe(danger) => hazard(danger)
     :may_be_faulted(section) => "energize {section.label}, which may be faulted"
     :out_of_date => "no longer do what it was proposed for"
+  }
+}
+
+// What a crew is doing, to follow its name.
+pub fn activity(shift: Shift, crew: Crew) -> Text {
+  job = crew.job else return "is free"
+  away = crew.minutes_away()
+  match job {
+    :switching(_, switch) if away > 0 => "is {away} min from {switch.label()}"
+    :switching(_, switch) => "is working {switch.label()}"
+    :heading_to(section) => "is {away} min from {section.label}"
+    :patrolling(section) =>
+      "is patrolling {section.label}, {patrol_minutes - crew.minutes_on_site} min to go"
+    :repairing(section) =>
+      "is repairing {section.label}, {shift.repair_left(section) else 0} min to go"
   }
 }
 

@@ -3,6 +3,7 @@ import extra/zoomable { Zoomable }
 import ../rules/town { Section, Switch, districts }
 import ./geometry
 import ./lines { Houses, SwitchMark, Wires }
+import ./markers { Markers }
 import ./scenery { Scenery }
 
 pub view TownMap() {
@@ -19,6 +20,7 @@ pub view TownMap() {
         for section in districts { <Houses section={section}/> }
         for section in Section.all { <Wires section={section}/> }
         for switch in Switch.all { <SwitchMark switch={switch}/> }
+        <Markers/>
       </svg>
     </Zoomable>
   </div>

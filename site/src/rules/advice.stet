@@ -50,12 +50,10 @@ pub fn drive_to(shift: Shift, section: Section) -> Int? {
 // Whether a crew is free for this, and would finish before a repair on the same circuit does.
 fn beats_the_repair(shift: Shift, proposal: Proposal) -> Bool {
   minutes = proposal.minutes else return false
-  not shift.faults.any(fault => {
-    section = fault.location() else return false
-    is_under_way = not fault.is_repaired() and shift.crew_on(section)?.job == :repairing(section)
-    is_under_way
-      and proposal.purpose == :restoring(section.circuit)
-      and fault.minutes_left() <= minutes
+  not shift.crews.any(crew => {
+    section = crew.worksite() else return false
+    left = shift.repair_left(section) else return false
+    proposal.purpose == :restoring(section.circuit) and left <= minutes
   })
 }
 

@@ -31,7 +31,7 @@ pub type Shift {
   // The strikes that are still to come, or that hit a dead line and haven't been noticed.
   unseen: List<Strike>,
   // The readings and calls that haven't reached the console yet.
-  pub readonly readings: List<Reading> = [],
+  readings: List<Reading> = [],
   calls: List<Call> = [],
   polls: List<Poll> = [],
 }

@@ -10,6 +10,12 @@ pub fn Shift.crew_on(self, section: Section) -> read Crew? {
 
 pub fn Shift.has_free_crew(self) -> Bool { @crews.any(crew => crew.is_free()) }
 
+// The minutes of repair that are left in a section, once a crew has found the fault there.
+pub fn Shift.repair_left(self, section: Section) -> Int? {
+  fault = @faults[try @fault_at(section)]
+  if fault.is_found() { fault.minutes_left() } else { none }
+}
+
 // The index of the crew that would be sent to a section. It fails with a NoDispatch if none would.
 pub fn Shift.crew_for(self, section: Section) -> Int {
   if @network.is_live(section) { fail NoDispatch.section_is_live }
@@ -55,7 +61,7 @@ fn Shift.arrive(edit self, index: Int, section: Section) {
     return
   }
 
-  is_found = @fault_at(section) is some(at) and @faults[at].is_found()
+  is_found = @repair_left(section) is not none
   @crews[index].assign(if is_found { :repairing(section) } else { :patrolling(section) })
 }
 

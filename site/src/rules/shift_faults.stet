@@ -105,3 +105,16 @@ fn Shift.answer(edit self, call: Call) {
 
   @record(:called(call.fault_index, call.from, call.remark))
 }
+
+pub type Signal = flashing | clear | silent
+
+// What an indicator has said about a fault that's still to be repaired, if anything.
+pub fn Shift.signal(self, index: Int, pole: Switch) -> Signal? {
+  if @faults[index].is_repaired() { return none }
+  if @readings.any(it => it.fault_index == index and it.pole == pole) {
+    return if @polls.any(poll => poll.fault_index == index) { none } else { :silent }
+  }
+
+  clue = try @faults[index].clues.last_where(clue => clue.witness == :indicator(pole))
+  if clue.is_inside { :flashing } else { :clear }
+}
