@@ -18,6 +18,18 @@
   --good: #7ee8a9;
 }
 
+/* The look's own grays, tinted to match the night. */
+:root, .dark {
+  --background: #0b1325;
+  --card: #17233f;
+  --popover: #131e37;
+  --muted: #131e37;
+  --secondary: #26365a;
+  --accent: #31446f;
+  --border: #25324f;
+  --muted-foreground: #a3b0cc;
+}
+
 body { background: var(--land) }
 
 /* Whatever a circuit feeds takes that circuit's color. */

@@ -6,6 +6,7 @@ import ./panels/briefing { Briefing }
 import ./panels/crews { Crews }
 import ./panels/faults { Faults }
 import ./panels/log { EventLog }
+import ./panels/switching { Switching }
 import ./panels/top_bar { TopBar }
 
 view Page() {
@@ -21,7 +22,7 @@ view Page() {
       if desk.phase == :briefing {
         <Briefing/>
       } else {
-        <div class="work"><Faults/></div>
+        <div class="work"><Faults/><Switching/></div>
         <EventLog/>
       }
     </aside>

@@ -1,6 +1,8 @@
 // The state of the console, and everything that the trainee can do to it.
 import tab
 import widgets/toasts
+import ./rules/order { Purpose }
+import ./rules/proposals { Proposal }
 import ./rules/shift { Shift }
 import ./rules/storm { Scenario }
 import ./rules/town { Section, Switch }
@@ -22,7 +24,12 @@ pub var selection: Selection? = none
 pub var pace = Pace.steady
 pub var is_paused = false
 
+// The proposal that the pointer or the focus was last on.
+var pointed_at: Purpose? = none
+
 pub live suspects = @shift.suspects()
+pub live offers = if @phase == :on_duty { proposals.proposals(@shift) } else { [] }
+pub live previewed = longest_offer(@pointed_at) else longest_offer(@offers.first()?.purpose)
 pub live is_running = @phase == :on_duty and not @is_paused and tab.visible
 
 task run_clock {
@@ -63,6 +70,17 @@ pub fn select(target: Selection) { @selection = target }
 // The buttons that call this are disabled whenever no crew could go.
 pub fn send_crew(section: Section) {
   @shift.send_crew(section) catch _ { toasts.show("No crew can go there now.", kind: :warning) }
+}
+
+pub fn run(offer: Proposal) { @shift.give_order(offer.purpose, offer.plan.steps()) }
+
+pub fn cancel(order_id: Int) { @shift.cancel(order_id) }
+
+pub fn point_at(purpose: Purpose) { @pointed_at = purpose }
+
+// A circuit's plan with crews begins with all of its remote one.
+pub fn longest_offer(purpose: Purpose?) -> Proposal? {
+  @offers.last_where(offer => offer.purpose == purpose)
 }
 
 pub fn call_off(crew_index: Int) {

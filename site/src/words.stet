@@ -2,7 +2,8 @@
 import ./rules/crew { Crew, patrol_minutes }
 import ./rules/hazard { Hazard }
 import ./rules/network { Step }
-import ./rules/order { Objection }
+import ./rules/order { Objection, Purpose }
+import ./rules/sequence { Sequence }
 import ./rules/shift { Shift }
 import ./rules/town { Section, Switch }
 
@@ -34,6 +35,37 @@ pub fn switch_name(switch: Switch) -> Text {
 
 pub fn command(step: Step) -> Text {
   "{if step.to == :open { "Open" } else { "Close" }} {step.switch.label()}"
+}
+
+pub fn purpose(aim: Purpose) -> Text {
+  match aim {
+    :by_hand => "Your own switching"
+    :restoring(circuit) => "Restore {circuit.label}"
+    :normalizing => "Hand back borrowed lines"
+  }
+}
+
+// What a plan's step is for.
+pub fn effect(plan: Sequence, index: Int) -> Text {
+  before = if index == 0 { plan.start } else { plan.stages[index - 1].network }
+  (after, switch) = (plan.stages[index].network, plan.stages[index].step.switch)
+  gain = before.customers_out() - after.customers_out()
+  if gain < 0 { return "drops {(-gain).with_commas()} for now" }
+  if gain == 0 { return cut(plan, index) }
+
+  first = if before.is_live(switch.near) { switch.far } else { switch.near }
+  feeder = after.feeder(first) else panic("a step that brings customers back has a feeder")
+  if feeder == first.circuit { return "brings back {gain.with_commas()}" }
+  "borrows from {feeder.label} for {gain.with_commas()}"
+}
+
+// An opening cuts off whichever side is still dark after the next closing.
+fn cut(plan: Sequence, index: Int) -> Text {
+  switch = plan.stages[index].step.switch
+  closing = plan.stages[index..].first_where(stage => stage.step.to == :closed)
+    else return "parts two dead lines"
+  left = if closing.network.is_live(switch.near) { switch.far } else { switch.near }
+  "{if plan.avoided.has(left) { "isolates" } else { "splits off" }} {left.label}"
 }
 
 // These two finish a sentence that starts "It would".

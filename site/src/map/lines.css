@@ -14,6 +14,8 @@ text { text-anchor: middle; user-select: none }
 .flow { fill: none; stroke: white; stroke-width: 2; stroke-dasharray: 0.1 19.9; opacity: 0.85 }
 .halo { fill: none; stroke: transparent; stroke-width: 26; transition: stroke 0.3s }
 .section:is(:hover, :focus-visible, .selected) .halo { stroke: #ffffff26 }
+.section.promised .halo { stroke: #ffffff1c }
+.section.promised .wire { stroke: #c5cfe6 }
 .section.suspect .halo { stroke: #ff5d4748 }
 .section.suspect:is(:hover, :focus-visible, .selected) .halo { stroke: #ff5d4788 }
 .section.suspect .wire { stroke: var(--alarm); stroke-dasharray: 7 8 }
@@ -26,6 +28,9 @@ text { text-anchor: middle; user-select: none }
 
 .substation rect { fill: var(--land); stroke: var(--feed); stroke-width: 3 }
 .substation path { fill: var(--feed) }
+.gauge { stroke: var(--rule); stroke-width: 6 }
+.load { stroke: var(--feed); stroke-width: 6 }
+.amps { fill: #c5cfe6; font-size: 13px }
 .substation + .name { fill: var(--feed); font-size: 17px; font-weight: 700 }
 
 .switch rect { fill: var(--feed); stroke: var(--land); stroke-width: 2; transition: fill 0.4s }

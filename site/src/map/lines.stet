@@ -30,6 +30,7 @@ pub view Wires(section: Section) {
     class="section fed-by-{@feeder?.name else "none"}"
     class.suspect={desk.suspects.has(section)}
     class.tagged={desk.shift.network.tagged.has(section)}
+    class.promised={desk.previewed?.plan.restored().has(section) == true}
     class.selected={desk.selection == :section(section)}
     data-name={section.name}
     role="button"
@@ -60,10 +61,17 @@ fn flow(section: Section, inlet: Switch?) -> Text {
   paths.join(" ")
 }
 
+// A substation, with a gauge of how near its breaker is to its limit.
 view Substation(section: Section) {
+  live breaker = section.circuit.breaker
+  live amps = desk.shift.network.load(@breaker)
+
   <g class="substation" transform={point(streets.worksite(section)).translation()}>
     <rect x="-22" y="-22" width="44" height="44" rx="9"/>
     <path d="M3 -14 L-9 3 H-1 L-3 14 L9 -3 H1 Z"/>
+    <line class="gauge" x1="-24" x2="24" y1="-32" y2="-32"/>
+    <line class="load" x1="-24" x2={48 * @amps / Int(@breaker.rating) - 24} y1="-32" y2="-32"/>
+    <text class="amps" y="-42">"{@amps}/{@breaker.rating} A"</text>
   </g>
 }
 

@@ -3,7 +3,7 @@ import extra/zoomable { Zoomable }
 import ../rules/town { Section, Switch, districts }
 import ./geometry
 import ./lines { Houses, SwitchMark, Wires }
-import ./markers { Markers }
+import ./markers { LowerMarkers, UpperMarkers }
 import ./scenery { Scenery }
 
 pub view TownMap() {
@@ -19,8 +19,9 @@ pub view TownMap() {
         <Scenery/>
         for section in districts { <Houses section={section}/> }
         for section in Section.all { <Wires section={section}/> }
+        <LowerMarkers/>
         for switch in Switch.all { <SwitchMark switch={switch}/> }
-        <Markers/>
+        <UpperMarkers/>
       </svg>
     </Zoomable>
   </div>

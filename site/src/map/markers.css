@@ -12,6 +12,8 @@ text { fill: var(--land); font-size: 13px; font-weight: 700; text-anchor: middle
 .fault-mark .ring { stroke: var(--alarm) }
 .fault-mark path { fill: white }
 
+.step-number circle { fill: white; stroke: var(--land); stroke-width: 2 }
+
 .route { fill: none; stroke: var(--crew); stroke-width: 2.5; stroke-dasharray: 1 7; stroke-linecap: round }
 .truck path { fill: #aab4cc; stroke: var(--land); stroke-width: 1.5 }
 .truck.busy path { fill: var(--crew) }

@@ -1,4 +1,4 @@
-// What comes and goes on the map: indicators, calls, faults and trucks.
+// What comes and goes on the map: indicators, calls, faults, trucks and a proposal's steps.
 import ../desk
 import ../rules/crew { Crew }
 import ../rules/reports { indicators }
@@ -10,21 +10,42 @@ import ./geometry { housing, line_through, point }
 // A call stays on the map for this many minutes.
 const call_minutes = 6
 
-pub view Markers() {
+// These go under the switches, so that they hide none.
+pub view LowerMarkers() {
   <g class="markers" aria-hidden="true">
-    for pole in indicators { <Indicator pole={pole}/> }
+    for crew in desk.shift.crews {
+      if crew.minutes_away() > 0 {
+        <path class="route" d={line_through(crew.place.route_to(crew.destination()).map(point))}/>
+      }
+    }
     for i, entry in desk.shift.log key i {
       if entry.event is :called(_, from, remark)
           and entry.minute + call_minutes > desk.shift.minute() {
         <CallPin from={from} number={i} is_clue={remark != :lights_out}/>
       }
     }
+  </g>
+}
+
+pub view UpperMarkers() {
+  <g class="markers" aria-hidden="true">
+    for pole in indicators { <Indicator pole={pole}/> }
     for index, fault in desk.shift.faults key index {
       if fault.location() is some(section) and not fault.is_repaired() {
         <FaultMark section={section}/>
       }
     }
     for index, crew in desk.shift.crews { <Truck crew={crew} index={index}/> }
+    for i, step in desk.previewed?.plan.steps() else [] key i {
+      <g
+        class="step-number"
+        data-name={step.switch.name}
+        transform={point(streets.pole(step.switch)).translation()}
+      >
+        <circle cx="-19" cy="-19" r="11"/>
+        <text x="-19" y="-14.5">"{i + 1}"</text>
+      </g>
+    }
   </g>
 }
 
@@ -74,9 +95,6 @@ view FaultMark(section: Section) {
 view Truck(crew: Crew, index: Int) {
   live place = point(crew.place)
 
-  if crew.minutes_away() > 0 {
-    <path class="route" d={line_through(crew.place.route_to(crew.destination()).map(point))}/>
-  }
   <g
     class="truck"
     class.busy={not crew.is_free()}

@@ -1,0 +1,29 @@
+.proposal { border-left: 3px solid var(--rule) }
+.previewed { border-left-color: white }
+.order { border-left: 3px solid var(--crew) }
+
+ol { display: grid; gap: 2px; margin: 0; padding: 0; list-style: none; counter-reset: step; font-size: 0.92rem }
+li { display: flex; align-items: center; gap: 8px; margin: 0; counter-increment: step }
+li b { flex: 0 0 4.6em; font-weight: 600 }
+li span { flex: 1; color: #b9c4dc }
+li :global(svg) { color: var(--crew) }
+
+li::before {
+  content: counter(step);
+  flex: 0 0 18px;
+  background: var(--secondary);
+  border-radius: 9px;
+  font-size: 0.78rem;
+  font-weight: 700;
+  line-height: 18px;
+  text-align: center;
+}
+
+.previewed li::before { background: white; color: var(--land) }
+.current::before { background: var(--crew); color: var(--land) }
+.done::before { content: "✓"; color: var(--good) }
+.done b { color: var(--dim) }
+
+.choices { display: flex; gap: 6px }
+.choices button { display: grid; flex: 1; gap: 0; height: auto; padding: 5px 8px; line-height: 1.25; white-space: normal }
+.choices span { font-size: 0.84rem; font-weight: 400 }

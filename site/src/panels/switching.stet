@@ -1,0 +1,113 @@
+// The sequences that the console proposes, and the orders that are under way.
+import icons { Icon }
+import ../desk
+import ../rules/network { Step }
+import ../rules/order { Order, Purpose }
+import ../rules/proposals { Proposal }
+import ../words
+
+pub view Switching() {
+  live purposes = Set.of(desk.offers.map(offer => offer.purpose)).keys()
+
+  <section class="panel" aria-label="Switching" tabindex="-1">
+    <h2>"Switching"</h2>
+    for purpose in @purposes key words.purpose(purpose) { <ProposalCard purpose={purpose}/> }
+    for order in desk.shift.orders { <OrderCard order={order}/> }
+    if @purposes.is_empty() and desk.shift.orders.is_empty() {
+      <p>
+        if desk.shift.network.customers_out() == 0 {
+          "Everyone has power."
+        } else {
+          "No safe switching would bring anyone back yet."
+        }
+      </p>
+    }
+  </section>
+}
+
+view ProposalCard(purpose: Purpose) {
+  live offers = desk.offers.filter(offer => offer.purpose == purpose)
+
+  plan = @offers.last()?.plan else return
+
+  <article
+    class="slip proposal"
+    class.previewed={desk.previewed?.purpose == purpose}
+    on.pointerenter={desk.point_at(purpose)}
+    on.focusin={desk.point_at(purpose)}
+  >
+    <header><h3>{words.purpose(purpose)}</h3><small>"Proposed"</small></header>
+    <ol>
+      for i, stage in plan.stages key i {
+        <li><StepLine step={stage.step} note={words.effect(plan, i)}/></li>
+      }
+    </ol>
+    <div class="choices">
+      for offer in @offers key offer.reach { <RunButton offer={offer}/> }
+    </div>
+  </article>
+}
+
+view RunButton(offer: Proposal) {
+  live steps = offer.plan.stages.size
+  live how = if offer.reach == :remote_only { "remotely" } else { "with a crew" }
+
+  <button aria-label="{words.purpose(offer.purpose)} {@how}" on.click={desk.run(offer)}>
+    <strong>
+      if @steps == 1 { "Run step 1" } else { "Run steps 1–{@steps}" }
+    </strong>
+    " "
+    <span>"{offer.customers().with_commas()} back {when(offer.minutes)}"</span>
+  </button>
+}
+
+fn when(minutes: Int?) -> Text {
+  match minutes {
+    none => "once a crew is free"
+    some(0) => "at once"
+    some(count) => "in {count} min"
+  }
+}
+
+view OrderCard(order: Order) {
+  <article class="slip order">
+    <header>
+      <h3>{words.purpose(order.purpose)}</h3>
+      <button
+        class="link"
+        aria-label="Cancel: {words.purpose(order.purpose)}"
+        on.click={desk.cancel(order.id)}
+      >
+        "Cancel"
+      </button>
+    </header>
+    <ol>
+      for i, step in order.steps key i {
+        <li class.done={i < order.done} class.current={i == order.done}>
+          <StepLine step={step} note={progress(order, i)}/>
+        </li>
+      }
+    </ol>
+  </article>
+}
+
+fn progress(order: Order, index: Int) -> Text {
+  if index < order.done { return "done" }
+  if index > order.done { return "" }
+  if desk.shift.crew_for_order(order.id) is some(at) {
+    crew = desk.shift.crews[at]
+    return "{crew.name} {words.activity(desk.shift, crew)}"
+  }
+
+  is_stuck = order.steps[index].switch.needs_crew() and not desk.shift.has_free_crew()
+  if is_stuck { "waiting for a free crew" } else { "next" }
+}
+
+view StepLine(step: Step, note: Str) {
+  <b>{words.command(step)}</b>
+  " "
+  <span>{note}</span>
+  if step.switch.needs_crew() {
+    <Icon name={icons.truck} role="img" aria-label="Needs a crew"/>
+  }
+}
