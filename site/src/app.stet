@@ -5,6 +5,7 @@ import ./map/map { TownMap }
 import ./panels/briefing { Briefing }
 import ./panels/crews { Crews }
 import ./panels/faults { Faults }
+import ./panels/inspector { Inspector }
 import ./panels/log { EventLog }
 import ./panels/switching { Switching }
 import ./panels/top_bar { TopBar }
@@ -15,6 +16,7 @@ view Page() {
     <main>
       <TownMap/>
       <div class="under-map">
+        <Inspector/>
         if desk.phase != :briefing { <Crews/> }
       </div>
     </main>

@@ -1,6 +1,7 @@
 // The state of the console, and everything that the trainee can do to it.
 import tab
 import widgets/toasts
+import ./rules/network { Step }
 import ./rules/order { Purpose }
 import ./rules/proposals { Proposal }
 import ./rules/shift { Shift }
@@ -67,12 +68,16 @@ pub fn set_pace(chosen: Pace) {
 
 pub fn select(target: Selection) { @selection = target }
 
+pub fn deselect() { @selection = none }
+
 // The buttons that call this are disabled whenever no crew could go.
 pub fn send_crew(section: Section) {
   @shift.send_crew(section) catch _ { toasts.show("No crew can go there now.", kind: :warning) }
 }
 
 pub fn run(offer: Proposal) { @shift.give_order(offer.purpose, offer.plan.steps()) }
+
+pub fn operate(step: Step) { @shift.give_order(:by_hand, [step]) }
 
 pub fn cancel(order_id: Int) { @shift.cancel(order_id) }
 

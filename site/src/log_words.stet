@@ -29,6 +29,7 @@ pub table tone(event: Event) -> Tone {
 
 pub fn sentence(shift: Shift, event: Event) -> Text {
   match event {
+    :tripped(fault, circuit, 0) => "{circuit.label} breaker tripped on {fault_name(fault)}."
     :tripped(fault, circuit, lost) =>
       "{circuit.label} breaker tripped on {fault_name(fault)}. {customers(lost)} are off."
     :indicated(_, pole, true) => "Indicator at {pole.label()} is flashing: the fault is beyond it."

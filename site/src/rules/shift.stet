@@ -63,7 +63,7 @@ pub fn Shift.advance(edit self) {
   claim @outages.sum() == old @outages.sum() + without_power(old @network.closed)
 
   @outages.push(@network.customers_out())
-  @trip_breakers(Section.all)
+  @trip_breakers()
   @take_reports()
   @work_crews()
   @work_orders()

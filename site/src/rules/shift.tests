@@ -136,6 +136,7 @@ test "closing onto a fault trips the lender too" {
   shift.give_order(:by_hand, [open(:q4)])
   shift.give_order(:by_hand, [close(:t4)])
   expect shift.has_logged(:closed_onto_fault(:t4)) and shift.network.position(:mb) == :open
+  expect shift.has_logged(:tripped(0, :mill, 1540))
   expect shift.network.customers_out() == 1590 + 1540 and shift.faults.size == 1
 }
 

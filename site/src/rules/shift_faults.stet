@@ -14,9 +14,10 @@ pub fn Shift.suspects(self) -> List<Section> {
 // Whether readings may still come by radio.
 pub fn Shift.is_polling(self) -> Bool { not @polls.is_empty() }
 
-// Opens the breaker of each circuit that's feeding a fault, which has to be among the `candidates`.
-fn Shift.trip_breakers(edit self, candidates: [Section]) {
-  while @live_fault() is some(index) { @trip(index, candidates) }
+// Opens the breaker of each circuit that's feeding a fault. `was_dark` is given if a switch has
+// just been worked, and has the sections that had no power before that.
+fn Shift.trip_breakers(edit self, was_dark: [Section] = []) {
+  while @live_fault() is some(index) { @trip(index, was_dark) }
 
   (minute, live) = (@minute(), @network.live_sections())
   for edit fault in @faults {
@@ -40,21 +41,20 @@ fn Shift.discover(edit self, sections: [Section]) -> Int? {
   @faults.size - 1
 }
 
-fn Shift.trip(edit self, index: Int, candidates: [Section]) {
+fn Shift.trip(edit self, index: Int, was_dark: [Section]) {
   site = @faults[index].site
   circuit = @network.feeder(site) else panic("only a live fault trips a breaker")
-  lost = @network.beyond(circuit.breaker)
+  fed = @network.beyond(circuit.breaker)
   @send_reports(index, circuit.breaker)
   @network = @network.after(open(circuit.breaker)) catch _ {
     panic("opening a switch is always safe")
   }
 
-  @faults[index].observe(
-    @minute(),
-    :breaker(circuit),
-    lost.filter(section => candidates.has(section)),
-  )
-  @record(:tripped(index, circuit, customers_in(lost)))
+  // If closing a switch set it off, the fault is in what that energized, and nobody there lost
+  // power.
+  tried = fed.filter(section => was_dark.has(section))
+  @faults[index].observe(@minute(), :breaker(circuit), if tried.is_empty() { fed } else { tried })
+  @record(:tripped(index, circuit, customers_in(fed) - customers_in(tried)))
 }
 
 // Each site has its own random numbers, so what's reported doesn't depend on what came before.

@@ -80,5 +80,5 @@ fn Shift.operate(edit self, step: Step, purpose: Purpose) {
     @record(:closed_onto_fault(step.switch))
   }
 
-  @trip_breakers(was_dark)
+  @trip_breakers(was_dark: was_dark)
 }

@@ -1,0 +1,8 @@
+.inspector { display: flex; flex: 1; align-items: center; gap: 8px; min-width: 0 }
+.details { flex: 1; min-width: 0 }
+h2 { display: inline; margin: 0 10px 0 0; font-size: 1.1rem }
+p { margin: 0 }
+.facts { display: inline-block; color: var(--dim); font-size: 0.9rem }
+.outlook { font-size: 0.95rem; line-height: 1.3 }
+.risky { color: #ffb0a4 }
+.inspector > :global(button) { flex: none }

@@ -1,0 +1,16 @@
+// The key to the map.
+pub view Legend() {
+  <div class="legend">
+    <ul aria-label="Key">
+      <li><i class="box"></i>"Remote switch"</li>
+      <li><i class="box round"></i>"Needs a crew"</li>
+      <li><i class="box hollow"></i>"Open"</li>
+      <li><i class="diamond"></i>"Fault indicator"</li>
+      <li><i class="dashes red"></i>"May be faulted"</li>
+      <li><i class="dashes yellow"></i>"Crew at work"</li>
+    </ul>
+    <p>
+      "A line has the color of the substation that feeds it. Click any switch or street for more."
+    </p>
+  </div>
+}
