@@ -3,6 +3,7 @@ import widgets/toasts
 import ./desk
 import ./map/map { TownMap }
 import ./panels/briefing { Briefing }
+import ./panels/coach { Coach }
 import ./panels/crews { Crews }
 import ./panels/faults { Faults }
 import ./panels/inspector { Inspector }
@@ -24,6 +25,7 @@ view Page() {
       if desk.phase == :briefing {
         <Briefing/>
       } else {
+        <Coach/>
         <div class="work"><Faults/><Switching/></div>
         <EventLog/>
       }

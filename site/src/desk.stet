@@ -1,6 +1,8 @@
 // The state of the console, and everything that the trainee can do to it.
 import tab
 import widgets/toasts
+import ./log_words
+import ./rules/advice { Advice, advise }
 import ./rules/network { Step }
 import ./rules/order { Purpose }
 import ./rules/proposals { Proposal }
@@ -18,20 +20,29 @@ pub table Pace | label: Str | minute: Duration {
   racing       | "16×"      | 50ms
 }
 
+pub data Options { coaches: Bool = true, waits: Bool = true }
+
 pub var phase = Phase.briefing
 pub var scenario = Scenario.squall
 pub var shift = Shift(Scenario.squall.storm(0))
 pub var selection: Selection? = none
 pub var pace = Pace.steady
 pub var is_paused = false
+pub var options = Options {}
+
+// Whether the clock has stopped for a decision that the trainee hasn't yet made or passed over.
+pub var is_waiting = false
 
 // The proposal that the pointer or the focus was last on.
 var pointed_at: Purpose? = none
 
 pub live suspects = @shift.suspects()
 pub live offers = if @phase == :on_duty { proposals.proposals(@shift) } else { [] }
+pub live next_move = advise(@shift, @offers)
+pub live hint: Advice? = if @options.coaches and @phase == :on_duty { @next_move } else { none }
 pub live previewed = longest_offer(@pointed_at) else longest_offer(@offers.first()?.purpose)
-pub live is_running = @phase == :on_duty and not @is_paused and tab.visible
+pub live is_stopped = @is_paused or @is_waiting
+pub live is_running = @phase == :on_duty and not @is_stopped and tab.visible
 
 task run_clock {
   run while @is_running
@@ -44,26 +55,51 @@ task run_clock {
 }
 
 fn pass_minute() {
-  faults_before = @shift.faults.size
+  (earlier, logged) = (copy @next_move, @shift.log.size)
   @shift.advance()
-  if @shift.faults.size > faults_before { @pace = :steady }
+  announce(logged)
+  if @options.waits and @next_move.is_new_action(earlier) { @is_waiting = true }
+}
+
+// Acts on whatever has been logged since the log had this many entries.
+fn announce(logged: Int) {
+  for entry in @shift.log[logged..] {
+    if entry.event is :tripped(_, _, _) { @pace = :steady }
+    if entry.event is :halted(_, _) {
+      toasts.show(log_words.sentence(@shift, entry.event), kind: :warning, duration: 8s)
+    }
+  }
+
   if @shift.is_over() { @phase = :finished }
 }
 
-pub fn start(chosen: Scenario) {
+// Everything that the trainee does to the shift goes through here. Once there's nothing more to
+// decide, a clock that was waiting goes on.
+fn command(change: fn(edit Shift)) {
+  logged = @shift.log.size
+  change(edit @shift)
+  announce(logged)
+  if not @next_move.is_action() { @is_waiting = false }
+}
+
+pub fn start(chosen: Scenario, chosen_options: Options) {
   @scenario = chosen
+  @options = chosen_options
   @shift = Shift(chosen.storm(Random.below(1_000_000)))
   @phase = :on_duty
   @selection = none
-  @pace = :steady
-  @is_paused = false
+  set_pace(:steady)
 }
 
-pub fn toggle_pause() { @is_paused = not @is_paused }
+pub fn toggle_pause() {
+  @is_paused = not @is_stopped
+  @is_waiting = false
+}
 
 pub fn set_pace(chosen: Pace) {
   @pace = chosen
   @is_paused = false
+  @is_waiting = false
 }
 
 pub fn select(target: Selection) { @selection = target }
@@ -72,14 +108,16 @@ pub fn deselect() { @selection = none }
 
 // The buttons that call this are disabled whenever no crew could go.
 pub fn send_crew(section: Section) {
-  @shift.send_crew(section) catch _ { toasts.show("No crew can go there now.", kind: :warning) }
+  command(it => it.send_crew(section) catch _ { panic("no crew can go to {section.label}") })
 }
 
-pub fn run(offer: Proposal) { @shift.give_order(offer.purpose, offer.plan.steps()) }
+pub fn run(offer: Proposal) {
+  command(it => it.give_order(offer.purpose, offer.plan.steps()))
+}
 
-pub fn operate(step: Step) { @shift.give_order(:by_hand, [step]) }
+pub fn operate(step: Step) { command(it => it.give_order(:by_hand, [step])) }
 
-pub fn cancel(order_id: Int) { @shift.cancel(order_id) }
+pub fn cancel(order_id: Int) { command(it => it.cancel(order_id)) }
 
 pub fn point_at(purpose: Purpose) { @pointed_at = purpose }
 
@@ -88,10 +126,4 @@ pub fn longest_offer(purpose: Purpose?) -> Proposal? {
   @offers.last_where(offer => offer.purpose == purpose)
 }
 
-pub fn call_off(crew_index: Int) {
-  if @shift.crews[crew_index].job is some(:switching(order_id, _)) {
-    @shift.cancel(order_id)
-  } else {
-    @shift.call_off(crew_index)
-  }
-}
+pub fn call_off(crew_index: Int) { command(it => it.call_off(crew_index)) }

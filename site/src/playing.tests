@@ -1,9 +1,11 @@
 // Steps and questions that the page tests share.
 import test_tabs { BrowserTab, css, open_tab, wait }
 
-pub fn begin(scenario: Str) -> BrowserTab {
+// Starts a shift. Unless it `waits`, its clock doesn't stop for decisions.
+pub fn begin(scenario: Str, waits: Bool = false) -> BrowserTab {
   tab = open_tab("/")
   tab.click(scenario)
+  if not waits { tab.click("Stop the clock for each decision") }
   tab.click("Start the shift")
   tab
 }

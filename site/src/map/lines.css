@@ -13,9 +13,11 @@ text { text-anchor: middle; user-select: none }
 .wire { fill: none; stroke: var(--feed); stroke-width: 4; transition: stroke 0.4s }
 .flow { fill: none; stroke: white; stroke-width: 2; stroke-dasharray: 0.1 19.9; opacity: 0.85 }
 .halo { fill: none; stroke: transparent; stroke-width: 26; transition: stroke 0.3s }
+[data-promised="quarry"] .halo { stroke: #55c8f530 }
+[data-promised="abbey"] .halo { stroke: #b39dff38 }
+[data-promised="mill"] .halo { stroke: #58dba430 }
+[data-promised="harbor"] .halo { stroke: #f59bd530 }
 .section:is(:hover, :focus-visible, .selected) .halo { stroke: #ffffff26 }
-.section.promised .halo { stroke: #ffffff1c }
-.section.promised .wire { stroke: #c5cfe6 }
 .section.suspect .halo { stroke: #ff5d4748 }
 .section.suspect:is(:hover, :focus-visible, .selected) .halo { stroke: #ff5d4788 }
 .section.suspect .wire { stroke: var(--alarm); stroke-dasharray: 7 8 }

@@ -21,16 +21,18 @@ pub view Houses(section: Section) {
   </g>
 }
 
-// A section's wires, in the color of the circuit that feeds it now.
+// A section's wires, in the color of the circuit that feeds it now. If it's dark, it has a halo in
+// the color of the one that's proposed.
 pub view Wires(section: Section) {
   live feeder = desk.shift.network.feeder(section)
+  live promised = if @feeder is none { desk.previewed?.plan.end().feeder(section) } else { none }
   live inlet = desk.shift.network.inlet(section)
 
   <g
     class="section fed-by-{@feeder?.name else "none"}"
     class.suspect={desk.suspects.has(section)}
     class.tagged={desk.shift.network.tagged.has(section)}
-    class.promised={desk.previewed?.plan.restored().has(section) == true}
+    data-promised={@promised?.name}
     class.selected={desk.selection == :section(section)}
     data-name={section.name}
     role="button"

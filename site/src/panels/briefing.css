@@ -19,4 +19,5 @@ legend { margin-bottom: 6px; color: var(--dim) }
 .scenario:has(:checked) { border-color: var(--lamp) }
 .scenario span { display: grid; flex: 1 }
 small { color: var(--dim) }
-button { flex: none; min-height: 44px; font-size: 1.1rem }
+button { flex: none; width: 100%; min-height: 44px; font-size: 1.1rem }
+.options { display: grid; gap: 8px }

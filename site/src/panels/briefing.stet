@@ -6,8 +6,9 @@ import ../words
 
 pub view Briefing() {
   var chosen = desk.scenario
+  var options = desk.options
 
-  <form class="briefing" on.submit={desk.start(@chosen)}>
+  <form class="briefing" on.submit={desk.start(@chosen, @options)}>
     <hgroup>
       <h2>"A storm is coming in."</h2>
       <p>
@@ -31,6 +32,16 @@ pub view Briefing() {
         </label>
       }
     </fieldset>
+    <div class="options">
+      <label>
+        <input type="checkbox" role="switch" checked={edit @options.coaches}/>
+        "Tell me what to do next"
+      </label>
+      <label>
+        <input type="checkbox" role="switch" checked={edit @options.waits}/>
+        "Stop the clock for each decision"
+      </label>
+    </div>
     <button class="primary">"Start the shift"</button>
   </form>
 }

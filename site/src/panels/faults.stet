@@ -84,9 +84,10 @@ pub view SendButton(section: Section) {
 
   <button
     class="small"
+    class.primary={desk.hint is some(:send_crew(_, advised)) and advised == section}
     aria-label="Send a crew to {section.label}"
     disabled={@drive is none or desk.phase != :on_duty}
-    on.click={desk.send_crew(section)}
+    on.click={if event.click_count < 2 { desk.send_crew(section) }}
   >
     <Icon name={icons.truck}/>
     "Send a crew to {section.label}"

@@ -50,9 +50,15 @@ view ProposalCard(purpose: Purpose) {
 
 view RunButton(offer: Proposal) {
   live steps = offer.plan.stages.size
+  live is_advised = desk.hint is some(:run(advised))
+    and (advised.purpose, advised.reach) == (offer.purpose, offer.reach)
   live how = if offer.reach == :remote_only { "remotely" } else { "with a crew" }
 
-  <button aria-label="{words.purpose(offer.purpose)} {@how}" on.click={desk.run(offer)}>
+  <button
+    aria-label="{words.purpose(offer.purpose)} {@how}"
+    class.primary={@is_advised}
+    on.click={if event.click_count < 2 { desk.run(offer) }}
+  >
     <strong>
       if @steps == 1 { "Run step 1" } else { "Run steps 1–{@steps}" }
     </strong>

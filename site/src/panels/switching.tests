@@ -20,8 +20,9 @@ test "a proposal says what each step is for, and the map numbers its switches" {
   expect tab.texts(css(".choices button"))
     == ["Run steps 1–4 1,070 back in 3 min", "Run steps 1–6 1,250 back in 13 min"]
   expect tab.texts(css(".step-number[data-name=t4]")) == ["4"]
-  expect tab.texts(css(".promised .name"))
-    == ["Quarry Road", "Slate Hill", "North Gate", "School Lane", "Market Square"]
+  expect tab.texts(css("[data-promised=quarry]")) == ["Quarry Road", "Slate Hill"]
+  expect tab.texts(css("[data-promised=mill]")) == ["School Lane", "Market Square"]
+  expect tab.texts(css("[data-promised=abbey]")) == ["North Gate"]
 }
 
 test "running a proposal lights what it promised, in the lender's color" {

@@ -28,10 +28,10 @@ view ClockControls() {
     if desk.phase == :on_duty {
       <button
         class="icon"
-        aria-label={if desk.is_paused { "Resume" } else { "Pause" }}
+        aria-label={if desk.is_stopped { "Resume" } else { "Pause" }}
         on.click={desk.toggle_pause()}
       >
-        <Icon name={if desk.is_paused { icons.play } else { icons.pause }}/>
+        <Icon name={if desk.is_stopped { icons.play } else { icons.pause }}/>
       </button>
       <div class="segmented" role="group" aria-label="Speed">
         for pace in Pace.all {

@@ -59,6 +59,15 @@ fn beats_the_repair(shift: Shift, proposal: Proposal) -> Bool {
 
 pub fn Advice.is_action(self) -> Bool { self is :run(_) | :send_crew(_, _) }
 
+// Whether this calls for something that the earlier advice didn't.
+pub fn Advice.is_new_action(self, earlier: Advice) -> Bool {
+  if self is :run(now) and earlier is :run(before) {
+    return now.plan.steps() != before.plan.steps()
+  }
+
+  @is_action() and self != earlier
+}
+
 pub fn follow(edit shift: Shift, advice: Advice) {
   match advice {
     :run(proposal) => shift.give_order(proposal.purpose, proposal.plan.steps())

@@ -31,8 +31,9 @@ pub fn Shift.send_crew(edit self, section: Section) {
   if @crews[index].minutes_away() == 0 { @arrive(index, section) }
 }
 
-// Takes a crew off a section. A repair keeps the work that has been done on it.
+// Takes a crew off its job. That cancels its order, but a repair keeps the work that has been done.
 pub fn Shift.call_off(edit self, index: Int) {
+  if @crews[index].job is some(:switching(order_id, _)) { return @cancel(order_id) }
   section = @crews[index].section() else return
   @release(index)
   @record(:called_off(index, section))

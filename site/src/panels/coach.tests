@@ -1,0 +1,61 @@
+import test_tabs { css, open_tab, role, wait }
+import ../playing { begin, figure, wait_minutes }
+
+with test_tabs
+
+test "the clock waits for each decision, and goes on when the last is made" {
+  tab = begin("First squall", waits: true)
+  wait(1m)
+  expect tab.texts(role(:timer)) == ["18:06"] and tab.is_visible("Your move. The clock is waiting.")
+  expect tab.texts(css(".coach p"))
+    == ["Run “Restore Quarry”. Remote switches alone can bring back 1,070 customers."]
+  expect tab.name_of(css(".work .primary")) == "Restore Quarry remotely"
+  tab.click("Restore Quarry remotely")
+  wait(1m)
+  expect tab.texts(role(:timer)) == ["18:06"]
+  expect tab.texts(css(".coach p")) == ["Fault 1 is in Chapel Street. Send a crew to repair it."]
+  tab.click(css(".work .primary"))
+  wait(1m)
+  expect tab.texts(role(:timer)) == ["18:09"]
+  expect tab.name_of(css(".work .primary")) == "Restore Quarry with a crew"
+}
+
+test "advice that's passed over doesn't stop the clock again" {
+  tab = begin("First squall", waits: true)
+  wait_minutes(6)
+  tab.click("Carry on")
+  wait_minutes(30)
+  expect tab.texts(role(:timer)) == ["18:36"] and tab.is_visible("Your move. The clock is running.")
+}
+
+test "a pause outlasts the decisions that are made during it" {
+  tab = begin("First squall")
+  wait_minutes(6)
+  tab.click("Pause")
+  tab.click("Restore Quarry with a crew")
+  tab.click("Send a crew to Chapel Street")
+  wait(1m)
+  expect tab.texts(role(:timer)) == ["18:06"] and tab.is_visible("Paused")
+}
+
+test "with the coach off, nothing is recommended" {
+  tab = open_tab("/")
+  tab.click("Tell me what to do next")
+  tab.click("Start the shift")
+  wait_minutes(6)
+  expect tab.count(css(".proposal")) == 1 and tab.count(css(".coach p, .work .primary")) == 0
+}
+
+test "an order that has become unsafe stops, and says why" {
+  tab = begin("First squall")
+  wait_minutes(6)
+  tab.click("Restore Quarry with a crew")
+  tab.press_in("North Gate", "enter")
+  tab.click("Send a crew to North Gate")
+  wait_minutes(7)
+  expect tab.has_text(
+    css(".toast"),
+    "Order stopped. “Close T2” would energize North Gate, where a crew is working.",
+  )
+  expect tab.count(css(".order")) == 0 and figure(tab, "customers-out") == "520"
+}
