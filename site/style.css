@@ -61,3 +61,5 @@ body { background: var(--land) }
 .signal-flashing { --signal: var(--alarm) }
 .signal-clear { --signal: var(--good) }
 .signal-silent { --signal: var(--dim) }
+
+dialog.wide-dialog { width: min(50rem, 100vw - 2rem); max-width: none }

@@ -5,6 +5,7 @@ import ./map/map { TownMap }
 import ./panels/briefing { Briefing }
 import ./panels/coach { Coach }
 import ./panels/crews { Crews }
+import ./panels/debrief { Debrief }
 import ./panels/faults { Faults }
 import ./panels/inspector { Inspector }
 import ./panels/log { EventLog }
@@ -22,13 +23,15 @@ view Page() {
       </div>
     </main>
     <aside aria-label="Desk">
-      if desk.phase == :briefing {
-        <Briefing/>
-      } else {
-        <Coach/>
-        <div class="work"><Faults/><Switching/></div>
-        <EventLog/>
+      match desk.phase {
+        :briefing => <Briefing/>
+        :on_duty => {
+          <Coach/>
+          <div class="work"><Faults/><Switching/></div>
+        }
+        :finished(review) => <Debrief review={review}/>
       }
+      if desk.phase != :briefing { <EventLog/> }
     </aside>
     <toasts.ToastList/>
   </div>

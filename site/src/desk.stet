@@ -2,15 +2,20 @@
 import tab
 import widgets/toasts
 import ./log_words
+import ./records { Best }
 import ./rules/advice { Advice, advise }
+import ./rules/benchmark
 import ./rules/network { Step }
 import ./rules/order { Purpose }
 import ./rules/proposals { Proposal }
 import ./rules/shift { Shift }
-import ./rules/storm { Scenario }
+import ./rules/storm { Scenario, Storm }
 import ./rules/town { Section, Switch }
 
-pub type Phase = briefing | on_duty | finished
+// The other operators' outages in the same storm, a minute at a time, and the trainee's rating.
+pub data Review { veteran: List<Int>, repairs_only: List<Int>, stars: Int }
+
+pub type Phase = briefing | on_duty | finished(Review)
 pub type Selection = section(Section) | switch(Switch)
 
 // `minute` is how long one of the storm's minutes really takes.
@@ -70,7 +75,15 @@ fn announce(logged: Int) {
     }
   }
 
-  if @shift.is_over() { @phase = :finished }
+  if @shift.is_over() { finish() }
+}
+
+fn finish() {
+  veteran = benchmark.play(@shift.storm, :veteran)
+  repairs_only = benchmark.play(@shift.storm, :repairs_only)
+  stars = benchmark.stars(@shift, veteran.customer_minutes())
+  @phase = :finished(Review { veteran: veteran.outages, repairs_only: repairs_only.outages, stars })
+  records.submit(@scenario, Best { tally: @shift.customer_minutes(), stars })
 }
 
 // Everything that the trainee does to the shift goes through here. Once there's nothing more to
@@ -85,10 +98,23 @@ fn command(change: fn(edit Shift)) {
 pub fn start(chosen: Scenario, chosen_options: Options) {
   @scenario = chosen
   @options = chosen_options
-  @shift = Shift(chosen.storm(Random.below(1_000_000)))
+  face(chosen.storm(Random.below(1_000_000)))
+}
+
+pub fn replay() { face(copy @shift.storm) }
+
+fn face(storm: Storm) {
+  @shift = Shift(storm)
   @phase = :on_duty
   @selection = none
   set_pace(:steady)
+}
+
+// Goes back to the briefing, and to a town that's at peace.
+pub fn leave() {
+  @shift = Shift(@scenario.storm(0))
+  @phase = :briefing
+  @selection = none
 }
 
 pub fn toggle_pause() {

@@ -17,7 +17,8 @@ legend { margin-bottom: 6px; color: var(--dim) }
 }
 
 .scenario:has(:checked) { border-color: var(--lamp) }
-.scenario span { display: grid; flex: 1 }
+.scenario > span { display: grid; flex: 1 }
+.scenario > .best { flex: none; justify-items: end }
 small { color: var(--dim) }
 button { flex: none; width: 100%; min-height: 44px; font-size: 1.1rem }
 .options { display: grid; gap: 8px }

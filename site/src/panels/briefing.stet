@@ -1,8 +1,10 @@
 // What the trainee sees before a storm.
 import ../desk
+import ../records
 import ../rules/storm { Scenario }
 import ../rules/town { customers_in, districts }
 import ../words
+import ./stars { Stars }
 
 pub view Briefing() {
   var chosen = desk.scenario
@@ -29,6 +31,11 @@ pub view Briefing() {
             on.change={@chosen = scenario}
           />
           <span><strong>{scenario.label}</strong><small>{scenario.summary}</small></span>
+          if records.best(scenario) is some(best) {
+            <span class="best">
+              <Stars count={best.stars}/><small>"Best {best.tally.with_commas()}"</small>
+            </span>
+          }
         </label>
       }
     </fieldset>

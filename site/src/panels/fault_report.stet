@@ -1,0 +1,60 @@
+// Where each of the night's faults turned out to be, and how long it took.
+import fields
+import extra/data_table
+import widgets/dialog
+import ../desk
+import ../rules/fault { Fault }
+import ../words
+
+// The times are minutes into the shift, so that they sort properly past midnight.
+pub data Row {
+  number: Int,
+  section: Text,
+  damage: Text,
+  noticed: Int?,
+  found: Int?,
+  repaired: Int?,
+}
+
+pub Row is fields.Fields
+
+pub view FaultReport(on.close) {
+  live rows = List.filled_by(desk.shift.faults.size, index => row(index, desk.shift.faults[index]))
+  live columns = [
+    data_table.column("number", "Fault"),
+    data_table.column("section", "Section"),
+    data_table.column("damage", "Damage"),
+    data_table.column("noticed", "Noticed"),
+    data_table.column("found", "Found"),
+    data_table.column("repaired", "Repaired"),
+  ]
+  live table = data_table.table(@rows, it => "{it.number}", @columns)
+
+  <dialog.Dialog class="wide-dialog" aria-label="Fault report" on.close={on.close()}>
+    <h2>"Fault report"</h2>
+    <data_table.Table table={@table} label="Faults">
+      view cell(record, field) {
+        match field {
+          "noticed" => "{time(record.noticed)}"
+          "found" => "{time(record.found)}"
+          "repaired" => "{time(record.repaired)}"
+          else => "{@table.cell_text(record, field)}"
+        }
+      }
+    </data_table.Table>
+    <footer><button on.click={on.close()}>"Close"</button></footer>
+  </dialog.Dialog>
+}
+
+fn row(index: Int, fault: Fault) -> Row {
+  Row {
+    number: index + 1,
+    section: fault.site.label,
+    damage: fault.cause.label,
+    noticed: fault.known_since(),
+    found: fault.found_at(),
+    repaired: fault.repaired_at,
+  }
+}
+
+fn time(minute: Int?) -> Text { words.clock(minute else return "Never") }
