@@ -1,19 +1,30 @@
 // A storm console, on which a trainee operator switches a town's lights back on.
+import widgets/dialog
+import widgets/shortcuts
 import widgets/toasts
+import widgets/tooltips
 import ./desk
+import ./keys
 import ./map/map { TownMap }
 import ./panels/briefing { Briefing }
 import ./panels/coach { Coach }
 import ./panels/crews { Crews }
 import ./panels/debrief { Debrief }
 import ./panels/faults { Faults }
+import ./panels/help { Help }
 import ./panels/inspector { Inspector }
 import ./panels/log { EventLog }
 import ./panels/switching { Switching }
 import ./panels/top_bar { TopBar }
 
 view Page() {
-  <div class="console dark" class.is-running={desk.is_running}>
+  var listener = shortcuts.Listener()
+
+  <div
+    class="console dark"
+    class.is-running={desk.is_running}
+    on.keydown={if @listener.press(event, keys.commands) is some(shortcut) { keys.run(shortcut) }}
+  >
     <TopBar/>
     <main>
       <TownMap/>
@@ -33,6 +44,9 @@ view Page() {
       }
       if desk.phase != :briefing { <EventLog/> }
     </aside>
+    if desk.shows_help { <Help/> }
+    <dialog.ConfirmDialog/>
     <toasts.ToastList/>
+    <tooltips.Tooltips/>
   </div>
 }

@@ -47,3 +47,48 @@ test "a new fault slows a racing clock" {
   wait(500ms)
   expect tab.texts(role(:timer)) == ["18:03"] and tab.attribute("1×", "aria-pressed") == "true"
 }
+
+test "the keys pause the clock and change its pace" {
+  tab = begin("First squall")
+  tab.press("p")
+  wait(1m)
+  tab.press("2")
+  wait(400ms)
+  expect tab.texts(role(:timer)) == ["18:02"]
+}
+
+test "the clock stops while the help is open" {
+  tab = begin("First squall")
+  tab.press("?")
+  wait(1m)
+  expect tab.is_visible("Run at 16×")
+  tab.press("escape")
+  wait_minutes(1)
+  expect tab.texts(role(:timer)) == ["18:01"] and tab.count(role(:dialog)) == 0
+}
+
+test "leaving a shift asks first, and the next one starts afresh" {
+  tab = begin("First squall", waits: true)
+  wait_minutes(4)
+  tab.click("Leave this shift")
+  wait(1m)
+  tab.click("Stay")
+  expect tab.texts(role(:timer)) == ["18:04"]
+  wait_minutes(2)
+  tab.click("Send a crew to Chapel Street")
+  tab.click("Leave this shift")
+  tab.click("Leave")
+  expect tab.count(css(".houses.lit")) == 24 and tab.count(css(".step-number")) == 0
+  tab.click("The great storm")
+  tab.click("Start the shift")
+  wait_minutes(1)
+  expect tab.texts(role(:timer)) == ["18:01"] and figure(tab, "tally") == "0"
+  expect tab.texts(css(".crews span")) == ["Crew 1 is free", "Crew 2 is free", "Crew 3 is free"]
+}
+
+test "clicking about at random breaks nothing" {
+  set_time_limit(2m)
+  tab = begin("The great storm")
+  wait_minutes(20)
+  tab.run_random_steps(150)
+}

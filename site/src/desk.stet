@@ -1,5 +1,6 @@
 // The state of the console, and everything that the trainee can do to it.
 import tab
+import widgets/dialog
 import widgets/toasts
 import ./log_words
 import ./records { Best }
@@ -34,6 +35,7 @@ pub var selection: Selection? = none
 pub var pace = Pace.steady
 pub var is_paused = false
 pub var options = Options {}
+pub var shows_help = false
 
 // Whether the clock has stopped for a decision that the trainee hasn't yet made or passed over.
 pub var is_waiting = false
@@ -47,7 +49,8 @@ pub live next_move = advise(@shift, @offers)
 pub live hint: Advice? = if @options.coaches and @phase == :on_duty { @next_move } else { none }
 pub live previewed = longest_offer(@pointed_at) else longest_offer(@offers.first()?.purpose)
 pub live is_stopped = @is_paused or @is_waiting
-pub live is_running = @phase == :on_duty and not @is_stopped and tab.visible
+live is_distracted = @shows_help or abandon.running or not tab.visible
+pub live is_running = @phase == :on_duty and not @is_stopped and not @is_distracted
 
 task run_clock {
   run while @is_running
@@ -116,6 +119,17 @@ pub fn leave() {
   @phase = :briefing
   @selection = none
 }
+
+pub action abandon() {
+  skip if running
+
+  detail = "Its tally won't be kept."
+  if await dialog.confirm("Leave this shift?", detail: detail, accept: "Leave", decline: "Stay") {
+    leave()
+  }
+}
+
+pub fn show_help(is_shown: Bool) { @shows_help = is_shown }
 
 pub fn toggle_pause() {
   @is_paused = not @is_stopped

@@ -21,3 +21,5 @@ dl div { display: grid; min-width: 7.5em; text-align: end }
 dt { color: var(--dim); font-size: 0.8rem }
 dd { margin: 0; font: 600 1.35rem/1.15 var(--digits) }
 .alarm dd { color: var(--alarm) }
+
+nav { display: flex; gap: 2px }

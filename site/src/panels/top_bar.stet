@@ -19,6 +19,27 @@ pub view TopBar() {
         </div>
       </dl>
     }
+    <nav aria-label="Shift">
+      if desk.phase == :on_duty {
+        <button
+          class="icon ghost"
+          aria-label="Leave this shift"
+          data-tip="Leave this shift"
+          on.click={desk.abandon()}
+        >
+          <Icon name={icons.log_out}/>
+        </button>
+      }
+      <button
+        class="icon ghost"
+        aria-label="How it works"
+        data-tip="How it works"
+        data-tip-keys="?"
+        on.click={desk.show_help(true)}
+      >
+        <Icon name={icons.circle_question_mark}/>
+      </button>
+    </nav>
   </header>
 }
 
@@ -29,6 +50,8 @@ view ClockControls() {
       <button
         class="icon"
         aria-label={if desk.is_stopped { "Resume" } else { "Pause" }}
+        data-tip="Pause or carry on"
+        data-tip-keys="P"
         on.click={desk.toggle_pause()}
       >
         <Icon name={if desk.is_stopped { icons.play } else { icons.pause }}/>

@@ -1,0 +1,23 @@
+// The keyboard's shortcuts.
+import widgets/shortcuts { Command }
+import ./desk { Pace }
+
+pub type Shortcut = pause | set_pace(Pace) | deselect | help
+
+pub const commands: List<Command<Shortcut>> = [
+  Command { id: :pause, label: "Pause or carry on", keys: "p" },
+  Command { id: :set_pace(:steady), label: "Run at 1×", keys: "1" },
+  Command { id: :set_pace(:brisk), label: "Run at 4×", keys: "2" },
+  Command { id: :set_pace(:racing), label: "Run at 16×", keys: "3" },
+  Command { id: :deselect, label: "Deselect", keys: "escape" },
+  Command { id: :help, label: "Show this help", keys: "?" },
+]
+
+pub fn run(shortcut: Shortcut) {
+  match shortcut {
+    :pause => desk.toggle_pause()
+    :set_pace(pace) => desk.set_pace(pace)
+    :deselect => desk.deselect()
+    :help => desk.show_help(true)
+  }
+}

@@ -1,0 +1,51 @@
+// How the console works.
+import widgets/dialog
+import widgets/shortcuts
+import ../desk
+import ../keys
+import ../rules/crew { patrol_minutes, switching_minutes }
+
+pub view Help() {
+  <dialog.Dialog class="wide-dialog" aria-label="How it works" on.close={desk.show_help(false)}>
+    <h2 tabindex="-1" autofocus>"How it works"</h2>
+    <div class="topics">
+      <section>
+        <h3>"1. Narrow it down"</h3>
+        <p>
+          "A fault trips its circuit's breaker. An indicator flashes if the fault is beyond its pole, and some callers have heard or seen it. "
+          "A crew can patrol a section in {patrol_minutes} minutes. The red stretch is what the clues still allow."
+        </p>
+      </section>
+      <section>
+        <h3>"2. Cut it out, and borrow"</h3>
+        <p>
+          "Open the switches around the fault, and close a tie to feed the rest from a neighbor that has amps to spare. "
+          "Square switches work remotely. Round ones need a crew to drive there, and then {switching_minutes} minutes more."
+        </p>
+      </section>
+      <section>
+        <h3>"3. Repair it"</h3>
+        <p>
+          "A crew repairs what it finds, and then the section has to be switched back on. "
+          "A second fault can hide on a dead line, and trips whichever circuit feeds it."
+        </p>
+      </section>
+      <section>
+        <h3>"What's locked out"</h3>
+        <p>
+          "No switch will close if that would join two live sources, overload a line or energize a section where a crew is working. "
+          "You may try a suspect section by hand. If it holds it's cleared, and if not, the breaker trips."
+        </p>
+      </section>
+      <section>
+        <h3>"Stars"</h3>
+        <p>
+          "A veteran who takes all the advice faces the same storm. Come within 10% of that tally for three stars, or 50% for two. "
+          "The veteran never gambles and always waits for the readings, and so can be beaten."
+        </p>
+      </section>
+      <shortcuts.Sheet commands={keys.commands}/>
+    </div>
+    <footer><button on.click={desk.show_help(false)}>"Close"</button></footer>
+  </dialog.Dialog>
+}
