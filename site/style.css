@@ -19,7 +19,7 @@
 }
 
 /* The look's own grays, tinted to match the night. */
-:root, .dark {
+.dark {
   --background: #0b1325;
   --card: #17233f;
   --popover: #131e37;

@@ -15,7 +15,8 @@ aside {
 }
 
 .work { display: flex; flex: 1; flex-direction: column; gap: 18px; padding: 14px; overflow-y: auto }
-aside > :global(.log) { flex: 0 0 21vh }
+.work :global(button) { scroll-margin-block: 150px 24px }
+aside > :global(.log) { flex: 0 0 clamp(6rem, 40vh - 11rem, 22rem) }
 
 .under-map {
   display: flex;
@@ -26,4 +27,15 @@ aside > :global(.log) { flex: 0 0 21vh }
   padding: 0 18px;
   background: var(--panel);
   border-top: 1px solid var(--rule);
+}
+
+/* On a narrow screen the desk goes under the map, and the page scrolls. */
+@media (width < 900px) {
+  .console { display: block; height: auto }
+  .console > :global(header) { position: sticky; top: 0; z-index: 2 }
+  main { grid-template-rows: 70vw auto }
+  .under-map { flex-direction: column; align-items: stretch; gap: 8px; height: auto; padding: 10px 14px }
+  .under-map > :global(*) { flex: none }
+  aside { border: 0; border-top: 1px solid var(--rule) }
+  aside > :global(.log) { flex-basis: 16rem }
 }

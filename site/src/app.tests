@@ -92,3 +92,11 @@ test "clicking about at random breaks nothing" {
   wait_minutes(20)
   tab.run_random_steps(150)
 }
+
+test "the console fits a phone" {
+  tab = begin("First squall", waits: true)
+  tab.resize(390, 800)
+  wait_minutes(6)
+  tab.click("Tie T4, open")
+  expect not tab.overflows_horizontally(css("html"))
+}

@@ -5,6 +5,7 @@ import ./geometry
 import ./lines { Houses, SwitchMark, Wires }
 import ./markers { LowerMarkers, UpperMarkers }
 import ./scenery { Scenery }
+import ./weather { Weather }
 
 pub view TownMap() {
   <div class="map">
@@ -24,5 +25,6 @@ pub view TownMap() {
         <UpperMarkers/>
       </svg>
     </Zoomable>
+    <Weather/>
   </div>
 }

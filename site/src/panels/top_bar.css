@@ -23,3 +23,20 @@ dd { margin: 0; font: 600 1.35rem/1.15 var(--digits) }
 .alarm dd { color: var(--alarm) }
 
 nav { display: flex; gap: 2px }
+
+@media (width < 1100px) {
+  header { gap: 2px 12px }
+  dl { gap: 6px }
+}
+
+@media (width < 620px) {
+  header { padding: 4px 10px }
+  h1 { font-size: 1rem }
+  header:has(.clock) h1 { position: absolute; clip-path: inset(50%) }
+  nav { margin-left: auto }
+  .clock { gap: 6px }
+  [role="timer"] { font-size: 1.25rem }
+  dl { flex: 1 0 100%; justify-content: space-between; order: 1 }
+  dl div { display: flex; align-items: baseline; gap: 6px }
+  dd { font-size: 1rem }
+}
