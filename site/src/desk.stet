@@ -40,14 +40,14 @@ pub var shows_help = false
 // Whether the clock has stopped for a decision that the trainee hasn't yet made or passed over.
 pub var is_waiting = false
 
-// The proposal that the pointer or the focus was last on.
+// The proposal that was last advised or pointed at, which is the one that the map shows.
 var pointed_at: Purpose? = none
 
 pub live suspects = @shift.suspects()
 pub live offers = if @phase == :on_duty { proposals.proposals(@shift) } else { [] }
 pub live next_move = advise(@shift, @offers)
 pub live hint: Advice? = if @options.coaches and @phase == :on_duty { @next_move } else { none }
-pub live previewed = longest_offer(@pointed_at) else longest_offer(@offers.first()?.purpose)
+pub live previewed = longest_offer(@pointed_at) else @offers.last()
 pub live is_stopped = @is_paused or @is_waiting
 live is_distracted = @shows_help or abandon.running or not tab.visible
 pub live is_running = @phase == :on_duty and not @is_stopped and not @is_distracted
@@ -66,14 +66,16 @@ fn pass_minute() {
   (earlier, logged) = (copy @next_move, @shift.log.size)
   @shift.advance()
   announce(logged)
-  if @options.waits and @next_move.is_new_action(earlier) { @is_waiting = true }
+  if not @next_move.is_new_action(earlier) { return }
+  if @hint is some(:run(offer)) { @pointed_at = offer.purpose }
+  @is_waiting = @options.waits
 }
 
 // Acts on whatever has been logged since the log had this many entries.
 fn announce(logged: Int) {
   for entry in @shift.log[logged..] {
     if entry.event is :tripped(_, _, _) { @pace = :steady }
-    if entry.event is :halted(_, _) {
+    if entry.event is :halted(_, _) | :closed_onto_fault(_, _) {
       toasts.show(log_words.sentence(@shift, entry.event), kind: :warning, duration: 8s)
     }
   }
@@ -91,7 +93,8 @@ fn finish() {
 
 // Everything that the trainee does to the shift goes through here. Once there's nothing more to
 // decide, a clock that was waiting goes on.
-fn command(change: fn(edit Shift)) {
+fn command<E>(change: fn(edit Shift) fails E) fails E {
+  if @phase != :on_duty { return }
   logged = @shift.log.size
   change(edit @shift)
   announce(logged)
@@ -146,9 +149,11 @@ pub fn select(target: Selection) { @selection = target }
 
 pub fn deselect() { @selection = none }
 
-// The buttons that call this are disabled whenever no crew could go.
+// Its button is disabled when no crew could go, but the clock may have moved since that was drawn.
 pub fn send_crew(section: Section) {
-  command(it => it.send_crew(section) catch _ { panic("no crew can go to {section.label}") })
+  command(it => it.send_crew(section)) catch _ {
+    toasts.show("No crew can go to {section.label} now.", kind: :warning)
+  }
 }
 
 pub fn run(offer: Proposal) {
@@ -159,11 +164,11 @@ pub fn operate(step: Step) { command(it => it.give_order(:by_hand, [step])) }
 
 pub fn cancel(order_id: Int) { command(it => it.cancel(order_id)) }
 
+pub fn call_off(crew_index: Int) { command(it => it.call_off(crew_index)) }
+
 pub fn point_at(purpose: Purpose) { @pointed_at = purpose }
 
 // A circuit's plan with crews begins with all of its remote one.
-pub fn longest_offer(purpose: Purpose?) -> Proposal? {
+fn longest_offer(purpose: Purpose?) -> Proposal? {
   @offers.last_where(offer => offer.purpose == purpose)
 }
-
-pub fn call_off(crew_index: Int) { command(it => it.call_off(crew_index)) }

@@ -19,7 +19,7 @@ const complaints: List<Text> = [
 ]
 
 pub table tone(event: Event) -> Tone {
-  :tripped(_, _, _) or :closed_onto_fault(_) or :halted(_, _) => :alarm
+  :tripped(_, _, _) or :closed_onto_fault(_, _) or :halted(_, _) => :alarm
   :indicated(_, _, _) or :polled(_, _) => :reading
   :called(_, _, _)                     => :call
   :repaired(_, _)                      => :good
@@ -48,7 +48,9 @@ pub fn sentence(shift: Shift, event: Event) -> Text {
     :repaired(crew, fault) =>
       "{shift.crews[crew].name} repaired {fault_name(fault)} and is clear of the line."
     :switched(step, gain) => switched(step, gain)
-    :closed_onto_fault(switch) => "{switch.label()} closed onto a fault."
+    :closed_onto_fault(switch, true) => "{switch.label()} closed onto a fault."
+    :closed_onto_fault(switch, false) =>
+      "{switch.label()} closed onto a new fault, which was hidden while its line was dead."
     :halted(step, reason) =>
       "Order stopped. “{words.command(step)}” would {words.objection(reason)}."
   }

@@ -97,9 +97,9 @@ pub fn activity(shift: Shift, crew: Crew) -> Text {
     :switching(_, switch) => "is working {switch.label()}"
     :heading_to(section) => "is {away} min from {section.label}"
     :patrolling(section) =>
-      "is patrolling {section.label}, {patrol_minutes - crew.minutes_on_site} min to go"
+      "is patrolling {section.label}, {patrol_minutes - crew.minutes_on_site} min left"
     :repairing(section) =>
-      "is repairing {section.label}, {shift.repair_left(section) else 0} min to go"
+      "is repairing {section.label}, {shift.repair_left(section) else 0} min left"
   }
 }
 

@@ -54,7 +54,7 @@ fn explain(hint: Advice) -> Text {
     :await_readings =>
       "A flashing indicator means that the fault is beyond its pole. Watch the red stretch shrink."
     :await_work =>
-      "There's nothing more to decide until a job is finished, or the storm strikes again."
+      "A veteran would now wait for a job to be finished, or for the storm to strike again."
     :stand_by => "Everyone has power. Watch for a breaker to trip."
   }
 }

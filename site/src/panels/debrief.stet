@@ -1,6 +1,7 @@
 // How the shift went, beside two other operators who faced the same storm.
 import ../desk { Review }
 import ../words
+import ./clicks { is_first_click }
 import ./fault_report { FaultReport }
 import ./outage_chart { OutageChart }
 import ./stars { Stars }
@@ -36,8 +37,12 @@ pub view Debrief(review: Review) {
       </div>
     </dl>
     <footer>
-      <button class="primary" on.click={desk.leave()}>"Another storm"</button>
-      <button on.click={desk.replay()}>"Try it again"</button>
+      <button class="primary" on.click={if is_first_click(event) { desk.leave() }}>
+        "Another storm"
+      </button>
+      <button on.click={if is_first_click(event) { desk.replay() }}>
+        "Try it again"
+      </button>
       <button on.click={@shows_faults = true}>"Fault report"</button>
     </footer>
     if @shows_faults { <FaultReport on.close={@shows_faults = false}/> }

@@ -1,6 +1,7 @@
 .fault { border-left: 3px solid var(--alarm) }
 header small { flex: none }
-progress { width: 100%; height: 6px; accent-color: var(--crew) }
+.repair { display: flex; align-items: center; gap: 10px }
+progress { flex: 1; width: 0; height: 6px; accent-color: var(--crew) }
 
 .evidence { display: flex; flex-wrap: wrap; gap: 4px; margin: 0; padding: 0; list-style: none }
 .evidence li { margin: 0; padding: 1px 8px; background: var(--land); border-radius: 99px; color: var(--signal, #b9c4dc); font-size: 0.82rem }

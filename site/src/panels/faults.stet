@@ -6,6 +6,7 @@ import ../rules/fault { Clue, Fault }
 import ../rules/reports { indicators }
 import ../rules/town { Section }
 import ../words
+import ./clicks { is_first_click }
 
 pub view Faults() {
   <section class="panel" aria-label="Faults" tabindex="-1">
@@ -23,19 +24,30 @@ view FaultCard(index: Int, fault: Fault) {
       <h3>{finding(fault)}</h3>
       <small>"{words.fault_name(index)} · {words.clock(fault.known_since() else 0)}"</small>
     </header>
-    if fault.is_found() {
-      <progress
-        aria-label="Repair"
-        max={fault.cause.repair_minutes}
-        value={fault.minutes_worked}
-      ></progress>
+    if fault.location() is some(section)
+        and desk.shift.crew_on(section) is some(crew)
+        and crew.job == :repairing(section) {
+      <Repair fault={fault} crew_name={crew.name}/>
     } else {
-      <Evidence index={index} fault={fault}/>
+      if not fault.is_found() { <Evidence index={index} fault={fault}/> }
+      <div class="suspects">
+        for section in fault.suspects { <Suspect section={section}/> }
+      </div>
     }
-    <div class="suspects">
-      for section in fault.suspects { <Suspect section={section}/> }
-    </div>
   </article>
+}
+
+view Repair(fault: Fault, crew_name: Str) {
+  <div class="repair">
+    <progress
+      aria-label="Repair"
+      max={fault.cause.repair_minutes}
+      value={fault.minutes_worked}
+    ></progress>
+    <p class="attended">
+      <Icon name={icons.hard_hat}/>"{crew_name}, {fault.minutes_left()} min left"
+    </p>
+  </div>
 }
 
 fn finding(fault: Fault) -> Text {
@@ -87,7 +99,7 @@ pub view SendButton(section: Section) {
     class.primary={desk.hint is some(:send_crew(_, advised)) and advised == section}
     aria-label="Send a crew to {section.label}"
     disabled={@drive is none or desk.phase != :on_duty}
-    on.click={if event.click_count < 2 { desk.send_crew(section) }}
+    on.click={if is_first_click(event) { desk.send_crew(section) }}
   >
     <Icon name={icons.truck}/>
     "Send a crew to {section.label}"

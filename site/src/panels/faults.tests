@@ -37,11 +37,14 @@ test "a crew drives to a fault, patrols and repairs it, and can be called off" {
   wait_minutes(2)
   expect tab.texts(css(".crews span")) == ["Crew 1 is 3 min from Chapel Street", "Crew 2 is free"]
   wait_minutes(4)
-  expect tab.texts(css(".attended")) == ["Crew 1 is patrolling Chapel Street, 7 min to go"]
+  expect tab.texts(css(".attended")) == ["Crew 1 is patrolling Chapel Street, 7 min left"]
   expect tab.texts(css(".section.tagged")) == ["Chapel Street"]
   wait_minutes(12)
   expect tab.texts(css(".fault h3")) == ["Wire down in Chapel Street"]
-  expect tab.texts(css(".attended")) == ["Crew 1 is repairing Chapel Street, 50 min to go"]
+  expect tab.texts(css(".attended")) == ["Crew 1, 50 min left"]
+  expect tab.attribute(css("progress"), "value") == "5"
+    and tab.attribute(css("progress"), "max") == "55"
+  expect tab.texts(css(".crews span"))[0] == "Crew 1 is repairing Chapel Street, 50 min left"
   tab.click("Call off Crew 1")
   expect log_lines(tab)[0] == "Crew 1 called off Chapel Street."
   expect tab.count(css(".section.tagged")) == 0 and tab.texts(css(".drive")) == ["0 min"]

@@ -5,6 +5,7 @@ import ../rules/network { Step }
 import ../rules/outlook { Outlook, flip }
 import ../rules/town { Section, Switch }
 import ../words
+import ./clicks { is_first_click }
 import ./faults { SendButton }
 import ./legend { Legend }
 
@@ -45,7 +46,7 @@ view SwitchDetails(switch: Switch) {
       id="operate"
       class.danger={@is_risky}
       disabled={@is_barred}
-      on.click={if event.click_count < 2 { desk.operate(@step) }}
+      on.click={if is_first_click(event) { desk.operate(@step) }}
     >
       <Icon
         name={

@@ -5,6 +5,7 @@ import ../rules/network { Step }
 import ../rules/order { Order, Purpose }
 import ../rules/proposals { Proposal }
 import ../words
+import ./clicks { is_first_click }
 
 pub view Switching() {
   live purposes = Set.of(desk.offers.map(offer => offer.purpose)).keys()
@@ -57,7 +58,7 @@ view RunButton(offer: Proposal) {
   <button
     aria-label="{words.purpose(offer.purpose)} {@how}"
     class.primary={@is_advised}
-    on.click={if event.click_count < 2 { desk.run(offer) }}
+    on.click={if is_first_click(event) { desk.run(offer) }}
   >
     <strong>
       if @steps == 1 { "Run step 1" } else { "Run steps 1–{@steps}" }
@@ -82,7 +83,7 @@ view OrderCard(order: Order) {
       <button
         class="link"
         aria-label="Cancel: {words.purpose(order.purpose)}"
-        on.click={desk.cancel(order.id)}
+        on.click={if is_first_click(event) { desk.cancel(order.id) }}
       >
         "Cancel"
       </button>

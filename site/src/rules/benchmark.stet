@@ -10,9 +10,10 @@ pub type Operator =
   // Sends crews just as promptly, but switches nothing on a circuit until it's repaired.
   | repairs_only
 
-pub fn play(storm: Storm, operator: Operator) -> Shift { finish(Shift(storm), operator) }
+pub fn play(storm: Storm, operator: Operator) -> Shift { play_on(Shift(storm), operator) }
 
-pub fn finish(take shift: Shift, operator: Operator) -> Shift {
+// Has an operator take over a shift, and see it to its end.
+pub fn play_on(take shift: Shift, operator: Operator) -> Shift {
   act(edit shift, operator)
   while not shift.is_over() {
     entries = shift.log.size

@@ -78,6 +78,6 @@ test "whatever a trainee does, no known fault is left live, and the advice can s
     expect_sound(shift)
   }
 
-  ended = finish(shift, :veteran)
+  ended = play_on(shift, :veteran)
   expect ended.is_restored() and ended.faults.size == 5
 }

@@ -19,7 +19,7 @@ pub type Event =
   | sent_to_switch(crew_index: Int, Switch)
   // `gain` is how many customers came back, and is negative if some went off.
   | switched(Step, gain: Int)
-  | closed_onto_fault(Switch)
+  | closed_onto_fault(Switch, was_known: Bool)
   | halted(Step, Objection)
 
 pub data Entry { minute: Int, event: Event }

@@ -1,11 +1,11 @@
 // A fault, and what the console has worked out about where it is.
 import ./town { Circuit, Section, Switch }
 
-pub table Cause | label: Str               | sighting: Str                                        | repair_minutes: Int {
-  limb          | "Branch across the line" | "There's a branch on the wires, and it was sparking" | 30
-  insulator     | "Shattered insulator"    | "Lightning hit a pole and something shattered"       | 40
-  wire          | "Wire down"              | "There's a wire lying in the road"                   | 55
-  pole          | "Broken pole"            | "A tree has brought a pole down"                     | 80
+pub table Cause | label: Str            | sighting: Str                                        | repair_minutes: Int {
+  limb          | "Fallen branch"       | "There's a branch on the wires, and it was sparking" | 30
+  insulator     | "Shattered insulator" | "Lightning hit a pole and something shattered"       | 40
+  wire          | "Wire down"           | "There's a wire lying in the road"                   | 55
+  pole          | "Broken pole"         | "A tree has brought a pole down"                     | 80
 }
 
 // Where a clue came from.

@@ -135,7 +135,7 @@ test "closing onto a fault trips the lender too" {
   wait_until(edit shift, 5)
   shift.give_order(:by_hand, [open(:q4)])
   shift.give_order(:by_hand, [close(:t4)])
-  expect shift.has_logged(:closed_onto_fault(:t4)) and shift.network.position(:mb) == :open
+  expect shift.has_logged(:closed_onto_fault(:t4, true)) and shift.network.position(:mb) == :open
   expect shift.has_logged(:tripped(0, :mill, 1540))
   expect shift.network.customers_out() == 1590 + 1540 and shift.faults.size == 1
 }
@@ -153,6 +153,7 @@ test "a hidden fault shows itself when its section is energized" {
   wait_until(edit shift, 5)
   shift.give_order(:restoring(:mill), [open(:m5), close(:t7)])
   wait_until(edit shift, 30)
+  expect shift.has_logged(:closed_onto_fault(:t7, false))
   expect shift.faults[1].suspects == [:ferry_road] and shift.network.position(:hb) == :open
 }
 

@@ -17,7 +17,7 @@ pub fn Shift.is_polling(self) -> Bool { not @polls.is_empty() }
 // Opens the breaker of each circuit that's feeding a fault. `was_dark` is given if a switch has
 // just been worked, and has the sections that had no power before that.
 fn Shift.trip_breakers(edit self, was_dark: [Section] = []) {
-  while @live_fault() is some(index) { @trip(index, was_dark) }
+  while @notice_live_fault() is some(index) { @trip(index, was_dark) }
 
   (minute, live) = (@minute(), @network.live_sections())
   for edit fault in @faults {
@@ -26,7 +26,7 @@ fn Shift.trip_breakers(edit self, was_dark: [Section] = []) {
 }
 
 // The index of a fault that has power on it. If it's a new one, it's added to the list.
-fn Shift.live_fault(edit self) -> Int? {
+fn Shift.notice_live_fault(edit self) -> Int? {
   known = @faults.find_where(fault => not fault.is_repaired() and @network.is_live(fault.site))
   if known is not none { return known }
   @discover(@network.live_sections())

@@ -73,12 +73,12 @@ fn Shift.operate(edit self, step: Step, purpose: Purpose) {
     panic("an order is checked before each step")
   }
 
-  gain = were_out - @network.customers_out()
-  if @live_fault() is none {
-    @record(:switched(step, gain))
-  } else {
-    @record(:closed_onto_fault(step.switch))
+  known = @faults.size
+  event: Event = match @notice_live_fault() {
+    some(index) => :closed_onto_fault(step.switch, index < known)
+    none => :switched(step, were_out - @network.customers_out())
   }
 
+  @record(event)
   @trip_breakers(was_dark: was_dark)
 }
