@@ -2,6 +2,7 @@
 import ./crew { nearest_free, switching_minutes }
 import ./network { Step }
 import ./order { Purpose }
+import ./paths { has_power, is_safe }
 import ./planner { Reach }
 import ./sequence { Sequence }
 import ./shift { Shift }
@@ -13,8 +14,47 @@ pub data Proposal { purpose: Purpose, reach: Reach, plan: Sequence, minutes: Int
 
 pub fn Proposal.customers(self) -> Int { customers_in(@plan.restored()) }
 
+// Whether a plan starts from the shift as it stands, and keeps clear of each unrepaired fault.
+spec fn fits(plan: Sequence, shift: Shift) -> Bool {
+  identical(plan.start, shift.network)
+    and every fault in shift.faults { fault.is_repaired() or plan.avoided.has(fault.site) }
+}
+
 pub fn proposals(shift: Shift) -> List<Proposal> {
-  found = Circuit.all.flat_map(circuit => for_circuit(shift, circuit))
+  claim every offer in result { identical(offer.plan.start, shift.network) }
+
+  // After each step, no sources are joined, no line is overloaded and no tagged section is live.
+  claim every offer in result {
+    every stage in offer.plan.stages { is_safe(stage.network.closed, shift.network.tagged) }
+  }
+
+  // No step puts power on a crew.
+  claim every offer in result {
+    every stage in offer.plan.stages {
+      every crew in shift.crews {
+        if crew.worksite() is some(section) { not has_power(stage.network.closed, section) }
+      }
+    }
+  }
+
+  // No step puts power on a fault that's known of, though the planner isn't told where it is.
+  claim every offer in result {
+    every stage in offer.plan.stages {
+      every fault in shift.faults {
+        fault.is_repaired()
+          or has_power(shift.network.closed, fault.site)
+          or not has_power(stage.network.closed, fault.site)
+      }
+    }
+  }
+
+  var found = List<Proposal>()
+  for circuit in Circuit.all {
+    invariant every offer in found { fits(offer.plan, shift) }
+
+    found.append(for_circuit(shift, circuit))
+  }
+
   is_stuck = found.is_empty() and shift.suspects().is_empty() and shift.orders.is_empty()
   if not is_stuck or not shift.network.tagged.is_empty() { return found }
   plan = planner.back_to_normal(shift.network)
@@ -23,6 +63,8 @@ pub fn proposals(shift: Shift) -> List<Proposal> {
 
 // A plan with crews is offered only if it brings back more than the remote one.
 fn for_circuit(shift: Shift, circuit: Circuit) -> List<Proposal> {
+  claim every offer in result { fits(offer.plan, shift) }
+
   var found = List<Proposal>()
   for reach in reaches_on_offer(shift, circuit) {
     plan = planner.restore(shift.network, shift.suspects(), circuit, reach)

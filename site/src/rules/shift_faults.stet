@@ -6,6 +6,8 @@ data Poll { fault_index: Int, due: Int }
 
 // The sections where any unrepaired fault may be.
 pub fn Shift.suspects(self) -> List<Section> {
+  claim every fault in @faults { fault.is_repaired() or result.has(fault.site) }
+
   Section.all.filter(
     section => @faults.any(fault => not fault.is_repaired() and fault.suspects.has(section))
   )
