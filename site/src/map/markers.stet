@@ -70,7 +70,12 @@ fn latest_signal(pole: Switch) -> Signal? {
 view CallPin(from: Section, number: Int, is_clue: Bool) {
   live houses = housing(from).houses
 
-  <g class="call" class.clue={is_clue} transform={@houses[number % @houses.size].translation()}>
+  <g
+    class="call"
+    class.clue={is_clue}
+    data-name={from.name}
+    transform={@houses[number % @houses.size].translation()}
+  >
     <circle class="ring" r="18"/>
     <path d="M0 -4 l-5 -7 h-3 q-4 0 -4 -4 v-10 q0 -4 4 -4 h16 q4 0 4 4 v10 q0 4 -4 4 h-3 z"/>
     <text y="-15">
@@ -98,7 +103,7 @@ view Truck(crew: Crew, index: Int) {
   <g
     class="truck"
     class.busy={not crew.is_free()}
-    style.translate="{@place.x + F64(index - 1) * 32.0}px {@place.y + 25.0}px"
+    style.translate="{(@place.x + F64(index - 1) * 32.0).round_to(1)}px {(@place.y + 25.0).round_to(1)}px"
     style.transition-duration="{desk.pace.minute.ms()}ms"
   >
     <path d="M-15 -9 h19 v4 h6 l5 6 v7 h-30 z"/>
