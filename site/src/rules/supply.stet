@@ -36,6 +36,7 @@ pub spec fn is_settled(closed: Set<Switch>, supply: Supply) -> Bool {
   every switch in closed { supply.has(switch.near) == supply.has(switch.far) }
 }
 
+// Spreads power across the closed switches until it can go no further.
 pub fn trace(closed: Set<Switch>) -> Supply {
   claim every section: Section { result.has(section) == has_power(closed, section) }
   claim is_sound(closed, result) and is_settled(closed, result)
@@ -46,8 +47,6 @@ pub fn trace(closed: Set<Switch>) -> Supply {
 
     var has_spread = false
     for switch in closed {
-      invariant is_sound(closed, supply)
-
       if spread(edit supply, switch, closed) { has_spread = true }
     }
 
@@ -90,6 +89,7 @@ fn spread(edit supply: Supply, switch: Switch, closed: Set<Switch>) -> Bool {
   true
 }
 
+// A supply that has settled has every section that a path reaches, by induction along the path.
 pub proof fn finds_every_path(closed: Set<Switch>, supply: Supply) {
   require is_sound(closed, supply) and is_settled(closed, supply)
   claim every section: Section { supply.has(section) == has_power(closed, section) }
