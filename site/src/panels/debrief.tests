@@ -12,6 +12,8 @@ test "taking all the advice matches the veteran" {
   expect tab.texts(css(".chart .count")) == ["0", "1,000", "2,000"]
   expect tab.texts(css(".chart .time")) == ["18:00", "18:20", "18:40", "19:00", "19:20"]
 
+  expect tab.attribute(css("path.veteran"), "d") == tab.attribute(css("path.yours"), "d")
+
   // With repairs only, 1,590 are off from the 3rd minute to the 74th.
   expect tab.attribute(css("path.repairs-only"), "d") == "M44 166 H55.5 V54.7 H327.1 V166.0"
 
@@ -73,4 +75,15 @@ test "the great storm can be played to its end" {
   expect tab.has_text(css(".debrief p"), "You matched the veteran.")
   tab.click("Fault report")
   expect tab.count(css("tbody tr")) == 7
+}
+
+test "trying an unforecast storm again brings the same faults" {
+  set_time_limit(2m)
+  tab = begin("Unforecast", waits: true)
+  wait_minutes(6)
+  opening = log_lines(tab)
+  follow_the_coach(tab)
+  tab.click("Try it again")
+  wait_minutes(6)
+  expect log_lines(tab) == opening and opening.size > 3
 }

@@ -32,6 +32,7 @@ test "running a proposal lights what it promised, in the lender's color" {
   wait_minutes(5)
   expect figure(tab, "customers-out") == "520"
   expect tab.texts(css(".order .current")) == ["Open Q3 Crew 1 is 4 min from Q3"]
+  expect tab.texts(css(".order .done b")) == ["Open Q2", "Close QB", "Open Q4", "Close T4"]
   wait_minutes(8)
   expect figure(tab, "customers-out") == "340" and tab.count(css(".order")) == 0
 
@@ -53,4 +54,16 @@ test "canceling an order, or calling off its crew, offers the rest again" {
   tab.click("Restore Quarry with a crew")
   tab.click("Call off Crew 1")
   expect tab.count(css(".order")) == 0 and tab.count(css(".proposal")) == 1
+}
+
+test "of two proposals, the map shows the one that's pointed at" {
+  tab = begin("Gale warning")
+  wait_minutes(31)
+  expect tab.texts(css(".proposal h3")) == ["Restore Mill", "Restore Harbor"]
+  tab.focus("Restore Harbor remotely")
+  expect tab.texts(css(".previewed h3")) == ["Restore Harbor"]
+    and tab.texts(css(".step-number[data-name=h2]")) == ["1"]
+  tab.focus("Restore Mill remotely")
+  expect tab.texts(css(".previewed h3")) == ["Restore Mill"]
+    and tab.count(css(".step-number[data-name=h2]")) == 0
 }

@@ -220,3 +220,12 @@ test "an order passes over a step that has been taken by hand" {
   wait_until(edit shift, 8)
   expect shift.network.dark_sections() == [:chapel_street, :north_gate]
 }
+
+test "with no radio, a caller who heard the bang narrows it to what's within earshot" {
+  var shift = shift_with([(3, :chapel_street)], radio_loss: 1.0)
+  wait_until(edit shift, 7)
+  expect shift.suspects().size == 6
+  shift.advance()
+  expect shift.has_logged(:called(0, :quarry_road, :heard_bang))
+  expect shift.suspects() == [:quarry_road, :slate_hill, :chapel_street]
+}
