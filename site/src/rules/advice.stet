@@ -6,6 +6,9 @@ import ./shift { Shift }
 import ./streets
 import ./town { Section }
 
+// Manual switching that takes no longer than this is done before a crew goes to a fault.
+const quick_job_minutes = 6
+
 pub type Advice =
   | run(Proposal)
   | send_crew(fault_index: Int, Section)
@@ -13,13 +16,15 @@ pub type Advice =
   | await_work
   | stand_by
 
-// Remote switching costs nothing, and then each fault needs a crew. Any that are left over can work
-// manual switches, or else help to search.
+// Remote switching and quick manual jobs come first, and then each fault needs a crew. Any crews
+// that are left over can work more distant switches, or else help to search.
 pub fn advise(shift: Shift, offered: [Proposal]) -> Advice {
   if shift.is_polling() { return :await_readings }
   if offered.first_where(it => it.reach == :remote_only) is some(remote) { return :run(remote) }
-  if patrol(shift, is_first_crew: true) is some(advice) { return advice }
   worthwhile = offered.filter(it => beats_the_repair(shift, it))
+  quick = worthwhile.filter(it => it.minutes is some(minutes) and minutes <= quick_job_minutes)
+  if quick.max_by(it => it.customers()) is some(best) { return :run(best) }
+  if patrol(shift, is_first_crew: true) is some(advice) { return advice }
   if worthwhile.max_by(it => it.customers()) is some(best) { return :run(best) }
   if patrol(shift, is_first_crew: false) is some(advice) { return advice }
   if shift.network.customers_out() > 0 { :await_work } else { :stand_by }
