@@ -23,10 +23,15 @@ aside > :global(.log) { flex: 0 0 clamp(6rem, 40vh - 11rem, 22rem) }
   gap: 24px;
   align-items: center;
   justify-content: space-between;
-  height: 96px;
-  padding: 0 18px;
+  min-height: 96px;
+  padding: 4px 18px;
   background: var(--panel);
   border-top: 1px solid var(--rule);
+}
+
+@media (width < 1240px) {
+  .under-map { flex-direction: column; align-items: stretch; justify-content: center; gap: 6px; padding: 10px 14px }
+  .under-map > :global(:is(.crews, .inspector, .legend)) { flex: none }
 }
 
 /* On a narrow screen the desk goes under the map, and the page scrolls. */
@@ -34,8 +39,6 @@ aside > :global(.log) { flex: 0 0 clamp(6rem, 40vh - 11rem, 22rem) }
   .console { display: block; height: auto }
   .console > :global(header) { position: sticky; top: 0; z-index: 2 }
   main { grid-template-rows: 70vw auto }
-  .under-map { flex-direction: column; align-items: stretch; gap: 8px; height: auto; padding: 10px 14px }
-  .under-map > :global(*) { flex: none }
   aside { border: 0; border-top: 1px solid var(--rule) }
   aside > :global(.log) { flex-basis: 16rem }
 }

@@ -83,10 +83,10 @@ pub table label_point(section: Section) -> Point {
   :weavers_row       => at(2.3, 6.5)
   :tannery_yard      => at(6.15, 8.5)
   :station_road      => at(5.25, 6.5)
-  :bridge_street     => at(6.45, 7.65)
+  :bridge_street     => at(6.25, 7.78)
   :ferry_road        => at(6.9, 9.52)
   :harbor_substation => at(16.0, 9.72)
-  :dock_road         => at(13.5, 9.65)
+  :dock_road         => at(12.7, 9.65)
   :beacon_point      => at(14.9, 6.5)
   :fish_market       => at(12.15, 8.5)
   :the_strand        => at(8.9, 9.52)

@@ -35,9 +35,9 @@ pub view Coach() {
 
 fn heading() -> Str {
   if desk.is_paused { return "Paused" }
-  if desk.is_waiting { return "Your move. The clock is waiting." }
+  if desk.is_waiting { return "The clock is waiting for you" }
   match desk.next_move {
-    :run(_) | :send_crew(_, _) => "Your move. The clock is running."
+    :run(_) | :send_crew(_, _) => "Your move, against the clock"
     :await_readings => "Readings are coming in"
     :await_work => "Work is under way"
     :stand_by => "All quiet"
@@ -65,5 +65,5 @@ fn explain_offer(offer: Proposal) -> Text {
     return "Run “{title}”. Remote switches alone can bring back {count}."
   }
 
-  "Run “{title}”. A crew is free to work the manual switches, which brings back {count}."
+  "Run “{title}”. It needs a crew, and brings back {count}."
 }

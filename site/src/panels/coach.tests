@@ -6,7 +6,7 @@ with test_tabs
 test "the clock waits for each decision, and goes on when the last is made" {
   tab = begin("First squall", waits: true)
   wait(1m)
-  expect tab.texts(role(:timer)) == ["18:06"] and tab.is_visible("Your move. The clock is waiting.")
+  expect tab.texts(role(:timer)) == ["18:06"] and tab.is_visible("The clock is waiting for you")
   expect tab.texts(css(".coach p"))
     == ["Run “Restore Quarry”. Remote switches alone can bring back 1,070 customers."]
   expect tab.name_of(css(".work .primary")) == "Restore Quarry remotely"
@@ -25,7 +25,7 @@ test "advice that's passed over doesn't stop the clock again" {
   wait_minutes(6)
   tab.click("Carry on")
   wait_minutes(30)
-  expect tab.texts(role(:timer)) == ["18:36"] and tab.is_visible("Your move. The clock is running.")
+  expect tab.texts(role(:timer)) == ["18:36"] and tab.is_visible("Your move, against the clock")
 }
 
 test "a pause outlasts the decisions that are made during it" {

@@ -1,4 +1,4 @@
-.crews { flex: 0 1 27em; margin: 0; padding: 0; list-style: none; font-size: 0.92rem; outline: none }
+.crews { flex: 0 1 25.5em; margin: 0; padding: 0; list-style: none; font-size: 0.92rem; outline: none }
 li { display: flex; align-items: center; gap: 8px; min-height: 26px; margin: 0; color: var(--dim) }
 li span { flex: 1 }
 button { flex: none }

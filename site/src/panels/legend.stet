@@ -9,8 +9,6 @@ pub view Legend() {
       <li><i class="dashes red"></i>"May be faulted"</li>
       <li><i class="dashes yellow"></i>"Crew at work"</li>
     </ul>
-    <p>
-      "A line has the color of the substation that feeds it. Click any switch or street for more."
-    </p>
+    <p>"Click any switch or line. Its color is that of its substation."</p>
   </div>
 }

@@ -26,7 +26,7 @@ nav { display: flex; gap: 2px }
 
 @media (width < 1100px) {
   header { gap: 2px 12px }
-  dl { gap: 6px }
+  dl { gap: 12px }
 }
 
 @media (width < 620px) {

@@ -12,7 +12,7 @@ pub data Storm { seed: Int, strikes: List<Strike>, crews: Int, radio_loss: F64 }
 pub table Scenario | label: Str        | summary: Str {
   squall           | "First squall"    | "One fault and two crews. Start here."
   gale             | "Gale warning"    | "Three faults, two crews and a patchy radio."
-  great_storm      | "The great storm" | "Seven faults, some of them hidden. Three crews."
+  great_storm      | "The great storm" | "Seven faults, some hidden. Three crews."
   unforecast       | "Unforecast"      | "Five faults at random, and three crews."
 }
 
