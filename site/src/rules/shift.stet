@@ -41,8 +41,12 @@ pub type Shift {
       @network.tagged.has(section) and not has_power(@network.closed, section)
     }
   }
+  // Only the passing of a minute moves the tally or the clock, and nothing that the trainee does.
+  claim every method except [advance] { @outages == old @outages }
 
 pub fn Shift.new(storm: Storm) -> Shift {
+  claim result.minute() == 0 and result.customer_minutes() == 0
+
   crews = List.filled_by(storm.crews, index => Crew { name: "Crew {index + 1}" })
   Shift { storm, network: Network.normal(), crews, unseen: storm.strikes }
 }
@@ -61,6 +65,10 @@ pub fn Shift.is_over(self) -> Bool { @is_restored() or @minute() >= longest_shif
 pub fn Shift.advance(edit self) {
   // The tally grows by exactly the customers who had no path to a source.
   claim @outages.sum() == old @outages.sum() + without_power(old @network.closed)
+  claim @customer_minutes() == old @customer_minutes() + without_power(old @network.closed)
+
+  // The clock moves by one minute, and the minutes that have gone stay as they were.
+  claim @minute() == old @minute() + 1 and @outages[..@outages.size - 1] == old @outages
 
   @outages.push(@network.customers_out())
   @trip_breakers()
