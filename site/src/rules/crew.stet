@@ -23,8 +23,21 @@ pub data Crew {
 
 pub fn Crew.is_free(self) -> Bool { @job is none }
 
+// What the brief means by a crew that's working in a section. The claims that protect crews go by
+// this, and the code goes by `worksite`. It has no `else`, so a new kind of job has to be placed.
+pub spec fn Crew.is_working_in(self, section: Section) -> Bool {
+  match @job {
+    some(:patrolling(place)) | some(:repairing(place)) => place == section
+    // A switch is worked from the ground, with its line live or dead.
+    some(:switching(_, _)) => false
+    some(:heading_to(_)) | none => false
+  }
+}
+
 // The section whose wires this crew has its hands on.
 pub fn Crew.worksite(self) -> Section? {
+  claim every section: Section { (result == section) == @is_working_in(section) }
+
   match try @job {
     :patrolling(section) | :repairing(section) => section
     else => none

@@ -7,7 +7,7 @@ import ./planner { Reach }
 import ./sequence { Sequence }
 import ./shift { Shift }
 import ./streets
-import ./town { Circuit, customers_in }
+import ./town { Circuit, Section, customers_in }
 
 // `minutes` is how long it would take, and is none if it needs a crew and none is free.
 pub data Proposal { purpose: Purpose, reach: Reach, plan: Sequence, minutes: Int? }
@@ -32,7 +32,9 @@ pub fn proposals(shift: Shift) -> List<Proposal> {
   claim every offer in result {
     every stage in offer.plan.stages {
       every crew in shift.crews {
-        if crew.worksite() is some(section) { not has_power(stage.network.closed, section) }
+        every section: Section {
+          if crew.is_working_in(section) { not has_power(stage.network.closed, section) }
+        }
       }
     }
   }

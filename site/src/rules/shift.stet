@@ -37,9 +37,15 @@ pub type Shift {
 }
   // A section where a crew is working is tagged, and never has power.
   claim every crew in @crews {
-    if crew.worksite() is some(section) {
-      @network.tagged.has(section) and not has_power(@network.closed, section)
+    every section: Section {
+      if crew.is_working_in(section) {
+        @network.tagged.has(section) and not has_power(@network.closed, section)
+      }
     }
+  }
+  // No tag outlasts its crew, so the interlock never protects someone who isn't there.
+  claim every section in @network.tagged {
+    any crew in @crews { crew.is_working_in(section) }
   }
   // Only the passing of a minute moves the tally or the clock, and nothing that the trainee does.
   claim every method except [advance] { @outages == old @outages }

@@ -56,13 +56,15 @@ fn Shift.drive(edit self, index: Int) {
 
 // A crew tags a section before it touches the wires, and can't if the power has come back.
 fn Shift.arrive(edit self, index: Int, section: Section) {
+  proved require @crews.get(index)?.job == :heading_to(section)
+
+  is_found = @repair_left(section) is not none
   if not @network.tag(section) {
     @crews[index].assign(none)
     @record(:stood_down(index, section))
     return
   }
 
-  is_found = @repair_left(section) is not none
   @crews[index].assign(if is_found { :repairing(section) } else { :patrolling(section) })
 }
 
@@ -77,8 +79,13 @@ fn Shift.work(edit self, index: Int) {
   }
 }
 
+// Whatever a crew's job is called, it can't get any work done on a section unless this is so.
+spec fn Shift.is_held_dead(self, section: Section) -> Bool {
+  @network.tagged.has(section) and not has_power(@network.closed, section)
+}
+
 fn Shift.finish_patrol(edit self, index: Int, section: Section) {
-  proved require @network.tagged.has(section)
+  proved require @is_held_dead(section) and @crews.get(index)?.job == :patrolling(section)
 
   _ = @discover([section])
   minute = @minute()
@@ -98,6 +105,8 @@ fn Shift.finish_patrol(edit self, index: Int, section: Section) {
 }
 
 fn Shift.repair(edit self, index: Int, section: Section) {
+  proved require @is_held_dead(section)
+
   at = @fault_at(section) else panic("a crew stops repairing when its fault is mended")
   @faults[at].work(@minute())
   if not @faults[at].is_repaired() { return }
