@@ -50,6 +50,17 @@ proof fn depends_on_route(closed: Set<Switch>, supply: Supply, section: Section,
   }
 }
 
+pub proof fn routes_agree(closed: Set<Switch>, supply: Supply) {
+  require is_sound(closed, supply) and is_settled(closed, supply) and is_radial(closed, supply)
+  claim every section: Section {
+    every switch: Switch {
+      depends_on(closed, section, switch) == passes(supply, section, switch)
+    }
+  } by {
+    depends_on_route(closed, supply, section, switch)
+  }
+}
+
 pub proof fn loads_agree(closed: Set<Switch>, supply: Supply, switch: Switch) {
   require is_sound(closed, supply) and is_settled(closed, supply) and is_radial(closed, supply)
   claim load(supply, switch) == load_on(closed, switch)

@@ -1,6 +1,7 @@
 // The state of the town's lines. Nothing outside this file can make or change a Network, and every
 // function here has to keep it safe, so no button, proposal or storm can reach an unsafe state.
 import ./hazard { Hazard }
+import ./opening
 import ./paths { depends_on, feeds, has_power, is_safe, load_on }
 import ./supply { Feed, Supply, finds_every_path, is_settled, is_sound }
 import ./town { Circuit, Section, Switch }
@@ -45,9 +46,14 @@ pub fn Network.normal() -> Network {
 // The network as it would be after a step. It fails with the Hazard if that isn't safe.
 pub fn Network.after(self, step: Step) -> Network {
   claim if succeeds { result.follows(self, step) }
+  claim if step.to == :open { succeeds }
 
   var closed = copy @closed
   if step.to == :closed { closed.add(step.switch) } else { closed.swap_remove(step.switch) }
+  proof if step.to == :open {
+    opening.is_always_safe(@closed, @supply, step.switch, closed, @tagged)
+  }
+
   Network(closed, copy @tagged)
 }
 
@@ -96,16 +102,27 @@ pub fn Network.is_live(self, section: Section) -> Bool {
 pub fn Network.feeder(self, section: Section) -> Circuit? {
   claim (result is not none) == has_power(@closed, section)
   claim if result is some(circuit) { feeds(@closed, circuit.source, section) }
+  claim if result is some(circuit) and not section.is_source() {
+    depends_on(@closed, section, circuit.breaker)
+  }
 
   proof finds_every_path(@closed, @supply)
+  proof hazard.routes_agree(@closed, @supply)
+  proof if @supply.get(section) is some(feed) {
+    opening.leaves_by_breaker(@closed, feed.source.circuit, feed.route, section)
+  }
+
   (try @supply.get(section)).source.circuit
 }
 
 // The switch through which power comes into a section.
 pub fn Network.inlet(self, section: Section) -> Switch? { @supply.get(section)?.route.last() }
 
-// The sections whose power comes through a switch.
+// The sections whose power comes through a switch, whichever way it's going.
 pub fn Network.beyond(self, switch: Switch) -> List<Section> {
+  claim every section: Section { result.has(section) == depends_on(@closed, section, switch) }
+
+  proof hazard.routes_agree(@closed, @supply)
   Section.all.filter(section => hazard.passes(@supply, section, switch))
 }
 
