@@ -84,8 +84,8 @@ fn announce(logged: Int) {
 }
 
 fn finish() {
-  veteran = benchmark.play(@shift.storm, :veteran)
-  repairs_only = benchmark.play(@shift.storm, :repairs_only)
+  veteran = benchmark.play(@shift.storm_faced(), :veteran)
+  repairs_only = benchmark.play(@shift.storm_faced(), :repairs_only)
   stars = benchmark.stars(@shift, veteran.customer_minutes())
   @phase = :finished(Review { veteran: veteran.outages, repairs_only: repairs_only.outages, stars })
   records.submit(@scenario, Best { tally: @shift.customer_minutes(), stars })
@@ -107,7 +107,7 @@ pub fn start(chosen: Scenario, chosen_options: Options) {
   face(chosen.storm(Random.below(1_000_000)))
 }
 
-pub fn replay() { face(copy @shift.storm) }
+pub fn replay() { face(@shift.storm_faced()) }
 
 fn face(storm: Storm) {
   @shift = Shift(storm)

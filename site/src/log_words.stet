@@ -35,7 +35,7 @@ pub fn sentence(shift: Shift, event: Event) -> Text {
     :indicated(_, pole, true) => "Indicator at {pole.label()} is flashing: the fault is beyond it."
     :indicated(_, pole, false) => "Indicator at {pole.label()} saw no fault current."
     :polled(fault, silent) => polled(fault, silent)
-    :called(fault, from, remark) => "Caller in {from.label}: “{quote(shift, fault, from, remark)}”"
+    :called(fault, from, remark) => "Caller in {from.label}: “{quote(fault, from, remark)}”"
     :dispatched(crew, section) => "{shift.crews[crew].name} sent to {section.label}."
     :sent_to_switch(crew, switch) => "{shift.crews[crew].name} sent to work {switch.label()}."
     :called_off(crew, section) => "{shift.crews[crew].name} called off {section.label}."
@@ -43,8 +43,10 @@ pub fn sentence(shift: Shift, event: Event) -> Text {
       "{shift.crews[crew].name} found {section.label} live, and stood down."
     :cleared(crew, section) =>
       "{shift.crews[crew].name} patrolled {section.label} and found nothing."
-    :found(crew, fault) =>
-      "{shift.crews[crew].name} found {fault_name(fault)}. {shift.faults[fault].cause.label}."
+    :found(crew, fault) => {
+      cause = shift.faults()[fault].cause else panic("a crew sees the cause of what it finds")
+      "{shift.crews[crew].name} found {fault_name(fault)}. {cause.label}."
+    }
     :repaired(crew, fault) =>
       "{shift.crews[crew].name} repaired {fault_name(fault)} and is clear of the line."
     :switched(step, gain) => switched(step, gain)
@@ -61,11 +63,11 @@ fn polled(fault: Int, silent: [Switch]) -> Text {
   "No answer from {words.listed(silent.map(pole => pole.label()), conjunction: "or")}. A crew that drives past can take the reading."
 }
 
-fn quote(shift: Shift, fault: Int, from: Section, remark: Remark) -> Text {
+fn quote(fault: Int, from: Section, remark: Remark) -> Text {
   match remark {
     :lights_out => complaints[(Int(from) + fault) % complaints.size]
     :heard_bang => "There was a bang and a flash, not far from here."
-    :saw_damage => "{shift.faults[fault].cause.sighting}."
+    :saw_damage(cause) => "{cause.sighting}."
   }
 }
 

@@ -1,8 +1,8 @@
 // What comes and goes on the map: indicators, calls, faults, trucks and a proposal's steps.
 import ../desk
 import ../rules/crew { Crew }
+import ../rules/damage { Signal }
 import ../rules/reports { indicators }
-import ../rules/shift { Signal }
 import ../rules/streets
 import ../rules/town { Section, Switch }
 import ./geometry { housing, line_through, point }
@@ -30,7 +30,7 @@ pub view LowerMarkers() {
 pub view UpperMarkers() {
   <g class="markers" aria-hidden="true">
     for pole in indicators { <Indicator pole={pole}/> }
-    for index, fault in desk.shift.faults key index {
+    for index, fault in desk.shift.faults() key index {
       if fault.location() is some(section) and not fault.is_repaired() {
         <FaultMark section={section}/>
       }
@@ -60,7 +60,7 @@ view Indicator(pole: Switch) {
 }
 
 fn latest_signal(pole: Switch) -> Signal? {
-  for index in reverse 0..desk.shift.faults.size {
+  for index in reverse 0..desk.shift.faults().size {
     if desk.shift.signal(index, pole) is some(signal) { return signal }
   }
 

@@ -47,7 +47,7 @@ fn heading() -> Str {
 fn explain(hint: Advice) -> Text {
   match hint {
     :run(offer) => explain_offer(offer)
-    :send_crew(index, section) if desk.shift.faults[index].location() is none =>
+    :send_crew(index, section) if desk.shift.faults()[index].location() is none =>
       "{words.fault_name(index)} isn't pinned down yet. Send a crew to patrol {section.label}."
     :send_crew(index, section) =>
       "{words.fault_name(index)} is in {section.label}. Send a crew to repair it."

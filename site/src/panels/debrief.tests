@@ -64,6 +64,10 @@ test "a shift in which nothing is done ends at dawn, and sets no record" {
   wait(1m)
   expect tab.is_visible("At 06:00, 1,590 customers were still in the dark.")
   expect figure(tab, "tally") == "1,140,030" and tab.name_of(css(".stars")) == "0 of 3 stars"
+  tab.click("Fault report")
+  expect tab.texts(css("tbody td"))
+    == ["1", "Chapel Street", "Wire down", "18:03", "Never", "Never"]
+  tab.click("Close")
   tab.click("Another storm")
   expect tab.count(css(".best")) == 0 and tab.count(css(".houses.lit")) == 24
 }

@@ -19,7 +19,8 @@ pub data Row {
 pub Row is fields.Fields
 
 pub view FaultReport(on.close) {
-  live rows = List.filled_by(desk.shift.faults.size, index => row(index, desk.shift.faults[index]))
+  live rows =
+    List.filled_by(desk.shift.faults().size, index => row(index, desk.shift.faults()[index]))
   live columns = [
     data_table.column("number", "Fault"),
     data_table.column("section", "Section"),
@@ -47,10 +48,11 @@ pub view FaultReport(on.close) {
 }
 
 fn row(index: Int, fault: Fault) -> Row {
+  strike = desk.shift.reveal_strike(index) else panic("the report is for a shift that's over")
   Row {
     number: index + 1,
-    section: fault.site.label,
-    damage: fault.cause.label,
+    section: strike.site.label,
+    damage: strike.cause.label,
     noticed: fault.known_since(),
     found: fault.found_at(),
     repaired: fault.repaired_at,

@@ -12,7 +12,7 @@ pub view Faults() {
   <section class="panel" aria-label="Faults" tabindex="-1">
     <h2>"Faults"</h2>
     if desk.suspects.is_empty() { <p>"There are no known faults."</p> }
-    for index, fault in desk.shift.faults key index {
+    for index, fault in desk.shift.faults() key index {
       if not fault.is_repaired() { <FaultCard index={index} fault={fault}/> }
     }
   </section>
@@ -38,22 +38,25 @@ view FaultCard(index: Int, fault: Fault) {
 }
 
 view Repair(fault: Fault, crew_name: Str) {
+  cause = fault.cause else return
+  left = fault.minutes_left() else return
+
   <div class="repair">
     <progress
       aria-label="Repair"
-      max={fault.cause.repair_minutes}
+      max={cause.repair_minutes}
       value={fault.minutes_worked}
     ></progress>
     <p class="attended">
-      <Icon name={icons.hard_hat}/>"{crew_name}, {fault.minutes_left()} min left"
+      <Icon name={icons.hard_hat}/>"{crew_name}, {left} min left"
     </p>
   </div>
 }
 
 fn finding(fault: Fault) -> Text {
   section = fault.location() else return "In one of {fault.suspects.size} sections"
-  if fault.is_found() {
-    "{fault.cause.label} in {section.label}"
+  if fault.cause is some(cause) {
+    "{cause.label} in {section.label}"
   } else {
     "Narrowed to {section.label}"
   }

@@ -32,7 +32,7 @@ pub fn advise(shift: Shift, offered: [Proposal]) -> Advice {
 
 // A section for a free crew to patrol. The first crew goes to a fault that has none yet.
 fn patrol(shift: Shift, is_first_crew: Bool) -> Advice? {
-  for index, fault in shift.faults {
+  for index, fault in shift.faults() {
     if fault.is_repaired() or (is_first_crew and is_attended(shift, fault)) { continue }
     open = fault.suspects.filter(section => shift.crew_on(section) is none)
     section = open.min_by(section => drive_to(shift, section) else 0) else continue
@@ -71,14 +71,4 @@ pub fn Advice.is_new_action(self, earlier: Advice) -> Bool {
   }
 
   @is_action() and self != earlier
-}
-
-pub fn follow(edit shift: Shift, advice: Advice) {
-  match advice {
-    :run(proposal) => shift.give_order(proposal.purpose, proposal.plan.steps())
-    :send_crew(_, section) => shift.send_crew(section) catch _ {
-      panic("advice only names a crew that can go")
-    }
-    else => {}
-  }
 }

@@ -1,3 +1,4 @@
+import ./benchmark { follow }
 import ./helpers { shift_with, wait_until }
 import ./network { close, open }
 import ./proposals { proposals }

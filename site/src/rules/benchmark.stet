@@ -1,5 +1,5 @@
 // Two made-up operators who face the same storm, to give a trainee's tally some meaning.
-import ./advice { advise, follow }
+import ./advice { Advice, advise }
 import ./proposals { Proposal, proposals }
 import ./shift { Shift }
 import ./storm { Storm }
@@ -34,6 +34,16 @@ fn act(edit shift: Shift, operator: Operator) {
     )
     if not next.is_action() { return }
     follow(edit shift, next)
+  }
+}
+
+pub fn follow(edit shift: Shift, advice: Advice) {
+  match advice {
+    :run(proposal) => shift.give_order(proposal.purpose, proposal.plan.steps())
+    :send_crew(_, section) => shift.send_crew(section) catch _ {
+      panic("advice only names a crew that can go")
+    }
+    else => {}
   }
 }
 

@@ -1,6 +1,6 @@
-import ./network { Step, close, open }
 import ./storm { Scenario }
-import ./town { Circuit, Section, Switch }
+import ./town { Circuit }
+import ./trainee { Move, make, reached_from }
 
 test "the first squall's tallies are what they come to by hand" {
   storm = Scenario.squall.storm(0)
@@ -24,42 +24,6 @@ test "stars go by how near the tally is to the veteran's" {
   expect stars(Shift(Scenario.squall.storm(0)), 1000) == 0
 }
 
-// Anything that a trainee can do.
-type Move = flip(Switch) | send(Section) | call_off(u8) | run(u8) | cancel | wait(u8)
-
-fn make(edit shift: Shift, move: Move) {
-  match move {
-    :flip(switch) => shift.give_order(:by_hand, [
-      if shift.network.closed.has(switch) { open(switch) } else { close(switch) },
-    ])
-    :send(section) => shift.send_crew(section) catch _ { return }
-    :call_off(crew) => shift.call_off(Int(crew) % shift.crews.size)
-    :run(pick) => if proposals(shift).get(Int(pick) % 2) is some(offer) {
-      follow(edit shift, :run(offer))
-    }
-    :cancel => if shift.orders.first()?.id is some(id) { shift.cancel(id) }
-    :wait(minutes) => for _ in 0..minutes % 16 {
-      shift.advance()
-      expect_sound(shift)
-    }
-  }
-}
-
-// A second opinion on who has power, which shares no code with the network's.
-fn reached_from(section: Section, closed: Set<Switch>) -> List<Section> {
-  var reached: List<Section> = [section], at = 0
-  while at < reached.size {
-    for switch in closed {
-      if switch.near == reached[at] and not reached.has(switch.far) { reached.push(switch.far) }
-      if switch.far == reached[at] and not reached.has(switch.near) { reached.push(switch.near) }
-    }
-
-    at += 1
-  }
-
-  reached
-}
-
 fn expect_sound(shift: Shift) {
   live = Circuit.all.flat_map(circuit => reached_from(circuit.source, shift.network.closed))
   expect live.sorted_by(section => Int(section)) == shift.network.live_sections()
@@ -74,10 +38,10 @@ test "whatever a trainee does, no known fault is left live, and the advice can s
   set_time_limit(2m)
   var shift = Shift(Scenario.unforecast.storm(seed))
   for move in moves.first_items(30) {
-    make(edit shift, move)
+    make(edit shift, move, each_minute: expect_sound)
     expect_sound(shift)
   }
 
   ended = play_on(shift, :veteran)
-  expect ended.is_restored() and ended.faults.size == 5
+  expect ended.is_restored() and ended.faults().size == 5
 }

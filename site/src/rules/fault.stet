@@ -21,10 +21,11 @@ pub data Clue { minute: Int, witness: Witness, area: List<Section>, is_inside: B
 
 pub fn Clue.allows(self, section: Section) -> Bool { @area.has(section) == @is_inside }
 
-// `site` is where the fault really is. The simulation reads it, and the console goes by `suspects`.
+// `site` is where the fault really is, which claims can read and code can't. The console goes by
+// `suspects`, and has no `cause` until a crew has seen the damage.
 pub type Fault {
-  pub readonly site: Section,
-  pub readonly cause: Cause,
+  pub readonly site: ProofOnly<Section>,
+  pub readonly cause: Cause? = none,
   pub readonly clues: List<Clue> = [],
   pub readonly suspects: List<Section> = Section.all,
   pub readonly minutes_worked: Int = 0,
@@ -37,22 +38,33 @@ pub type Fault {
   // The real site is never ruled out.
   claim @suspects.has(@site)
 
-pub fn Fault.new(site: Section, cause: Cause) -> Fault { Fault { site, cause } }
+pub fn Fault.new(site: Section) -> Fault { Fault { site: proof_only(site) } }
 
-// Learns whether the fault is in `area`, and returns the answer.
-pub fn Fault.observe(edit self, minute: Int, witness: Witness, area: [Section]) -> ignorable Bool {
-  claim result == area.has(@site) and @site == old @site
+// Narrows the suspects by a clue. Nothing here checks it, so each caller has to prove that it's
+// true.
+pub fn Fault.note(edit self, take clue: Clue) {
+  proved require clue.allows(@site)
 
-  is_inside = area.has(@site)
-  @clues.push(Clue { minute, witness, area, is_inside })
-  @suspects.retain(section => area.has(section) == is_inside)
-  is_inside
+  @suspects.retain(section => clue.allows(section))
+  @clues.push(clue)
+}
+
+// Notes what a crew saw in a section, which is none if this fault wasn't there.
+pub fn Fault.note_patrol(edit self, minute: Int, section: Section, seen: Cause?) {
+  proved require (seen is not none) == (section == @site)
+
+  @note(Clue { minute, witness: :patrol(section), area: [section], is_inside: seen is not none })
+  if seen is not none { @cause = seen }
 }
 
 // Clears the suspects that have power, since a fault there would have tripped a breaker.
 pub fn Fault.rule_out_live(edit self, minute: Int, live: [Section]) {
-  cleared = @suspects.filter(section => live.has(section))
-  if not cleared.is_empty() { @observe(minute, :power_held, cleared) }
+  proved require not live.has(@site)
+
+  area = @suspects.filter(section => live.has(section))
+  if not area.is_empty() {
+    @note(Clue { minute, witness: :power_held, area, is_inside: false })
+  }
 }
 
 // Does a minute of the repair.
@@ -61,7 +73,8 @@ pub fn Fault.work(edit self, minute: Int) {
   if @minutes_left() == 0 { @repaired_at = minute }
 }
 
-pub fn Fault.minutes_left(self) -> Int { @cause.repair_minutes - @minutes_worked }
+// How much of the repair is left, which nobody knows until the fault is found.
+pub fn Fault.minutes_left(self) -> Int? { (try @cause).repair_minutes - @minutes_worked }
 
 pub fn Fault.is_repaired(self) -> Bool { @repaired_at is not none }
 
@@ -75,7 +88,7 @@ pub fn Fault.location(self) -> Section? {
 }
 
 // Whether a crew has set eyes on it.
-pub fn Fault.is_found(self) -> Bool { @found_at() is not none }
+pub fn Fault.is_found(self) -> Bool { @cause is not none }
 
 pub fn Fault.found_at(self) -> Int? {
   @clues.first_where(clue => clue.witness is :patrol(_) and clue.is_inside)?.minute

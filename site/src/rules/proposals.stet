@@ -17,7 +17,7 @@ pub fn Proposal.customers(self) -> Int { customers_in(@plan.restored()) }
 // Whether a plan starts from the shift as it stands, and keeps clear of each unrepaired fault.
 spec fn fits(plan: Sequence, shift: Shift) -> Bool {
   identical(plan.start, shift.network)
-    and every fault in shift.faults { fault.is_repaired() or plan.avoided.has(fault.site) }
+    and every fault in shift.faults() { fault.is_repaired() or plan.avoided.has(fault.site) }
 }
 
 pub fn proposals(shift: Shift) -> List<Proposal> {
@@ -42,7 +42,7 @@ pub fn proposals(shift: Shift) -> List<Proposal> {
   // No step puts power on a fault that's known of, though the planner isn't told where it is.
   claim every offer in result {
     every stage in offer.plan.stages {
-      every fault in shift.faults {
+      every fault in shift.faults() {
         fault.is_repaired()
           or has_power(shift.network.closed, fault.site)
           or not has_power(stage.network.closed, fault.site)

@@ -1,6 +1,8 @@
 // What reaches the console after a trip: readings from the poles, and calls from customers.
 import random { Rng }
+import ./fault { Cause }
 import ./network { Network }
+import ./storm { Strike }
 import ./town { Section, Switch }
 
 // The switches whose poles have a fault indicator.
@@ -11,9 +13,15 @@ pub const radio_minutes = 3
 
 // An indicator shows whether the fault's current went past it, toward the sections in `beyond`. It
 // has no `due` if its radio is down, and then only a passing crew can read it.
-pub data Reading { fault_index: Int, pole: Switch, beyond: List<Section>, due: Int? }
+pub type Reading {
+  pub readonly fault_index: Int,
+  pub readonly pole: Switch,
+  pub readonly beyond: List<Section>,
+  pub readonly is_flagged: Bool,
+  pub readonly due: Int?,
+}
 
-pub type Remark = lights_out | heard_bang | saw_damage
+pub type Remark = lights_out | heard_bang | saw_damage(Cause)
 
 pub data Call { fault_index: Int, from: Section, remark: Remark, due: Int }
 
@@ -22,7 +30,7 @@ pub fn Call.area(self) -> List<Section>? {
   match @remark {
     :lights_out => none
     :heard_bang => earshot(@from)
-    :saw_damage => [@from]
+    :saw_damage(_) => [@from]
   }
 }
 
@@ -31,6 +39,7 @@ pub fn readings(
   edit rng: Rng,
   faulted: Network,
   breaker: Switch,
+  site: Section,
   fault_index: Int,
   minute: Int,
   radio_loss: F64,
@@ -41,7 +50,7 @@ pub fn readings(
     beyond = faulted.beyond(pole)
     if not beyond.any(section => tripped.has(section)) { continue }
     due = if rng.chance(radio_loss) { none } else { some(minute + rng.between(1, radio_minutes)) }
-    found.push(Reading { fault_index, pole, beyond, due })
+    found.push(Reading { fault_index, pole, beyond, is_flagged: beyond.has(site), due })
   }
 
   found
@@ -51,7 +60,7 @@ pub fn readings(
 pub fn calls(
   edit rng: Rng,
   dark: [Section],
-  site: Section,
+  strike: Strike,
   fault_index: Int,
   minute: Int,
 ) -> List<Call> {
@@ -61,15 +70,15 @@ pub fn calls(
   }
 
   if rng.chance(0.7) {
-    from = rng.choice(earshot(site)) else site
+    from = rng.choice(earshot(strike.site)) else strike.site
     made.push(Call { fault_index, from, remark: :heard_bang, due: minute + rng.between(2, 8) })
   }
 
   if rng.chance(0.5) {
     made.push(Call {
       fault_index,
-      from: site,
-      remark: :saw_damage,
+      from: strike.site,
+      remark: :saw_damage(strike.cause),
       due: minute + rng.between(8, 18),
     })
   }
@@ -88,7 +97,7 @@ expect earshot(:quarry_road) == [:quarry_road, :slate_hill, :chapel_street]
 test "what a caller heard or saw is true" (seed: Int, site: Section) {
   if site.is_source() { return }
   var rng = random.new(seed)
-  for call in calls(edit rng, [site], site, 0, 0) {
+  for call in calls(edit rng, [site], Strike { minute: 1, site, cause: :limb }, 0, 1) {
     expect call.area() is none or call.area()?.has(site) == true
   }
 }

@@ -1,39 +1,31 @@
 // One trainee's shift, played a minute at a time.
-import random
 import ./crew { Crew, nearest_free, patrol_minutes, switching_minutes }
+import ./damage { Damage, Signal }
 import ./event { Entry, Event }
 import ./fault { Fault }
-import ./network { Network, Step, open, without_power }
+import ./network { Network, Step, without_power }
 import ./order { Order, Purpose, take_step }
 import ./paths { has_power }
-import ./reports { Call, Reading }
 import ./storm { Storm, Strike }
 import ./streets
-import ./town { Section, Switch, customers_in }
+import ./town { Section, Switch }
 
 part shift_crews
-part shift_faults
 part shift_orders
 
 // The day shift takes over after this long, whatever is left.
 pub const longest_shift = 720
 
 pub type Shift {
-  pub readonly storm: Storm,
+  storm: Storm,
+  damage: Damage,
   pub readonly network: Network,
   pub readonly crews: List<Crew>,
   pub readonly orders: List<Order> = [],
   orders_given: Int = 0,
   // How many customers were without power in each minute so far.
   pub readonly outages: List<Int> = [],
-  pub readonly faults: List<Fault> = [],
   pub readonly log: List<Entry> = [],
-  // The strikes that are still to come, or that hit a dead line and haven't been noticed.
-  unseen: List<Strike>,
-  // The readings and calls that haven't reached the console yet.
-  readings: List<Reading> = [],
-  calls: List<Call> = [],
-  polls: List<Poll> = [],
 }
   // A section where a crew is working is tagged, and never has power.
   claim every crew in @crews {
@@ -54,18 +46,42 @@ pub fn Shift.new(storm: Storm) -> Shift {
   claim result.minute() == 0 and result.customer_minutes() == 0
 
   crews = List.filled_by(storm.crews, index => Crew { name: "Crew {index + 1}" })
-  Shift { storm, network: Network.normal(), crews, unseen: storm.strikes }
+  Shift { storm, damage: Damage(storm), network: Network.normal(), crews }
 }
+
+// The storm, so that it can be faced again.
+pub fn Shift.storm_faced(self) -> Storm { @storm }
 
 pub fn Shift.minute(self) -> Int { @outages.size }
 
 pub fn Shift.customer_minutes(self) -> Int { @outages.sum() }
 
-pub fn Shift.is_restored(self) -> Bool {
-  @unseen.is_empty() and @faults.all(fault => fault.is_repaired()) and @network.customers_out() == 0
+// The faults that the console knows of, in the order that they were noticed.
+pub fn Shift.faults(self) -> [Fault] { @damage.faults }
+
+// The sections where any unrepaired fault may be.
+pub fn Shift.suspects(self) -> List<Section> {
+  claim every fault in @faults() { fault.is_repaired() or result.has(fault.site) }
+
+  Section.all.filter(
+    section => @faults().any(fault => not fault.is_repaired() and fault.suspects.has(section))
+  )
 }
 
+pub fn Shift.is_polling(self) -> Bool { @damage.is_polling() }
+
+pub fn Shift.signal(self, index: Int, pole: Switch) -> Signal? { @damage.signal(index, pole) }
+
+pub fn Shift.is_restored(self) -> Bool { @damage.is_mended() and @network.customers_out() == 0 }
+
 pub fn Shift.is_over(self) -> Bool { @is_restored() or @minute() >= longest_shift }
+
+// What really caused a fault, which isn't told until the shift is over.
+pub fn Shift.reveal_strike(self, index: Int) -> Strike? {
+  claim (result is not none) == @is_over()
+
+  if @is_over() { @damage.strike_behind(index) } else { none }
+}
 
 // Lets a minute pass.
 pub fn Shift.advance(edit self) {
@@ -77,10 +93,17 @@ pub fn Shift.advance(edit self) {
   claim @minute() == old @minute() + 1 and @outages[..@outages.size - 1] == old @outages
 
   @outages.push(@network.customers_out())
-  @trip_breakers()
-  @take_reports()
+  minute = @outages.size
+  trips = @damage.trip_breakers(edit @network, minute)
+  heard = @damage.take_reports(@network, minute)
+  @record_all(trips + heard)
   @work_crews()
   @work_orders()
 }
 
 fn Shift.record(edit self, take event: Event) { @log.push(Entry { minute: @minute(), event }) }
+
+fn Shift.record_all(edit self, events: [Event]) {
+  minute = @minute()
+  @log += events.map(event => Entry { minute, event })
+}

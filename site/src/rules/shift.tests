@@ -1,5 +1,5 @@
 import ./helpers { shift_with, wait_until }
-import ./network { close }
+import ./network { close, open }
 
 fn Shift.has_logged(self, event: Event) -> Bool { @log.any(entry => entry.event == event) }
 
@@ -32,13 +32,13 @@ test "indicators whose radios are down are listed as silent" {
 test "a strike on a dead line goes unnoticed" {
   var shift = shift_with([(1, :mill_lane), (2, :ferry_road)])
   wait_until(edit shift, 30)
-  expect shift.faults.size == 1 and not shift.suspects().has(:ferry_road)
+  expect shift.faults().size == 1 and not shift.suspects().has(:ferry_road)
 }
 
 test "two circuits can trip in the same minute" {
   var shift = shift_with([(1, :mill_lane), (1, :old_town)])
   wait_until(edit shift, 2)
-  expect shift.faults.size == 2 and shift.outages == [0, 1540 + 1680]
+  expect shift.faults().size == 2 and shift.outages == [0, 1540 + 1680]
 }
 
 test "a crew drives to a section, tags it, finds the fault and repairs it" {
@@ -52,7 +52,7 @@ test "a crew drives to a section, tags it, finds the fault and repairs it" {
   wait_until(edit shift, 4)
   expect shift.network.tagged.keys() == [:school_lane]
   wait_until(edit shift, 42)
-  expect shift.faults[0].found_at() == 12 and shift.faults[0].repaired_at == 42
+  expect shift.faults()[0].found_at() == 12 and shift.faults()[0].repaired_at == 42
   expect shift.network.tagged.is_empty() and shift.crews[0].is_free() and shift.suspects() == []
 }
 
@@ -78,7 +78,7 @@ test "a patrol can come across a fault that nobody knew of" {
   wait_until(edit shift, 2)
   shift.send_crew(:bridge_street)
   wait_until(edit shift, 13)
-  expect shift.has_logged(:found(0, 1)) and shift.faults[1].suspects == [:bridge_street]
+  expect shift.has_logged(:found(0, 1)) and shift.faults()[1].suspects == [:bridge_street]
 }
 
 test "a crew isn't sent to a live section, nor twice, nor when all are busy" {
@@ -101,7 +101,7 @@ test "a repair that's called off goes on from where it was" {
   wait_until(edit shift, 100)
   shift.send_crew(:school_lane)
   wait_until(edit shift, 120)
-  expect shift.faults[0].repaired_at == 120
+  expect shift.faults()[0].repaired_at == 120
 }
 
 test "remote steps take a minute each, and a manual one takes the drive and three more" {
@@ -137,7 +137,7 @@ test "closing onto a fault trips the lender too" {
   shift.give_order(:by_hand, [close(:t4)])
   expect shift.has_logged(:closed_onto_fault(:t4, true)) and shift.network.position(:mb) == :open
   expect shift.has_logged(:tripped(0, :mill, 1540))
-  expect shift.network.customers_out() == 1590 + 1540 and shift.faults.size == 1
+  expect shift.network.customers_out() == 1590 + 1540 and shift.faults().size == 1
 }
 
 test "a section that holds when it's tried is cleared" {
@@ -154,7 +154,7 @@ test "a hidden fault shows itself when its section is energized" {
   shift.give_order(:restoring(:mill), [open(:m5), close(:t7)])
   wait_until(edit shift, 30)
   expect shift.has_logged(:closed_onto_fault(:t7, false))
-  expect shift.faults[1].suspects == [:ferry_road] and shift.network.position(:hb) == :open
+  expect shift.faults()[1].suspects == [:ferry_road] and shift.network.position(:hb) == :open
 }
 
 test "an order stops if a crew starts work where it was going to send power" {

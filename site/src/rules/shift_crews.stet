@@ -12,8 +12,7 @@ pub fn Shift.has_free_crew(self) -> Bool { @crews.any(crew => crew.is_free()) }
 
 // The minutes of repair that are left in a section, once a crew has found the fault there.
 pub fn Shift.repair_left(self, section: Section) -> Int? {
-  fault = @faults[try @fault_at(section)]
-  if fault.is_found() { fault.minutes_left() } else { none }
+  @faults()[try @damage.found_in(section)].minutes_left()
 }
 
 // The index of the crew that would be sent to a section. It fails with a NoDispatch if none would.
@@ -48,7 +47,8 @@ fn Shift.work_crews(edit self) {
 fn Shift.drive(edit self, index: Int) {
   place = @crews[index].place.toward(@crews[index].destination())
   @crews[index].place = place
-  @read_indicators(@readings.filter(reading => streets.pole(reading.pole) == place))
+  seen = @damage.read_poles_at(place, @minute())
+  @record_all(seen)
   if @crews[index].minutes_away() == 0 and @crews[index].job is some(:heading_to(section)) {
     @arrive(index, section)
   }
@@ -87,15 +87,7 @@ spec fn Shift.is_held_dead(self, section: Section) -> Bool {
 fn Shift.finish_patrol(edit self, index: Int, section: Section) {
   proved require @is_held_dead(section) and @crews.get(index)?.job == :patrolling(section)
 
-  _ = @discover([section])
-  minute = @minute()
-  for edit fault in @faults {
-    if not fault.is_repaired() and fault.suspects.has(section) {
-      fault.observe(minute, :patrol(section), [section])
-    }
-  }
-
-  if @fault_at(section) is some(found) {
+  if @damage.patrol(section, @minute()) is some(found) {
     @crews[index].assign(:repairing(section))
     @record(:found(index, found))
   } else {
@@ -107,17 +99,9 @@ fn Shift.finish_patrol(edit self, index: Int, section: Section) {
 fn Shift.repair(edit self, index: Int, section: Section) {
   proved require @is_held_dead(section)
 
-  at = @fault_at(section) else panic("a crew stops repairing when its fault is mended")
-  @faults[at].work(@minute())
-  if not @faults[at].is_repaired() { return }
-  @readings.retain(reading => reading.fault_index != at)
+  mended = @damage.repair(section, @minute()) else return
   @release(index)
-  @record(:repaired(index, at))
-}
-
-// The index of the unrepaired fault that's really in this section.
-fn Shift.fault_at(self, section: Section) -> Int? {
-  @faults.find_where(fault => not fault.is_repaired() and fault.site == section)
+  @record(:repaired(index, mended))
 }
 
 // Frees a crew, and lifts its tag once nobody is on the wires.

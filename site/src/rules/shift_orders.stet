@@ -68,17 +68,18 @@ fn Shift.tick_off(edit self, id: Int) {
 }
 
 fn Shift.operate(edit self, step: Step, purpose: Purpose) {
+  (minute, known) = (@minute(), @faults().size)
   (was_dark, were_out) = (@network.dark_sections(), @network.customers_out())
   @network = take_step(@network, step, purpose, @suspects()) catch _ {
     panic("an order is checked before each step")
   }
 
-  known = @faults.size
-  event: Event = match @notice_live_fault() {
-    some(index) => :closed_onto_fault(step.switch, index < known)
-    none => :switched(step, were_out - @network.customers_out())
-  }
+  gain = were_out - @network.customers_out()
+  trips = @damage.trip_breakers(edit @network, minute, was_dark: was_dark)
+  @record(match trips.first() {
+    some(:tripped(index, _, _)) => :closed_onto_fault(step.switch, index < known)
+    else => :switched(step, gain)
+  })
 
-  @record(event)
-  @trip_breakers(was_dark: was_dark)
+  @record_all(trips)
 }

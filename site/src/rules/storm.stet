@@ -4,10 +4,23 @@ import random
 import ./fault { Cause }
 import ./town { Section, districts }
 
+// Substations never fail, and a shift starts with the lights on.
 pub data Strike { minute: Int, site: Section, cause: Cause }
+  where minute >= 1 and not site.is_source()
 
-// `radio_loss` is the chance that an indicator's reading doesn't get through.
-pub data Storm { seed: Int, strikes: List<Strike>, crews: Int, radio_loss: F64 }
+// `radio_loss` is the chance that an indicator's reading doesn't get through. The page can hold a
+// storm, but can't look inside it.
+pub type Storm {
+  internal seed: Int,
+  internal strikes: List<Strike>,
+  internal crews: Int,
+  internal radio_loss: F64,
+} where has_separate_sites(strikes)
+
+// A patrol reports one fault, so no section may be struck twice.
+fn has_separate_sites(strikes: [Strike]) -> Bool {
+  strikes.all(one => strikes.count(other => other.site == one.site) == 1)
+}
 
 pub table Scenario | label: Str        | summary: Str {
   squall           | "First squall"    | "One fault and two crews. Start here."

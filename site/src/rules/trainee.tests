@@ -1,0 +1,56 @@
+// A trainee who does things at random, for the tests that play whole shifts.
+import random { Rng }
+import ./outlook { flip }
+import ./proposals { proposals }
+import ./shift { Shift }
+import ./town { Section, Switch }
+
+// Anything that a trainee can do.
+pub type Move = flip(Switch) | send(Section) | call_off(u8) | run(u8) | cancel | wait(u8)
+
+pub fn make(edit shift: Shift, move: Move, each_minute: fn(Shift)) {
+  match move {
+    :flip(switch) => shift.give_order(:by_hand, [flip(shift, switch)])
+    :send(section) => shift.send_crew(section) catch _ { return }
+    :call_off(crew) => shift.call_off(Int(crew) % shift.crews.size)
+    :run(pick) => {
+      offers = proposals(shift)
+      offer = offers.get(Int(pick) % max(offers.size, 1)) else return
+      shift.give_order(offer.purpose, offer.plan.steps())
+    }
+    :cancel => if shift.orders.first()?.id is some(id) { shift.cancel(id) }
+    :wait(minutes) => for _ in 0..minutes % 16 {
+      shift.advance()
+      each_minute(shift)
+    }
+  }
+}
+
+// A move that's likely to matter. Most are next to the dark, so that sections get borrowed, and
+// faults get fed from either side.
+pub fn reckless_move(edit rng: Rng, shift: Shift) -> Move {
+  dark = rng.choice(shift.network.dark_sections()) else Section.school_lane
+  match rng.below(20) {
+    0..=2 => :flip(rng.choice(dark.switches()) else panic("every section has a switch"))
+    3 => :flip(Switch.all[rng.below(Switch.all.size)])
+    4 | 5 => :send(dark)
+    6..=8 => :run(u8(rng.below(256)))
+    9 => if rng.chance(0.5) { :cancel } else { :call_off(u8(rng.below(3))) }
+    else => :wait(1)
+  }
+}
+
+// A second opinion on where power can get to, which shares no code with the network's.
+pub fn reached_from(section: Section, closed: Set<Switch>) -> List<Section> {
+  var reached: List<Section> = [section], at = 0
+  while at < reached.size {
+    for switch in closed {
+      if switch.near == reached[at] and not reached.has(switch.far) { reached.push(switch.far) }
+      if switch.far == reached[at] and not reached.has(switch.near) { reached.push(switch.near) }
+    }
+
+    at += 1
+  }
+
+  reached
+}
