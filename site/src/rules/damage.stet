@@ -4,6 +4,7 @@ import random
 import ./event { Event }
 import ./fault { Clue, Fault }
 import ./network { Network, open }
+import ./paths { depends_on, has_power }
 import ./reports { Call, Reading }
 import ./storm { Storm, Strike }
 import ./streets { Corner }
@@ -13,6 +14,7 @@ import ./town { Section, Switch, customers_in }
 data Poll { fault_index: Int, due: Int }
 
 pub type Damage {
+  pub readonly storm: Storm,
   pub readonly faults: List<Fault> = [],
   // The strike that caused each fault.
   struck: List<Strike> = [],
@@ -22,13 +24,53 @@ pub type Damage {
   readings: List<Reading> = [],
   calls: List<Call> = [],
   polls: List<Poll> = [],
-  seed: Int,
-  radio_loss: F64,
+}
+  // No strike is lost, and each fault is where its strike was.
+  claim every strike in @storm.strikes { @unseen.has(strike) or @struck.has(strike) }
+  claim @struck.size == @faults.size and every index, fault in @faults {
+    fault.site == @struck[index].site
+      and (fault.cause is none or fault.cause == @struck[index].cause)
+  }
+  // Every report that's on its way is true, however late it arrives.
+  claim every reading in @readings { is_true_reading(reading, @struck) }
+  claim every call in @calls { is_true_call(call, @struck) }
+
+spec fn is_true_reading(reading: Reading, struck: [Strike]) -> Bool {
+  0 <= reading.fault_index < struck.size
+    and reading.is_flagged == reading.beyond.has(struck[reading.fault_index].site)
 }
 
-pub fn Damage.new(storm: Storm) -> Damage {
-  Damage { unseen: storm.strikes, seed: storm.seed, radio_loss: storm.radio_loss }
+spec fn is_true_call(call: Call, struck: [Strike]) -> Bool {
+  0 <= call.fault_index < struck.size and call.is_true_of(struck[call.fault_index])
 }
+
+// Whether a crew has repaired what this strike did.
+pub spec fn Damage.has_repaired(self, strike: Strike) -> Bool {
+  any index, fault in @faults { fault.is_repaired() and @struck[index] == strike }
+}
+
+// Whether an unrepaired fault is really in this section, noticed or not.
+pub spec fn Damage.is_broken(self, section: Section, minute: Int) -> Bool {
+  (any fault in @faults { not fault.is_repaired() and fault.site == section })
+    or any strike in @unseen { strike.minute <= minute and strike.site == section }
+}
+
+// Whether there's no power on any section that's suspected, or that has a hidden fault.
+pub spec fn Damage.is_cut_off(self, closed: Set<Switch>, minute: Int) -> Bool {
+  (every fault in @faults {
+    fault.is_repaired() or every section in fault.suspects { not has_power(closed, section) }
+  }) and every strike in @unseen { strike.minute > minute or not has_power(closed, strike.site) }
+}
+
+// Whether no fault has been noticed since `before`, and none has more suspects.
+pub spec fn Damage.narrows(self, before: Damage) -> Bool {
+  @unseen == before.unseen
+    and @struck == before.struck
+    and @faults.size == before.faults.size
+    and every index, fault in @faults { fault.narrows(before.faults[index]) }
+}
+
+pub fn Damage.new(storm: Storm) -> Damage { Damage { storm, unseen: storm.strikes } }
 
 // Whether the storm has passed, and every fault is repaired.
 pub fn Damage.is_mended(self) -> Bool {
@@ -36,6 +78,13 @@ pub fn Damage.is_mended(self) -> Bool {
 }
 
 pub fn Damage.strike_behind(self, index: Int) -> Strike { @struck[index] }
+
+// Whether these sections, if there are any, take in every fault.
+pub spec fn Damage.is_within(self, sections: [Section], minute: Int) -> Bool {
+  sections.is_empty() or every section: Section {
+    if @is_broken(section, minute) { sections.has(section) }
+  }
+}
 
 // Opens the breaker of each circuit that's feeding a fault. `was_dark` is given if a switch has
 // just been worked, and has the sections that had no power before that.
@@ -45,8 +94,15 @@ pub fn Damage.trip_breakers(
   minute: Int,
   was_dark: [Section] = [],
 ) -> List<Event> {
+  proved require @is_within(was_dark, minute)
+  claim @is_cut_off(network.closed, minute)
+  claim identical(network.tagged, (old network).tagged)
+  claim if result.is_empty() { identical(network, old network) }
+
   var trips = List<Event>()
   while @notice_live_fault(network, minute) is some(index) {
+    invariant @is_within(was_dark, minute)
+
     trips.push(@trip(edit network, index, minute, was_dark))
   }
 
@@ -60,6 +116,19 @@ pub fn Damage.trip_breakers(
 
 // The index of a fault that has power on it. If it's a new one, it's added to the list.
 fn Damage.notice_live_fault(edit self, network: Network, minute: Int) -> Int? {
+  claim every section: Section {
+    if @is_broken(section, minute) { (old self).is_broken(section, minute) }
+  }
+
+  claim match result {
+    some(index) => 0 <= index < @faults.size
+      and not @faults[index].is_repaired()
+      and has_power(network.closed, @faults[index].site)
+    none => every section: Section {
+      if @is_broken(section, minute) { not has_power(network.closed, section) }
+    }
+  }
+
   for index, fault in @faults {
     if not fault.is_repaired() and network.is_live(@struck[index].site) { return index }
   }
@@ -84,6 +153,23 @@ fn Damage.trip(
   minute: Int,
   was_dark: [Section],
 ) -> Event {
+  proved require 0 <= index < @faults.size and has_power(network.closed, @faults[index].site)
+  proved require was_dark.is_empty() or was_dark.has(@faults[index].site)
+  claim @narrows(old self) and identical(network.tagged, (old network).tagged)
+
+  // The breaker that the log names is the one that was feeding the fault, and no other opens.
+  claim result is :tripped(named, tripped, _)
+    and named == index
+    and depends_on((old network).closed, @faults[index].site, tripped.breaker)
+    and network.follows(old network, open(tripped.breaker))
+
+  // The indicators hold what they showed just before it opened.
+  claim every reading in @readings {
+    if reading.fault_index == index {
+      reading.was_taken_on((old network).closed, @faults[index].site)
+    }
+  }
+
   circuit = network.feeder(@struck[index].site) else panic("only a live fault trips a breaker")
   fed = network.beyond(circuit.breaker)
   @send_reports(network, index, circuit.breaker, minute)
@@ -101,20 +187,36 @@ fn Damage.trip(
 
 // Each site has its own random numbers, so what's reported doesn't depend on what came before.
 fn Damage.send_reports(edit self, faulted: Network, index: Int, breaker: Switch, minute: Int) {
+  proved require 0 <= index < @faults.size
+  claim identical(@faults, old @faults) and @narrows(old self)
+  claim every reading in @readings {
+    if reading.fault_index == index { reading.was_taken_on(faulted.closed, @faults[index].site) }
+  }
+
   strike = @struck[index]
-  var rng = random.stream(@seed, Int(strike.site))
+  var rng = random.stream(@storm.seed, Int(strike.site))
   if @faults[index].clues.is_empty() {
     @calls += reports.calls(edit rng, faulted.beyond(breaker), strike, index, minute)
   }
 
   @readings.retain(reading => reading.fault_index != index)
-  @readings += reports.readings(edit rng, faulted, breaker, strike.site, index, minute, @radio_loss)
+  @readings += reports.readings(
+    edit rng,
+    faulted,
+    breaker,
+    strike.site,
+    index,
+    minute,
+    @storm.radio_loss,
+  )
   @polls.retain(poll => poll.fault_index != index)
   @polls.push(Poll { fault_index: index, due: minute + reports.radio_minutes })
 }
 
 // Takes the readings and calls that come in this minute.
 pub fn Damage.take_reports(edit self, network: Network, minute: Int) -> List<Event> {
+  claim @narrows(old self)
+
   var events = @read_indicators(@readings.filter(reading => reading.due == minute), minute)
   for call in @calls.filter(call => call.due == minute) {
     if @answer(call, network) is some(event) { events.push(event) }
@@ -132,10 +234,15 @@ pub fn Damage.take_reports(edit self, network: Network, minute: Int) -> List<Eve
 
 // Takes the readings that a crew can see from this corner.
 pub fn Damage.read_poles_at(edit self, place: Corner, minute: Int) -> List<Event> {
+  claim @narrows(old self)
+
   @read_indicators(@readings.filter(reading => streets.pole(reading.pole) == place), minute)
 }
 
 fn Damage.read_indicators(edit self, due: [Reading], minute: Int) -> List<Event> {
+  proved require every reading in due { is_true_reading(reading, @struck) }
+  claim @narrows(old self)
+
   var events = List<Event>()
   for reading in due { events.push(@read_indicator(reading, minute)) }
   @readings.retain(reading => not due.has(reading))
@@ -143,6 +250,17 @@ fn Damage.read_indicators(edit self, due: [Reading], minute: Int) -> List<Event>
 }
 
 fn Damage.read_indicator(edit self, reading: Reading, minute: Int) -> Event {
+  proved require is_true_reading(reading, @struck)
+  claim @narrows(old self)
+
+  // The log says that it's flashing exactly if the fault was beyond it, and the console takes it
+  // so.
+  spec index = reading.fault_index
+  claim result == :indicated(index, reading.pole, reading.beyond.has(@faults[index].site))
+  claim @faults[index].clues.last() is some(clue)
+    and clue.witness == :indicator(reading.pole)
+    and clue.area == reading.beyond
+
   @faults[reading.fault_index].note(Clue {
     minute,
     witness: :indicator(reading.pole),
@@ -155,6 +273,13 @@ fn Damage.read_indicator(edit self, reading: Reading, minute: Int) -> Event {
 
 // Nobody calls once their lights are back on, or about damage that a crew has already found.
 fn Damage.answer(edit self, call: Call, network: Network) -> Event? {
+  proved require is_true_call(call, @struck)
+  claim @narrows(old self)
+  claim result is none or result == :called(call.fault_index, call.from, call.remark)
+  claim if result is not none and call.remark == :lights_out {
+    not has_power(network.closed, call.from)
+  }
+
   if call.area() is some(area) {
     if @faults[call.fault_index].is_found() { return none }
     clue = Clue { minute: call.due, witness: :caller(call.from), area, is_inside: true }
@@ -167,9 +292,27 @@ fn Damage.answer(edit self, call: Call, network: Network) -> Event? {
 }
 
 // Has a crew look over a section, and returns the index of the fault that it finds there.
-pub fn Damage.patrol(edit self, section: Section, minute: Int) -> Int? {
+pub fn Damage.patrol(edit self, network: Network, section: Section, minute: Int) -> Int? {
+  proved require @is_cut_off(network.closed, minute) and not has_power(network.closed, section)
+  claim @is_cut_off(network.closed, minute)
+
+  // It finds nothing exactly if there's nothing to find.
+  claim (result is none) == not (old self).is_broken(section, minute)
+  claim if result is some(index) { @faults.get(index)?.site == section }
+
   _ = @discover([section], minute)
+  spec before = self
   for index in 0..@faults.size {
+    invariant @unseen == before.unseen and @struck == before.struck
+    invariant every other in index..@faults.size { identical(@faults[other], before.faults[other]) }
+    invariant every other in 0..index {
+      @faults[other].narrows(before.faults[other])
+        and @faults[other].is_repaired() == before.faults[other].is_repaired()
+        and (@faults[other].is_repaired()
+          or not @faults[other].suspects.has(section)
+          or @faults[other].is_found())
+    }
+
     if @faults[index].is_repaired() or not @faults[index].suspects.has(section) { continue }
     seen = if @struck[index].site == section { some(@struck[index].cause) } else { none }
     @faults[index].note_patrol(minute, section, seen)
@@ -187,6 +330,8 @@ pub fn Damage.found_in(self, section: Section) -> Int? {
 
 // Does a minute of the repair in a section, and returns the fault's index if that finishes it.
 pub fn Damage.repair(edit self, section: Section, minute: Int) -> Int? {
+  claim @narrows(old self)
+
   index = @found_in(section) else panic("a crew stops repairing when its fault is mended")
   @faults[index].work(minute)
   if not @faults[index].is_repaired() { return none }

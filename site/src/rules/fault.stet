@@ -37,6 +37,18 @@ pub type Fault {
   }
   // The real site is never ruled out.
   claim @suspects.has(@site)
+  // Once it's been found, nowhere else is suspected.
+  claim if @cause is not none {
+    every section in @suspects { section == @site }
+  }
+  // Later clues never widen it, and it never moves.
+  claim every method { @narrows(old self) }
+
+pub spec fn Fault.narrows(self, before: Fault) -> Bool {
+  @site == before.site
+    and (@is_repaired() or not before.is_repaired())
+    and every section in @suspects { before.suspects.has(section) }
+}
 
 pub fn Fault.new(site: Section) -> Fault { Fault { site: proof_only(site) } }
 
@@ -44,6 +56,7 @@ pub fn Fault.new(site: Section) -> Fault { Fault { site: proof_only(site) } }
 // true.
 pub fn Fault.note(edit self, take clue: Clue) {
   proved require clue.allows(@site)
+  claim @clues == old @clues + [old clue]
 
   @suspects.retain(section => clue.allows(section))
   @clues.push(clue)
@@ -60,6 +73,16 @@ pub fn Fault.note_patrol(edit self, minute: Int, section: Section, seen: Cause?)
 // Clears the suspects that have power, since a fault there would have tripped a breaker.
 pub fn Fault.rule_out_live(edit self, minute: Int, live: [Section]) {
   proved require not live.has(@site)
+  claim every section: Section {
+    @suspects.has(section) == ((old @suspects).has(section) and not live.has(section))
+  }
+
+  // What's said to have held really has power.
+  claim every clue in @clues[(old @clues).size..] {
+    clue.witness == :power_held
+      and not clue.is_inside
+      and every section in clue.area { live.has(section) }
+  }
 
   area = @suspects.filter(section => live.has(section))
   if not area.is_empty() {

@@ -134,10 +134,14 @@ pub fn Network.load(self, switch: Switch) -> Int {
 }
 
 pub fn Network.live_sections(self) -> List<Section> {
+  claim every section: Section { result.has(section) == has_power(@closed, section) }
+
   Section.all.filter(section => @is_live(section))
 }
 
 pub fn Network.dark_sections(self) -> List<Section> {
+  claim every section: Section { result.has(section) == not has_power(@closed, section) }
+
   Section.all.filter(section => not @is_live(section))
 }
 

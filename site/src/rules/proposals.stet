@@ -39,13 +39,11 @@ pub fn proposals(shift: Shift) -> List<Proposal> {
     }
   }
 
-  // No step puts power on a fault that's known of, though the planner isn't told where it is.
+  // No step leaves power on a fault that's known of, though the planner isn't told where it is.
   claim every offer in result {
     every stage in offer.plan.stages {
       every fault in shift.faults() {
-        fault.is_repaired()
-          or has_power(shift.network.closed, fault.site)
-          or not has_power(stage.network.closed, fault.site)
+        fault.is_repaired() or not has_power(stage.network.closed, fault.site)
       }
     }
   }

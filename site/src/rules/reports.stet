@@ -2,6 +2,7 @@
 import random { Rng }
 import ./fault { Cause }
 import ./network { Network }
+import ./paths { depends_on }
 import ./storm { Strike }
 import ./town { Section, Switch }
 
@@ -21,12 +22,39 @@ pub type Reading {
   pub readonly due: Int?,
 }
 
+// Whether this is what its pole showed, with these switches closed and a fault at `site`.
+pub spec fn Reading.was_taken_on(self, closed: Set<Switch>, site: Section) -> Bool {
+  @is_flagged == depends_on(closed, site, @pole)
+    and every section: Section { @beyond.has(section) == depends_on(closed, section, @pole) }
+}
+
 pub type Remark = lights_out | heard_bang | saw_damage(Cause)
 
 pub data Call { fault_index: Int, from: Section, remark: Remark, due: Int }
 
+// Whether the caller's words, as the log has them, are true of this strike.
+pub spec fn Call.is_true_of(self, strike: Strike) -> Bool {
+  match @remark {
+    :lights_out => true
+    :heard_bang => are_near(@from, strike.site)
+    :saw_damage(cause) => @from == strike.site and cause == strike.cause
+  }
+}
+
+// Whether two sections are the same, or have just a switch between them.
+pub spec fn are_near(one: Section, other: Section) -> Bool {
+  one == other or any switch: Switch { switch.touches(one) and switch.touches(other) }
+}
+
 // The sections that the fault has to be in, given this call. Lights that are out say nothing new.
 pub fn Call.area(self) -> List<Section>? {
+  claim (result is none) == (@remark == :lights_out)
+  claim if result is some(area) {
+    every strike: Strike {
+      if @is_true_of(strike) { area.has(strike.site) }
+    }
+  }
+
   match @remark {
     :lights_out => none
     :heard_bang => earshot(@from)
@@ -44,6 +72,10 @@ pub fn readings(
   minute: Int,
   radio_loss: F64,
 ) -> List<Reading> {
+  claim every reading in result {
+    reading.fault_index == fault_index and reading.was_taken_on(faulted.closed, site)
+  }
+
   tripped = faulted.beyond(breaker)
   var found = List<Reading>()
   for pole in indicators {
@@ -64,6 +96,8 @@ pub fn calls(
   fault_index: Int,
   minute: Int,
 ) -> List<Call> {
+  claim every call in result { call.fault_index == fault_index and call.is_true_of(strike) }
+
   var made = List<Call>()
   for from in rng.sample(dark, min(dark.size, 4)) {
     made.push(Call { fault_index, from, remark: :lights_out, due: minute + rng.between(1, 20) })
@@ -88,7 +122,17 @@ pub fn calls(
 
 // A bang carries to the next section along the line.
 fn earshot(section: Section) -> List<Section> {
+  claim every other in result { are_near(section, other) }
+  claim every other: Section {
+    if are_near(section, other) and not other.is_source() { result.has(other) }
+  }
+
   neighbors = section.switches().map(switch => switch.across(section))
+  prove every other in neighbors { are_near(section, other) }
+  prove every switch: Switch {
+    if switch.touches(section) { neighbors.has(switch.across(section)) }
+  }
+
   [section] + neighbors.filter(neighbor => not neighbor.is_source())
 }
 

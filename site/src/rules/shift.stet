@@ -17,7 +17,6 @@ part shift_orders
 pub const longest_shift = 720
 
 pub type Shift {
-  storm: Storm,
   damage: Damage,
   pub readonly network: Network,
   pub readonly crews: List<Crew>,
@@ -39,18 +38,30 @@ pub type Shift {
   claim every section in @network.tagged {
     any crew in @crews { crew.is_working_in(section) }
   }
+  // No fault has power on it, noticed or not, and nor does any section that's suspected.
+  claim @damage.is_cut_off(@network.closed, @outages.size)
   // Only the passing of a minute moves the tally or the clock, and nothing that the trainee does.
   claim every method except [advance] { @outages == old @outages }
+
+// The same from the town's side: once the storm has struck a section, it's dead until it's
+// repaired.
+pub proof fn Shift.keeps_faults_dead(self) {
+  claim every strike in @damage.storm.strikes {
+    if strike.minute <= @minute() and not @damage.has_repaired(strike) {
+      not has_power(@network.closed, strike.site)
+    }
+  }
+}
 
 pub fn Shift.new(storm: Storm) -> Shift {
   claim result.minute() == 0 and result.customer_minutes() == 0
 
   crews = List.filled_by(storm.crews, index => Crew { name: "Crew {index + 1}" })
-  Shift { storm, damage: Damage(storm), network: Network.normal(), crews }
+  Shift { damage: Damage(storm), network: Network.normal(), crews }
 }
 
 // The storm, so that it can be faced again.
-pub fn Shift.storm_faced(self) -> Storm { @storm }
+pub fn Shift.storm_faced(self) -> Storm { @damage.storm }
 
 pub fn Shift.minute(self) -> Int { @outages.size }
 
@@ -62,6 +73,7 @@ pub fn Shift.faults(self) -> [Fault] { @damage.faults }
 // The sections where any unrepaired fault may be.
 pub fn Shift.suspects(self) -> List<Section> {
   claim every fault in @faults() { fault.is_repaired() or result.has(fault.site) }
+  claim every section in result { not has_power(@network.closed, section) }
 
   Section.all.filter(
     section => @faults().any(fault => not fault.is_repaired() and fault.suspects.has(section))

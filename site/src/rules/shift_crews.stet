@@ -87,7 +87,7 @@ spec fn Shift.is_held_dead(self, section: Section) -> Bool {
 fn Shift.finish_patrol(edit self, index: Int, section: Section) {
   proved require @is_held_dead(section) and @crews.get(index)?.job == :patrolling(section)
 
-  if @damage.patrol(section, @minute()) is some(found) {
+  if @damage.patrol(@network, section, @minute()) is some(found) {
     @crews[index].assign(:repairing(section))
     @record(:found(index, found))
   } else {
