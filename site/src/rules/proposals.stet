@@ -12,12 +12,19 @@ import ./town { Circuit, Section, customers_in }
 // `minutes` is how long it would take, and is none if it needs a crew and none is free.
 pub data Proposal { purpose: Purpose, reach: Reach, plan: Sequence, minutes: Int? }
 
-pub fn Proposal.customers(self) -> Int { customers_in(@plan.restored()) }
+// The count on a Run button: those who have no power now, and have it after the last step.
+pub fn Proposal.customers(self) -> Int {
+  claim result
+    == Section.all.filter(section => @plan.restores(section)).sum(it => Int(it.customers))
 
-// Whether a plan starts from the shift as it stands, and keeps clear of each unrepaired fault.
+  customers_in(@plan.restored())
+}
+
+// Whether a plan starts from the shift as it stands, and keeps clear of each suspect.
 spec fn fits(plan: Sequence, shift: Shift) -> Bool {
-  identical(plan.start, shift.network)
-    and every fault in shift.faults() { fault.is_repaired() or plan.avoided.has(fault.site) }
+  identical(plan.start, shift.network) and every fault in shift.faults() {
+    fault.is_repaired() or every section in fault.suspects { plan.avoided.has(section) }
+  }
 }
 
 pub fn proposals(shift: Shift) -> List<Proposal> {
@@ -44,6 +51,16 @@ pub fn proposals(shift: Shift) -> List<Proposal> {
     every stage in offer.plan.stages {
       every fault in shift.faults() {
         fault.is_repaired() or not has_power(stage.network.closed, fault.site)
+      }
+    }
+  }
+
+  // Nor on any section where the clues say that one may be.
+  claim every offer in result {
+    every stage in offer.plan.stages {
+      every fault in shift.faults() {
+        fault.is_repaired()
+          or every section in fault.suspects { not has_power(stage.network.closed, section) }
       }
     }
   }

@@ -1,6 +1,10 @@
+import random
+import ./event { Event }
 import ./helpers { shift_with, wait_until }
-import ./network { close, open }
-import ./town { districts }
+import ./network { Network, close, open }
+import ./storm { Scenario }
+import ./town { Switch, districts }
+import ./trainee { make, reckless_move }
 
 fn summaries(shift: Shift) -> List<(Reach, Int, Int?)> {
   proposals(shift).map(it => (it.reach, it.customers(), it.minutes))
@@ -59,4 +63,118 @@ test "when a circuit has lent too much to feed its own spur, a tie is handed bac
   wait_until(edit shift, 30)
   expect shift.network.dark_sections() == [:castle_green] and shift.network.load(:ab) == 445
   expect proposals(shift).map(it => it.plan.steps()) == [[open(:t2), close(:q2), close(:a5)]]
+}
+
+// Calls `visit` each minute of a storm in which a trainee does things at random.
+fn in_a_reckless_shift(seed: Int, visit: fn(Shift)) {
+  var shift = Shift(Scenario.unforecast.storm(seed)), rng = random.new(seed)
+  while shift.minute() < 120 { make(edit shift, reckless_move(edit rng, shift), visit) }
+}
+
+// Whether this is something that a proposal can't be expected to foresee: a new fault, or a crew
+// that starts on a section or comes free.
+table interferes(event: Event) -> Bool {
+  :tripped(_, _, _)                       => true
+  :halted(_, :unsafe(:endangers_crew(_))) => true
+  :cleared(_, _) or :repaired(_, _) or :stood_down(_, _) => true
+  else                                    => false
+}
+
+// Runs an offer, and compares it with its button unless something interfered. It says if it did.
+fn is_compared(before: Shift, offer: Proposal) -> Bool {
+  minutes = offer.minutes else {
+    expect offer.plan.crew_steps() > 0 and not before.has_free_crew()
+    return false
+  }
+
+  var shift = copy before
+  shift.give_order(offer.purpose, offer.plan.steps())
+  while not shift.orders.is_empty() and shift.minute() - before.minute() <= minutes {
+    shift.advance()
+  }
+
+  if shift.log[before.log.size..].any(entry => interferes(entry.event)) { return false }
+
+  expect shift.minute() - before.minute() == minutes
+  expect before.network.customers_out() - shift.network.customers_out() == offer.customers() > 0
+  expect shift.network.closed == offer.plan.end().closed
+  true
+}
+
+// The offers that were compared, each with the shift as it stood. Orders for other purposes are
+// canceled first, since they'd compete for crews and amps.
+fn compared_offers(seed: Int) -> List<(Proposal, Shift)> {
+  var compared = List<(Proposal, Shift)>()
+  in_a_reckless_shift(seed, now => {
+    if now.minute() % 4 != 0 { return }
+    for purpose in Set.of(proposals(now).map(offer => offer.purpose)) {
+      var shift = copy now
+      for order in now.orders.filter(order => order.purpose != purpose) { shift.cancel(order.id) }
+      for offer in proposals(shift).filter(offer => offer.purpose == purpose) {
+        if is_compared(shift, offer) { compared.push((offer, shift)) }
+      }
+    }
+  })
+
+  compared
+}
+
+test "at any point in a storm, a Run button's count and time are those of a real run" (seed: u16) {
+  set_time_limit(2m)
+  _ = compared_offers(seed)
+}
+
+test "those runs include several faults, borrowed lines, and crews that are busy or far away" {
+  set_time_limit(2m)
+  manual = [1, 2, 3, 4, 5, 6].flat_map(compared_offers).filter(it => it.0.plan.crew_steps() > 0)
+  expect manual.any(((_, shift)) => shift.faults().count(fault => not fault.is_repaired()) > 1)
+  expect manual.any(((_, shift)) => shift.network.closed.any(switch => switch.is_tie()))
+  expect manual.any(((_, shift)) => shift.crews.any(crew => not crew.is_free()))
+  expect manual.any(((_, shift)) => shift.crews.all(crew => crew.place != streets.depot))
+  expect manual.any(((offer, _)) => offer.plan.crew_steps() > 1)
+}
+
+test "handing back a tie takes the time that it says, and counts only those who were dark" {
+  var shift = shift_with([])
+  lending: List<Step> = [open(:h4), close(:t6), open(:q4), close(:t4), open(:q2), close(:t2)]
+  shift.give_order(:by_hand, [open(:a5)] + lending)
+  wait_until(edit shift, 30)
+
+  // The crew is still at A5, so it's two remote steps and three minutes there.
+  expect summaries(shift) == [(:with_crews, 220, 5)] and is_compared(shift, proposals(shift)[0])
+}
+
+// The dark sections that could safely be fed on their own, found by trying each switch of each.
+fn left_to_pick_up(network: Network, suspects: [Section], reach: Reach) -> List<Section> {
+  network.dark_sections().filter(
+    section => not suspects.has(section) and section.switches().any(gate => {
+      cuts = section.switches().filter(switch => network.closed.has(switch))
+      if reach == :remote_only and (cuts + [gate]).any(switch => switch.needs_crew()) {
+        return false
+      }
+
+      closed = Set.of(network.closed.keys().filter(switch => not cuts.has(switch)) + [gate])
+      tried = Network(closed, network.tagged) catch _ { return false }
+      tried.is_live(section)
+    })
+  )
+}
+
+test "a circuit's proposals leave out no section that could safely be fed" (seed: u16) {
+  set_time_limit(2m)
+  in_a_reckless_shift(seed, shift => {
+    if shift.minute() % 4 != 0 or shift.orders.any(it => it.purpose == :normalizing) { return }
+    offers = proposals(shift)
+    for circuit in Circuit.all.filter(
+      it => not shift.orders.any(order => order.purpose == :restoring(it))
+    ) {
+      for reach in Reach.all {
+        offer = offers.last_where(
+          it => it.purpose == :restoring(circuit) and (reach == :with_crews or it.reach == reach)
+        )
+        end = offer?.plan.end() else shift.network
+        expect not left_to_pick_up(end, shift.suspects(), reach).any(it => it.circuit == circuit)
+      }
+    }
+  })
 }

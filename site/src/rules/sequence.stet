@@ -53,9 +53,17 @@ pub fn Sequence.add(edit self, step: Step) -> Bool {
 
 pub fn Sequence.steps(self) -> List<Step> { @stages.map(stage => stage.step) }
 
-// The sections that are dark at the start and have power at the end.
+// Whether a section is dark at the start, and has power after the last step.
+pub spec fn Sequence.restores(self, section: Section) -> Bool {
+  not has_power(@start.closed, section)
+    and @stages.last() is some(last)
+    and has_power(last.network.closed, section)
+}
+
 pub fn Sequence.restored(self) -> List<Section> {
-  @start.dark_sections().filter(section => @end().is_live(section))
+  claim result == Section.all.filter(section => @restores(section))
+
+  Section.all.filter(section => not @start.is_live(section) and @end().is_live(section))
 }
 
 pub fn Sequence.crew_steps(self) -> Int { @stages.count(stage => stage.step.switch.needs_crew()) }

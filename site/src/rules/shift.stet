@@ -73,6 +73,11 @@ pub fn Shift.faults(self) -> [Fault] { @damage.faults }
 // The sections where any unrepaired fault may be.
 pub fn Shift.suspects(self) -> List<Section> {
   claim every fault in @faults() { fault.is_repaired() or result.has(fault.site) }
+  claim every section: Section {
+    result.has(section)
+      == any fault in @faults() { not fault.is_repaired() and fault.suspects.has(section) }
+  }
+
   claim every section in result { not has_power(@network.closed, section) }
 
   Section.all.filter(
