@@ -10,6 +10,10 @@ text { text-anchor: middle; user-select: none }
 .lit .walls { fill: #57506a }
 .lit .windows { fill: #ffe09a }
 
+/* A click up to half a block from a wire picks its section. The ends are cut square, so that they
+   don't reach past a switch to the next section's wire. */
+.frontage { fill: none; stroke: transparent; stroke-width: 64; stroke-linecap: butt }
+
 .wire { fill: none; stroke: var(--feed); stroke-width: 4; transition: stroke 0.4s }
 .flow { fill: none; stroke: white; stroke-width: 2; stroke-dasharray: 0.1 19.9; opacity: 0.85 }
 .halo { fill: none; stroke: transparent; stroke-width: 26; transition: stroke 0.3s }

@@ -42,6 +42,7 @@ pub view Wires(section: Section) {
     on.keydown.enter={desk.select(:section(section))}
     on.keydown.space.prevent={desk.select(:section(section))}
   >
+    <path class="frontage" d={outline(section)}/>
     <path class="halo" d={outline(section)}/>
     <path class="wire" d={outline(section)}/>
     if @feeder is not none { <path class="flow" d={flow(section, @inlet)}/> }

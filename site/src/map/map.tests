@@ -1,0 +1,67 @@
+// These run in Chromium, since the simulated browser will click what no pointer could reach.
+import test_tabs { BrowserTab, css, open_tab, wait }
+import ../playing { begin, wait_minutes }
+import ../words
+import ./geometry { Point, housing, label_point }
+
+with test_tabs
+
+fn selected(tab: BrowserTab) -> Text { tab.texts(css(".inspector h2")).join("") }
+
+// Clicks a point of the map, and returns the inspector's heading.
+fn picked_at(tab: BrowserTab, place: Point) -> Text {
+  tab.point_at(css(".map svg:has(.section)"), place.x, place.y)
+  tab.pointer_down()
+  tab.pointer_up()
+  heading = selected(tab)
+  tab.press("escape")
+
+  // Two quick clicks that are close together would zoom the map.
+  wait(1s)
+  heading
+}
+
+fn expect_every_target_picked(tab: BrowserTab) {
+  expect tab.bounding_boxes(css(".section, .switch")).size == Section.all.size + Switch.all.size
+  for section in Section.all {
+    tab.click(css(".section[data-name={section.name}]"))
+    expect selected(tab) == section.label
+  }
+
+  for switch in Switch.all {
+    tab.click(css(".switch[data-name={switch.name}]"))
+    expect selected(tab).starts_with("{words.switch_name(switch)} is ")
+  }
+}
+
+test "a pointer can pick every section and switch, among a storm's markers" {
+  set_time_limit(2m)
+  tab = begin("First squall")
+  wait_minutes(8)
+  tab.click("Send a crew to Chapel Street")
+  tab.click("Pause")
+  expect [".call", ".fault-mark", ".step-number", ".route"].all(it => tab.count(css(it)) > 0)
+  expect_every_target_picked(tab)
+}
+
+test "a pointer can pick every section and switch on a phone" {
+  set_time_limit(2m)
+  tab = open_tab("/")
+  tab.resize(390, 800)
+  expect_every_target_picked(tab)
+}
+
+test "a section is picked by its name, each block of its wires, and its houses" {
+  set_time_limit(5m)
+  tab = open_tab("/")
+  tab.set_reduced_motion(true)
+  tab.set_frame_rate(4)
+  for section in Section.all {
+    // A name stands on its point.
+    name = Point { ..label_point(section), y: label_point(section).y - 5.0 }
+    homes = housing(section)
+    for place in [name] + homes.blocks + homes.houses.first_items(1) {
+      expect picked_at(tab, place) == section.label
+    }
+  }
+}
