@@ -15,6 +15,13 @@ pub fn open(switch: Switch) -> Step { Step { switch, to: :open } }
 
 pub fn close(switch: Switch) -> Step { Step { switch, to: :closed } }
 
+// Whether `after` is `before` with this step taken.
+pub spec fn Step.leads_to(self, before: Set<Switch>, after: Set<Switch>) -> Bool {
+  every switch: Switch {
+    after.has(switch) == if switch == @switch { @to == :closed } else { before.has(switch) }
+  }
+}
+
 // `tagged` has the sections where a crew is working.
 pub type Network {
   pub readonly closed: Set<Switch>,
@@ -47,6 +54,11 @@ pub fn Network.normal() -> Network {
 pub fn Network.after(self, step: Step) -> Network {
   claim if succeeds { result.follows(self, step) }
   claim if step.to == :open { succeeds }
+  claim if fails {
+    any closed: Set<Switch> {
+      step.leads_to(@closed, closed) and not is_safe(closed, @tagged)
+    }
+  }
 
   var closed = copy @closed
   if step.to == :closed { closed.add(step.switch) } else { closed.swap_remove(step.switch) }
@@ -59,10 +71,7 @@ pub fn Network.after(self, step: Step) -> Network {
 
 // Whether this is `before` with one step taken, and nothing else changed.
 pub spec fn Network.follows(self, before: Network, step: Step) -> Bool {
-  identical(@tagged, before.tagged) and every switch: Switch {
-    @closed.has(switch)
-      == if switch == step.switch { step.to == :closed } else { before.closed.has(switch) }
-  }
+  identical(@tagged, before.tagged) and step.leads_to(before.closed, @closed)
 }
 
 // Holds a section dead for a crew. That's refused if it's live.
@@ -156,8 +165,21 @@ pub fn Network.customers_out(self) -> Int {
   Section.all.sum(section => if @supply.has(section) { 0 } else { Int(section.customers) })
 }
 
+// Whether a section is live, and each line that it depends on could carry this much more.
+pub spec fn Network.can_spare(self, section: Section, amps: Int) -> Bool {
+  has_power(@closed, section) and every line: Switch {
+    if depends_on(@closed, section, line) { load_on(@closed, line) + amps <= line.rating }
+  }
+}
+
 // How many more amps a live section could pass on before a line on its route was full.
 pub fn Network.spare_amps(self, section: Section) -> Int {
+  claim every amps: u16 {
+    if @can_spare(section, amps) { amps <= result }
+  }
+
+  proof finds_every_path(@closed, @supply)
+  proof hazard.routes_agree(@closed, @supply)
   feed = @supply.get(section) else return 0
   feed.route.map(switch => switch.rating - @load(switch)).min() else Int.max_value()
 }

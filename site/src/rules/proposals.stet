@@ -1,5 +1,6 @@
 // The sequences that the console offers at a moment in a shift.
 import ./crew { nearest_free, switching_minutes }
+import ./feedable { has_more_to_feed }
 import ./network { Step }
 import ./order { Purpose }
 import ./paths { has_power, is_safe }
@@ -24,6 +25,13 @@ pub fn Proposal.customers(self) -> Int {
 spec fn fits(plan: Sequence, shift: Shift) -> Bool {
   identical(plan.start, shift.network) and every fault in shift.faults() {
     fault.is_repaired() or every section in fault.suspects { plan.avoided.has(section) }
+  }
+}
+
+// Whether a circuit has a section that could be fed, and no order is already seeing to it.
+pub spec fn needs_proposal(shift: Shift, circuit: Circuit) -> Bool {
+  has_more_to_feed(shift.network, shift.suspects(), circuit) and every order in shift.orders {
+    order.purpose != :restoring(circuit) and order.purpose != :normalizing
   }
 }
 
@@ -65,22 +73,52 @@ pub fn proposals(shift: Shift) -> List<Proposal> {
     }
   }
 
-  var found = List<Proposal>()
-  for circuit in Circuit.all {
-    invariant every offer in found { fits(offer.plan, shift) }
-
-    found.append(for_circuit(shift, circuit))
+  // A circuit that needs a proposal has one.
+  claim every circuit: Circuit {
+    if needs_proposal(shift, circuit) {
+      any offer in result { offer.purpose == :restoring(circuit) }
+    }
   }
 
+  found = restorations(shift)
   is_stuck = found.is_empty() and shift.suspects().is_empty() and shift.orders.is_empty()
   if not is_stuck or not shift.network.tagged.is_empty() { return found }
   plan = planner.back_to_normal(shift.network)
   if plan.restored().is_empty() { [] } else { [proposal(shift, :normalizing, :with_crews, plan)] }
 }
 
+fn restorations(shift: Shift) -> List<Proposal> {
+  claim every offer in result { fits(offer.plan, shift) }
+  claim every circuit: Circuit {
+    if needs_proposal(shift, circuit) {
+      any offer in result { offer.purpose == :restoring(circuit) }
+    }
+  }
+
+  var found = List<Proposal>()
+  for at, circuit in Circuit.all {
+    invariant every offer in found { fits(offer.plan, shift) }
+    invariant every done in Circuit.all[..at] {
+      if needs_proposal(shift, done) {
+        any offer in found { offer.purpose == :restoring(done) }
+      }
+    }
+
+    offers = for_circuit(shift, circuit)
+    prove if needs_proposal(shift, circuit) { offers[0].purpose == :restoring(circuit) }
+    found.append(offers)
+  }
+
+  found
+}
+
 // A plan with crews is offered only if it brings back more than the remote one.
 fn for_circuit(shift: Shift, circuit: Circuit) -> List<Proposal> {
-  claim every offer in result { fits(offer.plan, shift) }
+  claim every offer in result {
+    fits(offer.plan, shift) and offer.purpose == :restoring(circuit)
+  }
+
+  claim if needs_proposal(shift, circuit) { not result.is_empty() }
 
   var found = List<Proposal>()
   for reach in reaches_on_offer(shift, circuit) {

@@ -1,7 +1,8 @@
 // A switching sequence, which is safe at every step and not just at its end.
 import ./network { Network, Step }
+import ./opening
 import ./paths { has_power, is_safe }
-import ./town { Section }
+import ./town { Section, Switch }
 
 // A step, and the network just after it.
 pub data Stage { step: Step, network: Network }
@@ -37,12 +38,30 @@ pub fn Sequence.end(self) -> read Network {
   if @stages.is_empty() { @start } else { @stages[@stages.size - 1].network }
 }
 
+// Whether this arrangement is safe, and turns on no section that's to be avoided.
+pub spec fn Sequence.allows(self, closed: Set<Switch>) -> Bool {
+  is_safe(closed, @start.tagged) and every section in @avoided {
+    has_power(@start.closed, section) or not has_power(closed, section)
+  }
+}
+
 // Adds a step unless it's unsafe, and says whether it did.
 pub fn Sequence.add(edit self, step: Step) -> Bool {
   claim identical(@start, old @start) and @avoided == old @avoided
   claim if result { @steps() == old @steps() + [step] } else { identical(self, old self) }
+  claim if result { @end().follows(old @end(), step) }
+  claim if step.to == :open { result }
+  claim if every after: Set<Switch> {
+    if step.leads_to((old @end()).closed, after) { (old self).allows(after) }
+  } {
+    result
+  }
 
   network = @end().after(step) catch _ { return false }
+  proof if step.to == :open {
+    opening.darkens_what_is_beyond(@end().closed, step.switch, network.closed)
+  }
+
   if @avoided.any(section => network.is_live(section) and not @start.is_live(section)) {
     return false
   }

@@ -84,7 +84,11 @@ pub const districts: List<Section> = Section.all.filter(section => not section.i
 
 pub fn Section.is_source(self) -> Bool { @circuit.source == self }
 
-pub fn Section.switches(self) -> List<Switch> { Switch.all.filter(switch => switch.touches(self)) }
+pub fn Section.switches(self) -> List<Switch> {
+  claim every switch: Switch { result.has(switch) == switch.touches(self) }
+
+  Switch.all.filter(switch => switch.touches(self))
+}
 
 pub fn Switch.label(self) -> Text { @name.upper_ascii() }
 
