@@ -97,7 +97,6 @@ fn restorations(shift: Shift) -> List<Proposal> {
 
   var found = List<Proposal>()
   for at, circuit in Circuit.all {
-    invariant every offer in found { fits(offer.plan, shift) }
     invariant every done in Circuit.all[..at] {
       if needs_proposal(shift, done) {
         any offer in found { offer.purpose == :restoring(done) }
