@@ -31,28 +31,56 @@ pauses, `1`, `2` and `3` set the speed, and `?` shows the help.
 switches. These are proved:
 
 - **A customer has power exactly when an unbroken path of closed switches reaches a source.** Each
-  minute adds just the customers who have no such path to the tally.
+  minute adds just the customers who have no such path to the tally. Giving or canceling an order,
+  or sending or calling off a crew, never moves the tally or the clock.
 - **A proposed sequence never joins two live sources, overloads a line or energizes a section where
-  a crew is working.** That holds after each of its steps, starting from the shift as it stands. Nor
-  does it turn on a section that has a fault which the console knows of.
+  a crew is working.** That holds after each of its steps, starting from the shift as it stands. No
+  step leaves power on a fault that the console knows of, or on any section that's suspected.
 - **The town itself is never in such a state,** whatever is switched by hand and however orders
-  overlap. It never has a live loop either. An arrangement is refused only for one of those reasons.
-- **The load that's worked out for a line** is that of the sections whose every path to a source
-  goes through it.
-- **Narrowing never rules out the real fault,** and keeps exactly the sections that all its clues
+  overlap. It never has a live loop either. The interlock refuses a step only for one of those
+  reasons, and never refuses to open a switch.
+- **A patrol is finished, or a minute of repair done, only on a section that's dead and tagged,**
+  whatever the crew's job is called. No tag outlasts its crew.
+- **Once the storm has struck a section, it has no power until it's repaired,** even if nobody has
+  noticed. The breaker that trips is the one that was feeding it.
+- **What's beyond a switch,** and so the load on its line, is the sections whose every path to a
+  source goes through it, whichever way the power is going.
+- **Every clue is true.** An indicator flashes exactly if the fault was beyond its pole at the trip,
+  however late it's read. The fault is in what a trip points to, and not in what held. A caller who
+  heard a bang is in its section or the next, and one who saw the damage is in it. A patrol finds
+  nothing exactly if there's nothing there.
+- **So narrowing never rules out the real fault.** It keeps exactly the sections that all its clues
   allow.
+- **A circuit gets a proposal if one of its dark sections could safely be fed on its own** from a
+  live neighbor with amps to spare, unless it's already being restored or ties are being handed back.
+- **The count on a Run button** is the customers who are dark now and have power after the last step.
 
-The planner isn't proved. Each step that it tries goes through a proved check, and is dropped if
-that fails. So these are only tested:
+**The console goes only by its clues,** and the compiler enforces that. The real sites and causes,
+and the strikes that nobody has seen, are private to [damage.stet](site/src/rules/damage.stet).
+package.stet and app.stet keep the planner, the advice and the views from running a copy of the
+shift to look ahead. The fault report gets the truth only once the shift is over, which is proved.
 
-- The proposals bring back the customers that they say, in the time that they say if nothing
-  interferes. They're chosen greedily, and aren't always the best.
-- A fault that gets power trips its breaker at once, and the readings and calls describe it truly.
-- Opening a switch is never refused. That's also checked at each trip.
+The proofs stop at the rules' values, and say nothing of a call that panics or never ends. The
+planner's search isn't proved safe: each step that it tries goes through a proved check, and is
+dropped if that fails. These are only tested:
+
+- A real run takes the time on its Run button and brings back that count, unless a new fault,
+  another order, or a crew that starts or ends a job interferes. Proposals are chosen greedily, and
+  aren't always the best.
+- A remote plan is offered where one would help, and so is handing back a tie.
+- What damage.stet does give out tells no more than the log. Two storms are played side by side, and
+  must have the same proposals, advice and what-ifs for as long as their logs read the same.
+- A clue narrows as far as it should, every indicator on the tripped circuit reports or is listed as
+  silent, and the log's counts are right. Whole shifts are audited against a separate search.
+- The times that crews and orders take, and why an order stops.
 - After random moves by a trainee, taking the advice still ends the storm.
 - The town's own tables, and their few helpers such as which sections a switch touches. The claims
-  share those with the code, so a test compares who has power with a separate search.
-- All that the page draws and says, which the page tests read back.
+  share those with the code, so the tests compare who has power with that separate search.
+- All that the page draws and says, which the page tests read back. In Chromium, a pointer picks
+  every section and switch, in a desktop's window and a phone's.
+
+It's checked as a storm is made that it strikes no section twice, no substation, and nothing before
+the first minute.
 
 ## What the brief left open
 
@@ -61,11 +89,14 @@ that fails. So these are only tested:
 - A remote step takes a minute, though an order's first is immediate. A crew drives a block a
   minute, and takes 3 minutes at a switch, 8 to patrol and 30 to 80 to repair.
 - A crew counts as working from when it arrives to patrol until it leaves. Its section only has to
-  be dead, and the interlock keeps it so.
+  be dead, and the interlock keeps it so. A crew at a switch works it from the ground, live or dead.
+- "Beyond" an indicator means away from the source that fed it at the trip, so on a borrowed line it
+  can be the opposite of usual.
 - You may close a switch onto a suspect section by hand, after a warning. If the fault is there, the
   circuit that fed it trips.
 - A fault on a dead line is hidden until it's patrolled or energized, so even a proposal can run
-  into one.
+  into one. The console is told whether a trip is a new fault or one that it knows, and which fault
+  each reading and call is about.
 - What's left of an order is checked before each step. If the storm has made it unsafe or useless,
   it stops and says why.
 - A shift ends when the storm has passed, every fault is repaired and everyone has power, or else at
