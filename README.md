@@ -52,8 +52,10 @@ switches. These are proved:
 - **So narrowing never rules out the real fault.** It keeps exactly the sections that all its clues
   allow.
 - **A circuit gets a proposal if one of its dark sections could safely be fed on its own** from a
-  live neighbor with amps to spare, unless it's already being restored or ties are being handed back.
-- **The count on a Run button** is the customers who are dark now and have power after the last step.
+  live neighbor with amps to spare, unless it's already being restored or ties are being handed
+  back.
+- **The count on a Run button** is the customers who are dark now and have power after the last
+  step.
 
 **The console goes only by its clues,** and the compiler enforces that. The real sites and causes,
 and the strikes that nobody has seen, are private to [damage.stet](site/src/rules/damage.stet).
@@ -74,8 +76,8 @@ dropped if that fails. These are only tested:
   silent, and the log's counts are right. Whole shifts are audited against a separate search.
 - The times that crews and orders take, and why an order stops.
 - After random moves by a trainee, taking the advice still ends the storm.
-- The town's own tables, and their few helpers such as which sections a switch touches. The claims
-  share those with the code, so the tests compare who has power with that separate search.
+- The town's own tables, and a few helpers such as which sections a switch touches and whether a
+  fault is repaired. The claims share those with the code, so the audit works them out separately.
 - All that the page draws and says, which the page tests read back. In Chromium, a pointer picks
   every section and switch, in a desktop's window and a phone's.
 

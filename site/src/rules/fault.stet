@@ -21,6 +21,16 @@ pub data Clue { minute: Int, witness: Witness, area: List<Section>, is_inside: B
 
 pub fn Clue.allows(self, section: Section) -> Bool { @area.has(section) == @is_inside }
 
+// Whether this gives the answer that its witness's words do. Only an indicator can say either.
+pub spec fn Clue.is_as_worded(self) -> Bool {
+  match @witness {
+    :breaker(_) | :caller(_) => @is_inside
+    :power_held => not @is_inside
+    :patrol(section) => @area == [section]
+    :indicator(_) => true
+  }
+}
+
 // `site` is where the fault really is, which claims can read and code can't. The console goes by
 // `suspects`, and has no `cause` until a crew has seen the damage.
 pub type Fault {
@@ -55,7 +65,7 @@ pub fn Fault.new(site: Section) -> Fault { Fault { site: proof_only(site) } }
 // Narrows the suspects by a clue. Nothing here checks it, so each caller has to prove that it's
 // true.
 pub fn Fault.note(edit self, take clue: Clue) {
-  proved require clue.allows(@site)
+  proved require clue.allows(@site) and clue.is_as_worded()
   claim @clues == old @clues + [old clue]
 
   @suspects.retain(section => clue.allows(section))
