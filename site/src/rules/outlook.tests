@@ -1,5 +1,8 @@
+import random { Rng }
 import ./helpers { shift_with, wait_until }
 import ./network { close, open }
+import ./town { districts }
+import ./trainee { Move, make, reckless_move }
 
 // Quarry Road is faulted, and only Slate Hill is still joined to it. T1 leads from there to Mill.
 fn with_quarry_road_cut_out(others: [(Int, Section)]) -> Shift {
@@ -27,4 +30,35 @@ test "a crew does close onto a suspect section if the trainee was warned of it" 
   shift.give_order(:by_hand, [close(:t1)])
   wait_until(edit shift, 30)
   expect shift.log.any(entry => entry.event == :closed_onto_fault(:t1, true))
+}
+
+// Sends a crew to close a manual switch, wherever there's an open one, and otherwise does anything.
+fn impatient_move(edit rng: Rng, shift: Shift) -> Move {
+  distant = Switch.all.filter(it => it.needs_crew() and not shift.network.closed.has(it))
+  if rng.chance(0.3) and rng.choice(distant) is some(switch) { return :flip(switch) }
+  reckless_move(edit rng, shift)
+}
+
+test "no switch closes onto a known fault unless its order came with a warning" (seed: u16) {
+  set_time_limit(2m)
+  var rng = random.new(seed), warnings = Map<Switch, List<Section>>()
+  var shift = shift_with(rng.sample(districts, 4).map(site => (1, site)), crews: 4, radio_loss: 0.5)
+  while shift.minute() < 40 {
+    move = impatient_move(edit rng, shift)
+    if move is :flip(switch) and shift.order_for(switch) is none {
+      warnings[switch] = if outlook(shift, flip(shift, switch)) is :gamble(named, _) {
+        named
+      } else {
+        []
+      }
+    }
+
+    logged = shift.log.size
+    make(edit shift, move, _ => {})
+    for at in logged..shift.log.size {
+      :closed_onto_fault(switch, true) = shift.log[at].event else continue
+      :tripped(index, _, _) = shift.log[at + 1].event else panic("a trip follows such a closing")
+      expect shift.faults()[index].suspects.any(it => warnings.get(switch)?.has(it) == true)
+    }
+  }
 }
