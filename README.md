@@ -95,7 +95,8 @@ the first minute.
 - "Beyond" an indicator means away from the source that fed it at the trip, so on a borrowed line it
   can be the opposite of usual.
 - You may close a switch onto a suspect section by hand, after a warning. If the fault is there, the
-  circuit that fed it trips.
+  circuit that fed it trips. If it would energize a suspect that the warning didn't name by the time
+  that a crew gets there, the order stops.
 - A fault on a dead line is hidden until it's patrolled or energized, so even a proposal can run
   into one. The console is told whether a trip is a new fault or one that it knows, and which fault
   each reading and call is about.

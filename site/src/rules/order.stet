@@ -7,8 +7,15 @@ import ./town { Circuit, Section }
 
 pub type Purpose = by_hand | restoring(Circuit) | normalizing
 
-// `done` is how many of the steps have been taken.
-pub data Order { key id: Int, purpose: Purpose, steps: List<Step>, done: Size = 0 }
+// `done` is how many of the steps have been taken. Trying a suspect section to see whether it holds
+// is the trainee's right, so `warned_of` has the ones that were named as the order was given.
+pub data Order {
+  key id: Int,
+  purpose: Purpose,
+  steps: List<Step>,
+  warned_of: List<Section>,
+  done: Size = 0,
+} where purpose == :by_hand or warned_of.is_empty()
 
 pub type Objection =
   | unsafe(Hazard)
@@ -22,36 +29,35 @@ pub fn Order.next_step(self) -> Step? { @steps.get(@done) }
 pub fn Order.objection(self, network: Network, suspects: [Section]) -> (Step, Objection)? {
   var before = copy network
   for step in @steps[@done..] {
-    before = take_step(before, step, @purpose, suspects) catch objection {
-      return (step, objection)
-    }
+    before = @take_step(before, step, suspects) catch objection { return (step, objection) }
   }
 
   none
 }
 
-// The network after a step. It fails with an Objection. Trying a suspect section to see whether it
-// holds is the trainee's right, but a proposal never does it.
-pub fn take_step(before: Network, step: Step, purpose: Purpose, suspects: [Section]) -> Network {
+// The network after a step. It fails with an Objection.
+pub fn Order.take_step(self, before: Network, step: Step, suspects: [Section]) -> Network {
   claim if succeeds { result.follows(before, step) }
-  claim if succeeds and purpose != :by_hand {
+  claim if succeeds {
     every section in suspects {
-      has_power(before.closed, section) or not has_power(result.closed, section)
+      @warned_of.has(section)
+        or has_power(before.closed, section)
+        or not has_power(result.closed, section)
     }
   }
 
   after = before.after(step) catch hazard { fail Objection.unsafe(hazard) }
-  if purpose == :by_hand { return after }
-  if suspects.first_where(section => after.is_live(section) and not before.is_live(section))
-      is some(section) {
-    fail Objection.may_be_faulted(section)
+  for section in suspects {
+    if after.is_live(section) and not before.is_live(section) and not @warned_of.has(section) {
+      fail Objection.may_be_faulted(section)
+    }
   }
 
   // In a restoration, each opening is on dead lines and each closing brings someone back.
   gain = before.customers_out() - after.customers_out()
   is_useful = if step.to == :closed { gain > 0 } else { gain == 0 }
   is_done_already = before.position(step.switch) == step.to
-  if purpose is :restoring(_) and not is_useful and not is_done_already {
+  if @purpose is :restoring(_) and not is_useful and not is_done_already {
     fail Objection.out_of_date
   }
 

@@ -21,7 +21,7 @@ pub fn flip(shift: Shift, switch: Switch) -> Step {
 pub fn outlook(shift: Shift, step: Step) -> Outlook {
   if shift.order_for(step.switch) is not none { return :already_ordered }
   after = shift.network.after(step) catch hazard { return :refused(hazard) }
-  tried = shift.suspects().filter(section => after.is_live(section))
+  tried = shift.tried_by(step)
   if tried.first() is some(first) and after.feeder(first) is some(circuit) {
     return :gamble(tried, circuit)
   }

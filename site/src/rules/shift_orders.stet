@@ -10,9 +10,16 @@ pub fn Shift.give_order(edit self, purpose: Purpose, steps: [Step]) {
     @cancel(id)
   }
 
+  warned_of = if purpose == :by_hand { steps.flat_map(step => @tried_by(step)) } else { [] }
   @orders_given += 1
-  @orders.push(Order { id: @orders_given, purpose, steps })
+  @orders.push(Order { id: @orders_given, purpose, steps, warned_of })
   @work_order(@orders_given)
+}
+
+// The suspect sections that a step would energize if it were taken now.
+pub fn Shift.tried_by(self, step: Step) -> List<Section> {
+  after = @network.after(step) catch _ { return [] }
+  @suspects().filter(section => after.is_live(section))
 }
 
 // Drops the steps of an order that haven't been taken, and frees its crew.
@@ -46,7 +53,7 @@ fn Shift.work_order(edit self, id: Int) {
   is_needed = @network.position(step.switch) != step.to
   if is_needed and step.switch.needs_crew() and not @has_crew_ready(id, step.switch) { return }
   @tick_off(id)
-  if is_needed { @operate(step, order.purpose) }
+  if is_needed { @operate(step, order) }
 }
 
 // Sends a crew to the switch if none has been sent, and says whether it has finished there.
@@ -67,10 +74,10 @@ fn Shift.tick_off(edit self, id: Int) {
   @orders.retain(order => order.done < order.steps.size)
 }
 
-fn Shift.operate(edit self, step: Step, purpose: Purpose) {
+fn Shift.operate(edit self, step: Step, order: Order) {
   (minute, known) = (@minute(), @faults().size)
   (was_dark, were_out) = (@network.dark_sections(), @network.customers_out())
-  @network = take_step(@network, step, purpose, @suspects()) catch _ {
+  @network = order.take_step(@network, step, @suspects()) catch _ {
     panic("an order is checked before each step")
   }
 
