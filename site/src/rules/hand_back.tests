@@ -1,8 +1,13 @@
 // Handing back a tie is the only proposal that takes anyone's power away, if only for a while.
+import random
+import ./advice { advise }
+import ./benchmark { follow }
 import ./helpers { shift_with, wait_until }
-import ./network { Step, close, open }
+import ./network { Network, Step, close, open }
+import ./proposals { Proposal, proposals }
 import ./shift { Shift }
-import ./town { Section }
+import ./storm { Scenario, Storm, Strike }
+import ./town { Section, districts }
 
 // Mill is lending through three ties, and has no amps left for its own Bridge Street.
 fn with_mill_full(strikes: [(Int, Section)], crews: Int = 2) -> Shift {
@@ -27,4 +32,62 @@ test "those who have been dropped get their power back, even if the rest of the 
   shift.give_order(:normalizing, [open(:t4), close(:q4), close(:m4)])
   wait_until(edit shift, 72)
   expect shift.network.feeder(:school_lane) == :quarry
+}
+
+// Takes the advice for a minute, and returns any hand-back that was on offer.
+fn advise_a_minute(edit shift: Shift) -> Proposal? {
+  var offered: Proposal? = none
+  loop {
+    offers = proposals(shift)
+    offered = offers.first_where(it => it.purpose == :normalizing) else offered
+    next = advise(shift, offers)
+    if not next.is_action() { break }
+    follow(edit shift, next)
+  }
+
+  shift.advance()
+  offered
+}
+
+// The first hand-back that a veteran is offered, in the first storm from this seed on that has one.
+fn a_hand_back(seed: Int) -> (Storm, Int, Proposal) {
+  for later in seed..seed + 1000 {
+    var shift = Shift(Scenario.unforecast.storm(later))
+    while not shift.is_over() {
+      if advise_a_minute(edit shift) is some(offer) {
+        return (shift.storm_faced(), shift.minute(), offer)
+      }
+    }
+  }
+
+  panic("some storms call for a hand-back")
+}
+
+fn after_all(take network: Network, steps: [Step]) -> Network {
+  for step in steps { network = network.after(step) }
+  network
+}
+
+test "wherever the storm strikes, a hand-back cuts off only those whom it can bring back" (
+  seed: u16,
+) {
+  set_time_limit(2m)
+  (storm, minute, _) = a_hand_back(seed)
+  var rng = random.new(seed)
+  unstruck = districts.filter(section => not storm.strikes.any(it => it.site == section))
+  site = rng.choice(unstruck) else panic("a storm spares some sections")
+  extra = Strike { minute: minute + rng.below(8), site, cause: :limb }
+  var shift = Shift(Storm { ..storm, strikes: storm.strikes + [extra] })
+  while shift.minute() < minute + 40 {
+    logged = shift.log.size
+    _ = advise_a_minute(edit shift)
+    for entry in shift.log[logged..] {
+      :switched(step, gain) = entry.event else continue
+      if gain >= 0 or entry != shift.log.last() { continue }
+      order = shift.orders.first_where(it => it.purpose == :normalizing)
+        else panic("only a hand-back cuts anyone off, and never as its last step")
+      ended = after_all(shift.network, order.steps[order.done..])
+      expect shift.network.after(close(step.switch)).live_sections().all(it => ended.is_live(it))
+    }
+  }
 }
