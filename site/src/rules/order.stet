@@ -25,14 +25,19 @@ pub type Objection =
 
 pub fn Order.next_step(self) -> Step? { @steps.get(@done) }
 
-// The first step that's left which can't be taken, and why.
+// A step that's left which can't be taken, and why.
 pub fn Order.objection(self, network: Network, suspects: [Section]) -> (Step, Objection)? {
-  var before = copy network
-  for step in @steps[@done..] {
-    before = @take_step(before, step, suspects) catch objection { return (step, objection) }
+  next = try @next_step()
+
+  // Those whom a hand-back has dropped aren't kept waiting because a later step is off.
+  is_relighting = @purpose == :normalizing and next.to == :closed
+  var end = copy network
+  for step in if is_relighting { [next] } else { @steps[@done..] } {
+    end = @take_step(end, step, suspects) catch objection { return (step, objection) }
   }
 
-  none
+  strands_someone = network.live_sections().any(section => not end.is_live(section))
+  if strands_someone and @purpose != :by_hand { (next, :out_of_date) } else { none }
 }
 
 // The network after a step. It fails with an Objection.
@@ -53,13 +58,10 @@ pub fn Order.take_step(self, before: Network, step: Step, suspects: [Section]) -
     }
   }
 
-  // In a restoration, each opening is on dead lines and each closing brings someone back.
+  // Each closing that was proposed brings someone back, and a restoration opens only dead lines.
+  if @purpose == :by_hand or before.position(step.switch) == step.to { return after }
   gain = before.customers_out() - after.customers_out()
-  is_useful = if step.to == :closed { gain > 0 } else { gain == 0 }
-  is_done_already = before.position(step.switch) == step.to
-  if @purpose is :restoring(_) and not is_useful and not is_done_already {
-    fail Objection.out_of_date
-  }
-
+  is_useful = if step.to == :closed { gain > 0 } else { gain == 0 or @purpose == :normalizing }
+  if not is_useful { fail Objection.out_of_date }
   after
 }
