@@ -91,3 +91,32 @@ test "wherever the storm strikes, a hand-back cuts off only those whom it can br
     }
   }
 }
+
+// The shift once the trainee has switched by hand, on a night with no storm.
+fn after_switching(steps: [Step]) -> Shift {
+  var shift = shift_with([])
+  shift.give_order(:by_hand, steps)
+  while not shift.orders.is_empty() { shift.advance() }
+  shift
+}
+
+fn steps_on_offer(shift: Shift) -> List<List<Step>> { proposals(shift).map(it => it.plan.steps()) }
+
+test "a tie that's in nobody's way isn't handed back" {
+  abbey_lending: List<Step> = [open(:h4), close(:t6), open(:q4), close(:t4), open(:q2), close(:t2)]
+  shift = after_switching([open(:a5), open(:q1), close(:t1)] + abbey_lending)
+  expect steps_on_offer(shift) == [[open(:t2), close(:q2), close(:a5)]]
+}
+
+// Market Square is dark, since Quarry and Harbor have both lent too much to feed it.
+fn with_market_square_waiting() -> Shift {
+  after_switching([open(:q5), open(:m2), close(:t4), open(:a4), close(:t6)])
+}
+
+test "nobody is dropped for a crew's drive if remote switches could relight them" {
+  plan = proposals(with_market_square_waiting())[0].plan
+  expect plan.restored() == [:market_square]
+  for stage in plan.stages.filter(stage => stage.step.switch.needs_crew()) {
+    expect stage.network.customers_out() == 0
+  }
+}
