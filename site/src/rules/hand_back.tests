@@ -120,3 +120,36 @@ test "nobody is dropped for a crew's drive if remote switches could relight them
     expect stage.network.customers_out() == 0
   }
 }
+
+fn is_gain(before: Network, after: Network) -> Bool {
+  before.live_sections().all(it => after.is_live(it))
+    and after.customers_out() < before.customers_out()
+}
+
+test "a hand-back drops nobody that it needn't, nor for longer than it must" (seed: u16) {
+  set_time_limit(2m)
+  plan = a_hand_back(seed).2.plan
+  steps = plan.steps()
+  expect is_gain(plan.start, plan.end())
+  for at, step in steps {
+    before = after_all(plan.start, steps[..at])
+
+    // With any one of its ties left as it was, the rest would be no gain.
+    if step.to == :open and before.load(step.switch) > 0 {
+      var without = copy plan.start
+      for other in steps.filter(it => it != step) {
+        without = without.after(other) catch _ { continue }
+      }
+
+      expect not is_gain(plan.start, without)
+    }
+
+    // No crew is sent to close a switch while a later, remote one could relight the dropped.
+    if step.to == :open or not step.switch.needs_crew() { continue }
+    dropped = plan.start.live_sections().filter(it => not before.is_live(it))
+    for later in steps[at..].filter(it => it.to == :closed and not it.switch.needs_crew()) {
+      sooner = before.after(later) catch _ { continue }
+      expect not dropped.any(it => sooner.is_live(it))
+    }
+  }
+}
