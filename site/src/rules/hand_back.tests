@@ -116,12 +116,11 @@ fn with_market_square_waiting() -> Shift {
 test "nobody is dropped for a crew's drive if remote switches could relight them" {
   plan = proposals(with_market_square_waiting())[0].plan
   expect plan.restored() == [:market_square]
-  for stage in plan.stages.filter(stage => stage.step.switch.needs_crew()) {
-    expect stage.network.customers_out() == 0
-  }
+  expect plan.stages.all(it => not it.step.switch.needs_crew() or it.network.customers_out() == 0)
+  expect plan.steps() == [open(:t6), close(:a4), close(:t3)]
 }
 
-fn is_gain(before: Network, after: Network) -> Bool {
+fn is_better(before: Network, after: Network) -> Bool {
   before.live_sections().all(it => after.is_live(it))
     and after.customers_out() < before.customers_out()
 }
@@ -130,7 +129,7 @@ test "a hand-back drops nobody that it needn't, nor for longer than it must" (se
   set_time_limit(2m)
   plan = a_hand_back(seed).2.plan
   steps = plan.steps()
-  expect is_gain(plan.start, plan.end())
+  expect is_better(plan.start, plan.end())
   for at, step in steps {
     before = after_all(plan.start, steps[..at])
 
@@ -141,15 +140,15 @@ test "a hand-back drops nobody that it needn't, nor for longer than it must" (se
         without = without.after(other) catch _ { continue }
       }
 
-      expect not is_gain(plan.start, without)
+      expect not is_better(plan.start, without)
     }
 
     // No crew is sent to close a switch while a later, remote one could relight the dropped.
     if step.to == :open or not step.switch.needs_crew() { continue }
     dropped = plan.start.live_sections().filter(it => not before.is_live(it))
-    for later in steps[at..].filter(it => it.to == :closed and not it.switch.needs_crew()) {
-      sooner = before.after(later) catch _ { continue }
-      expect not dropped.any(it => sooner.is_live(it))
-    }
+    expect not steps[at..].any(later => {
+      sooner = before.after(later) catch _ { return false }
+      not later.switch.needs_crew() and dropped.any(it => sooner.is_live(it))
+    })
   }
 }

@@ -154,6 +154,15 @@ pub fn Network.dark_sections(self) -> List<Section> {
   Section.all.filter(section => not @is_live(section))
 }
 
+// The sections that have power here, and not in `later`.
+pub fn Network.lost_in(self, later: Network) -> List<Section> {
+  claim every section: Section {
+    result.has(section) == (has_power(@closed, section) and not has_power(later.closed, section))
+  }
+
+  Section.all.filter(section => @is_live(section) and not later.is_live(section))
+}
+
 pub spec fn without_power(closed: Set<Switch>) -> Int {
   Section.all.sum(section => if has_power(closed, section) { 0 } else { Int(section.customers) })
 }

@@ -36,7 +36,7 @@ pub fn Order.objection(self, network: Network, suspects: [Section]) -> (Step, Ob
     end = @take_step(end, step, suspects) catch objection { return (step, objection) }
   }
 
-  strands_someone = network.live_sections().any(section => not end.is_live(section))
+  strands_someone = not network.lost_in(end).is_empty()
   if strands_someone and @purpose != :by_hand { (next, :out_of_date) } else { none }
 }
 

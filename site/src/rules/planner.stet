@@ -30,7 +30,8 @@ pub fn restore(network: Network, suspects: [Section], circuit: Circuit, reach: R
   plan
 }
 
-fn pick_up_all(edit plan: Sequence, circuit: Circuit, reach: Reach) {
+// Lengthens a plan by each pickup on a circuit that it can safely make.
+pub fn pick_up_all(edit plan: Sequence, circuit: Circuit, reach: Reach) {
   claim identical(plan.start, old plan.start) and plan.avoided == old plan.avoided
   claim if reach == :with_crews { not has_more_to_feed(plan.end(), plan.avoided, circuit) }
 
@@ -210,29 +211,3 @@ fn Pickup.loose_end(self, network: Network) -> (Switch, Section)? {
 }
 
 fn Reach.covers(self, switch: Switch) -> Bool { self == :with_crews or not switch.needs_crew() }
-
-// Hands borrowed sections back, one tie at a time, until everyone has power. It's for when the
-// faults are all mended but a circuit has lent too much to pick up its own customers. Two sources
-// can't be joined even for a moment, so each tie is opened before anything is closed.
-pub fn back_to_normal(network: Network) -> Sequence {
-  claim identical(result.start, network)
-
-  var plan = Sequence(network, [])
-  for tie in Switch.all.filter(switch => switch.is_tie() and network.closed.has(switch)) {
-    if plan.end().customers_out() == 0 { break }
-    _ = plan.add(open(tie))
-    close_normal_switches(edit plan)
-  }
-
-  plan
-}
-
-// The switches are listed from each substation outward, so one pass is enough.
-fn close_normal_switches(edit plan: Sequence) {
-  claim identical(plan.start, old plan.start)
-
-  for switch in Switch.all {
-    is_edge = plan.end().is_live(switch.near) and not plan.end().is_live(switch.far)
-    if is_edge and not switch.is_tie() { _ = plan.add(close(switch)) }
-  }
-}

@@ -1,3 +1,4 @@
+import ./hand_back
 import ./helpers { after_steps, after_trying }
 import ./town { districts }
 
@@ -50,16 +51,26 @@ test "a plan only ever adds to who has power" (
   expect reach == :with_crews or plan.crew_steps() == 0
 }
 
+// The network once there's nothing left to restore or to hand back.
+fn after_every_plan(take network: Network) -> Network {
+  loop {
+    for circuit in Circuit.all { network = restore(network, [], circuit, :with_crews).end() }
+    if Circuit.all.any(it => not restore(network, [], it, :with_crews).stages.is_empty()) {
+      continue
+    }
+
+    plan = hand_back.plan(network) else return network
+    network = plan.end()
+  }
+}
+
 test "a dark town with every tie closed can be planned for" {
   ties = Switch.all.filter(switch => switch.is_tie())
   network = after_steps(Circuit.all.map(circuit => open(circuit.breaker)) + ties.map(close))
   expect not restore(network, [], :mill, :with_crews).restored().is_empty()
-  expect back_to_normal(network).end().customers_out() == 0
+  expect after_every_plan(network).customers_out() == 0
 }
 
-test "going back to normal gives everyone power" (steps: List<Step>) {
-  network = after_trying(steps)
-  if network.closed.any(switch => switch.is_tie()) {
-    expect back_to_normal(network).end().customers_out() == 0
-  }
+test "with no faults, restoring and handing back give everyone power" (steps: List<Step>) {
+  expect after_every_plan(after_trying(steps)).customers_out() == 0
 }

@@ -1,6 +1,7 @@
 // The sequences that the console offers at a moment in a shift.
 import ./crew { nearest_free, switching_minutes }
 import ./feedable { has_more_to_feed }
+import ./hand_back
 import ./network { Step }
 import ./order { Purpose }
 import ./paths { has_power, is_safe }
@@ -73,6 +74,11 @@ pub fn proposals(shift: Shift) -> List<Proposal> {
     }
   }
 
+  // A hand-back ends with power for everyone who has it now, and for someone who hasn't.
+  claim every offer in result {
+    if offer.purpose == :normalizing { hand_back.is_gain(offer.plan) }
+  }
+
   // A circuit that needs a proposal has one.
   claim every circuit: Circuit {
     if needs_proposal(shift, circuit) {
@@ -83,12 +89,12 @@ pub fn proposals(shift: Shift) -> List<Proposal> {
   found = restorations(shift)
   is_stuck = found.is_empty() and shift.suspects().is_empty() and shift.orders.is_empty()
   if not is_stuck or not shift.network.tagged.is_empty() { return found }
-  plan = planner.back_to_normal(shift.network)
-  if plan.restored().is_empty() { [] } else { [proposal(shift, :normalizing, :with_crews, plan)] }
+  plan = hand_back.plan(shift.network) else return []
+  [proposal(shift, :normalizing, :with_crews, plan)]
 }
 
 fn restorations(shift: Shift) -> List<Proposal> {
-  claim every offer in result { fits(offer.plan, shift) }
+  claim every offer in result { fits(offer.plan, shift) and offer.purpose is :restoring(_) }
   claim every circuit: Circuit {
     if needs_proposal(shift, circuit) {
       any offer in result { offer.purpose == :restoring(circuit) }

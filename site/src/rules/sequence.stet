@@ -2,7 +2,7 @@
 import ./network { Network, Step }
 import ./opening
 import ./paths { has_power, is_safe }
-import ./town { Section, Switch }
+import ./town { Section, Switch, customers_in }
 
 // A step, and the network just after it.
 pub data Stage { step: Step, network: Network }
@@ -83,6 +83,29 @@ pub fn Sequence.restored(self) -> List<Section> {
   claim result == Section.all.filter(section => @restores(section))
 
   Section.all.filter(section => not @start.is_live(section) and @end().is_live(section))
+}
+
+// The sections that have power at the start, and not after the last step.
+pub fn Sequence.dropped(self) -> List<Section> {
+  claim every section: Section {
+    result.has(section)
+      == (has_power(@start.closed, section) and not has_power(@end().closed, section))
+  }
+
+  @start.lost_in(@end())
+}
+
+// How many of the customers who have power at the start are without it, added up over each step
+// that waits for a crew.
+pub fn Sequence.dropped_for_crews(self) -> Int {
+  var count = 0
+  for i in 1..@stages.size {
+    if @stages[i].step.switch.needs_crew() {
+      count += customers_in(@start.lost_in(@stages[i - 1].network))
+    }
+  }
+
+  count
 }
 
 pub fn Sequence.crew_steps(self) -> Int { @stages.count(stage => stage.step.switch.needs_crew()) }
