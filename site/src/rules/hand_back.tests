@@ -152,3 +152,8 @@ test "a hand-back drops nobody that it needn't, nor for longer than it must" (se
     })
   }
 }
+
+test "a hand-back that works only remote switches isn't said to need a crew" {
+  offer = proposals(with_market_square_waiting())[0]
+  expect offer.plan.crew_steps() == 0 and offer.reach == :remote_only
+}
