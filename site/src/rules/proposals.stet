@@ -12,7 +12,14 @@ import ./streets
 import ./town { Circuit, Section, customers_in }
 
 // `minutes` is how long it would take, and is none if it needs a crew and none is free.
-pub data Proposal { purpose: Purpose, reach: Reach, plan: Sequence, minutes: Int? }
+pub type Proposal {
+  pub readonly purpose: Purpose,
+  pub readonly reach: Reach,
+  pub readonly plan: Sequence,
+  pub readonly minutes: Int?,
+}
+  // It's said to need a crew exactly if one of its steps does.
+  claim (@reach == :with_crews) == any stage in @plan.stages { stage.step.switch.needs_crew() }
 
 // The count on a Run button: those who have no power now, and have it after the last step.
 pub fn Proposal.customers(self) -> Int {
