@@ -97,7 +97,7 @@ pub fn proposals(shift: Shift) -> List<Proposal> {
   is_stuck = found.is_empty() and shift.suspects().is_empty() and shift.orders.is_empty()
   if not is_stuck or not shift.network.tagged.is_empty() { return found }
   plan = hand_back.plan(shift.network) else return []
-  [proposal(shift, :normalizing, :with_crews, plan)]
+  [proposal(shift, :normalizing, plan)]
 }
 
 fn restorations(shift: Shift) -> List<Proposal> {
@@ -136,9 +136,7 @@ fn for_circuit(shift: Shift, circuit: Circuit) -> List<Proposal> {
   for reach in reaches_on_offer(shift, circuit) {
     plan = planner.restore(shift.network, shift.suspects(), circuit, reach)
     steps_before = found.last()?.plan.stages.size else 0
-    if plan.stages.size > steps_before {
-      found.push(proposal(shift, :restoring(circuit), reach, plan))
-    }
+    if plan.stages.size > steps_before { found.push(proposal(shift, :restoring(circuit), plan)) }
   }
 
   found
@@ -152,7 +150,8 @@ fn reaches_on_offer(shift: Shift, circuit: Circuit) -> List<Reach> {
   if order.next_step()?.switch.needs_crew() == true { [:remote_only] } else { [] }
 }
 
-fn proposal(shift: Shift, purpose: Purpose, reach: Reach, take plan: Sequence) -> Proposal {
+fn proposal(shift: Shift, purpose: Purpose, take plan: Sequence) -> Proposal {
+  reach: Reach = if plan.crew_steps() == 0 { :remote_only } else { :with_crews }
   minutes = minutes_for(shift, plan.steps())
   Proposal { purpose, reach, plan, minutes }
 }
