@@ -157,3 +157,12 @@ test "a hand-back that works only remote switches isn't said to need a crew" {
   offer = proposals(with_market_square_waiting())[0]
   expect offer.plan.crew_steps() == 0 and offer.reach == :remote_only
 }
+
+test "a hand-back that would help is offered while a fault elsewhere is still to be repaired" {
+  var shift = with_mill_full([(71, :castle_green)])
+  wait_until(edit shift, 75)
+  shift.give_order(:by_hand, [open(:a5), close(:ab)])
+  wait_until(edit shift, 95)
+  expect shift.network.dark_sections() == [:castle_green, :bridge_street]
+  expect steps_on_offer(shift) == [[open(:t4), close(:q4), close(:m4)]]
+}
