@@ -7,7 +7,7 @@ import ./network { Network, Step, close, open }
 import ./proposals { Proposal, proposals }
 import ./shift { Shift }
 import ./storm { Scenario, Storm, Strike }
-import ./town { Section, districts }
+import ./town { districts }
 
 // Mill is lending through three ties, and has no amps left for its own Bridge Street.
 fn with_mill_full(strikes: [(Int, Section)], crews: Int = 2) -> Shift {
@@ -165,4 +165,34 @@ test "a hand-back that would help is offered while a fault elsewhere is still to
   wait_until(edit shift, 95)
   expect shift.network.dark_sections() == [:castle_green, :bridge_street]
   expect steps_on_offer(shift) == [[open(:t4), close(:q4), close(:m4)]]
+}
+
+// Whether opening one tie and closing one other switch would safely relight its borrowers, and
+// either light someone else or leave amps for them. It tries every pair.
+fn could_gain_by_one_tie(shift: Shift) -> Bool {
+  (now, suspects) = (shift.network, shift.suspects())
+  for tie in Switch.all.filter(it => it.is_tie() and now.closed.has(it)) {
+    for home in Switch.all.filter(it => not it.is_tie() and not now.closed.has(it)) {
+      swapped = after_all(now, [open(tie)])
+      if not swapped.is_live(home.near) { continue }
+      after = swapped.after(close(home)) catch _ { continue }
+      if suspects.any(it => after.is_live(it)) { continue }
+      if now.live_sections().any(it => not after.is_live(it)) { continue }
+      ends = Circuit.all.map(it => planner.restore(after, suspects, it, :with_crews))
+      if ends.any(it => is_better(now, it.end())) { return true }
+    }
+  }
+
+  false
+}
+
+test "the console has nothing to offer only if handing back a tie wouldn't help" (seed: u16) {
+  set_time_limit(2m)
+  var shift = Shift(Scenario.unforecast.storm(seed))
+  while not shift.is_over() {
+    _ = advise_a_minute(edit shift)
+    if shift.minute() % 5 == 0 and shift.orders.is_empty() and proposals(shift).is_empty() {
+      expect not could_gain_by_one_tie(shift)
+    }
+  }
 }
