@@ -19,7 +19,7 @@ pub view Switching() {
         if desk.shift.network.customers_out() == 0 {
           "Everyone has power."
         } else {
-          "No safe switching would bring anyone back yet."
+          "The console has no switching to propose yet."
         }
       </p>
     }

@@ -7,7 +7,7 @@ test "a proposal says what each step is for, and the map numbers its switches" {
   tab = begin("First squall")
   expect tab.is_visible("Everyone has power.")
   wait_minutes(3)
-  expect tab.is_visible("No safe switching would bring anyone back yet.")
+  expect tab.is_visible("The console has no switching to propose yet.")
   wait_minutes(3)
   expect tab.texts(css(".proposal li")) == [
     "Open Q2 isolates Chapel Street",

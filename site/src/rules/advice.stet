@@ -21,7 +21,7 @@ pub type Advice =
 pub fn advise(shift: Shift, offered: [Proposal]) -> Advice {
   if shift.is_polling() { return :await_readings }
   if offered.first_where(it => it.reach == :remote_only) is some(remote) { return :run(remote) }
-  worthwhile = offered.filter(it => beats_the_repair(shift, it))
+  worthwhile = offered.filter(it => beats_the_repair(shift, it) and not may_cost_more(shift, it))
   quick = worthwhile.filter(it => it.minutes is some(minutes) and minutes <= quick_job_minutes)
   if quick.max_by(it => it.customers()) is some(best) { return :run(best) }
   if patrol(shift, is_first_crew: true) is some(advice) { return advice }
@@ -60,6 +60,12 @@ fn beats_the_repair(shift: Shift, proposal: Proposal) -> Bool {
     left = shift.repair_left(section) else return false
     proposal.purpose == :restoring(section.circuit) and left <= minutes
   })
+}
+
+// Whether a hand-back would keep its borrowers dark for a crew's drive, when a repair may yet make
+// it needless.
+fn may_cost_more(shift: Shift, proposal: Proposal) -> Bool {
+  proposal.plan.dropped_for_crews() > 0 and not shift.suspects().is_empty()
 }
 
 pub fn Advice.is_action(self) -> Bool { self is :run(_) | :send_crew(_, _) }

@@ -14,10 +14,13 @@ pub spec fn is_gain(plan: Sequence) -> Bool {
 }
 
 // A plan that gains by handing back as few ties as it can, if there is one.
-pub fn plan(network: Network) -> Sequence? {
-  claim if result is some(found) { identical(found.start, network) and is_gain(found) }
+pub fn plan(network: Network, suspects: [Section]) -> Sequence? {
+  claim if result is some(found) {
+    identical(found.start, network) and found.avoided == suspects and is_gain(found)
+  }
 
-  start = Sequence(network, [])
+  if not is_anyone_waiting(network, suspects) { return none }
+  start = Sequence(network, suspects)
   var ties = Switch.all.filter(switch => switch.is_tie() and network.closed.has(switch))
 
   // A tie whose borrowers can be relit straight away goes before one that depends on another.
@@ -29,6 +32,14 @@ pub fn plan(network: Network) -> Sequence? {
   }
 
   none
+}
+
+// Whether a healthy section is dark beside a live one. If none is, there's no need to search.
+fn is_anyone_waiting(network: Network, suspects: [Section]) -> Bool {
+  network.dark_sections().any(
+    section => not suspects.has(section)
+      and section.switches().any(switch => network.is_live(switch.across(section)))
+  )
 }
 
 fn subsets(ties: [Switch]) -> List<List<Switch>> {
@@ -45,7 +56,7 @@ fn cost(plan: Sequence) -> (Int, Int, Int, Int) {
 
 // Hands back these ties and uses the amps that it frees, unless that's no gain.
 fn gaining(start: Sequence, ties: [Switch]) -> Sequence? {
-  claim if result is some(plan) { identical(plan.start, start.start) and is_gain(plan) }
+  claim if result is some(plan) { plan.is_from(start) and is_gain(plan) }
 
   var plan = handing_back(start, ties)
   if not plan.dropped().is_empty() { return none }
@@ -53,11 +64,19 @@ fn gaining(start: Sequence, ties: [Switch]) -> Sequence? {
     for circuit in Circuit.all { pick_up_all(edit plan, circuit, reach) }
   }
 
-  if plan.dropped().is_empty() and not plan.restored().is_empty() { plan } else { none }
+  if gains(plan) { plan } else { none }
+}
+
+fn gains(plan: Sequence) -> Bool {
+  claim if result { is_gain(plan) }
+
+  first = plan.restored().first() else return false
+  prove plan.restores(first)
+  plan.dropped().is_empty()
 }
 
 fn handing_back(start: Sequence, ties: [Switch]) -> Sequence {
-  claim identical(result.start, start.start)
+  claim result.is_from(start)
 
   var plan = copy start
   for tie in ties {
@@ -73,7 +92,7 @@ fn handing_back(start: Sequence, ties: [Switch]) -> Sequence {
 // Closes one more of the switches that are normally closed. Those that relight the dropped come
 // first, and of those, the remote ones.
 fn with_next_closing(plan: Sequence) -> Sequence? {
-  claim if result is some(longer) { identical(longer.start, plan.start) }
+  claim if result is some(longer) { longer.is_from(plan) }
 
   var options = List<Sequence>()
   for switch in Switch.all {

@@ -173,6 +173,7 @@ fn could_gain_by_one_tie(shift: Shift) -> Bool {
   (now, suspects) = (shift.network, shift.suspects())
   for tie in Switch.all.filter(it => it.is_tie() and now.closed.has(it)) {
     for home in Switch.all.filter(it => not it.is_tie() and not now.closed.has(it)) {
+      if home.needs_crew() and not shift.has_free_crew() { continue }
       swapped = after_all(now, [open(tie)])
       if not swapped.is_live(home.near) { continue }
       after = swapped.after(close(home)) catch _ { continue }
@@ -195,4 +196,24 @@ test "the console has nothing to offer only if handing back a tie wouldn't help"
       expect not could_gain_by_one_tie(shift)
     }
   }
+}
+
+test "while a fault is open, dropping customers for a crew's drive is left to the trainee" {
+  var shift = with_mill_full([(71, :quarry_road)])
+  wait_until(edit shift, 75)
+  shift.give_order(:by_hand, [open(:q2), close(:t2)])
+  shift.send_crew(:quarry_road)
+  wait_until(edit shift, 77)
+  expect steps_on_offer(shift) == [[open(:t7), close(:h3), close(:m4)]]
+  expect advise(shift, proposals(shift)) == :await_work
+}
+
+test "nobody is dropped to wait for a crew while none is free" {
+  var shift = with_mill_full([(71, :quarry_road)], crews: 1)
+  wait_until(edit shift, 75)
+  shift.give_order(:by_hand, [open(:q2), close(:t2)])
+  wait_until(edit shift, 77)
+  expect steps_on_offer(shift).size == 1
+  shift.send_crew(:quarry_road)
+  expect steps_on_offer(shift) == []
 }

@@ -59,7 +59,7 @@ fn after_every_plan(take network: Network) -> Network {
       continue
     }
 
-    plan = hand_back.plan(network) else return network
+    plan = hand_back.plan(network, []) else return network
     network = plan.end()
   }
 }

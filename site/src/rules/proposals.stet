@@ -36,6 +36,21 @@ spec fn fits(plan: Sequence, shift: Shift) -> Bool {
   }
 }
 
+spec fn keeps_suspects_dead(plan: Sequence, shift: Shift) -> Bool {
+  every stage in plan.stages {
+    every fault in shift.faults() {
+      fault.is_repaired()
+        or every section in fault.suspects { not has_power(stage.network.closed, section) }
+    }
+  }
+}
+
+// A plan that fits turns on no suspect, and none has power to begin with.
+proof fn fits_keeps_suspects_dead(plan: Sequence, shift: Shift) {
+  require fits(plan, shift)
+  claim keeps_suspects_dead(plan, shift)
+}
+
 // Whether a circuit has a section that could be fed, and no order is already seeing to it.
 pub spec fn needs_proposal(shift: Shift, circuit: Circuit) -> Bool {
   has_more_to_feed(shift.network, shift.suspects(), circuit) and every order in shift.orders {
@@ -94,9 +109,21 @@ pub fn proposals(shift: Shift) -> List<Proposal> {
   }
 
   found = restorations(shift)
-  is_stuck = found.is_empty() and shift.suspects().is_empty() and shift.orders.is_empty()
-  if not is_stuck or not shift.network.tagged.is_empty() { return found }
-  plan = hand_back.plan(shift.network) else return []
+  offers = if found.is_empty() and shift.orders.is_empty() { hand_backs(shift) } else { found }
+  prove every offer in offers { keeps_suspects_dead(offer.plan, shift) } by {
+    fits_keeps_suspects_dead(offer.plan, shift)
+  }
+
+  offers
+}
+
+fn hand_backs(shift: Shift) -> List<Proposal> {
+  claim every offer in result { fits(offer.plan, shift) and hand_back.is_gain(offer.plan) }
+
+  plan = hand_back.plan(shift.network, shift.suspects()) else return []
+
+  // With no crew free, there's no telling how long those whom it dropped would wait for one.
+  if plan.dropped_for_crews() > 0 and not shift.has_free_crew() { return [] }
   [proposal(shift, :normalizing, plan)]
 }
 

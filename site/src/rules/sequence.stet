@@ -34,6 +34,11 @@ pub fn Sequence.new(take start: Network, take avoided: List<Section>) -> Sequenc
   Sequence { start, avoided, stages: [] }
 }
 
+// Whether this starts from the same lines as another, and keeps clear of the same sections.
+pub spec fn Sequence.is_from(self, other: Sequence) -> Bool {
+  identical(@start, other.start) and @avoided == other.avoided
+}
+
 pub fn Sequence.end(self) -> read Network {
   if @stages.is_empty() { @start } else { @stages[@stages.size - 1].network }
 }
