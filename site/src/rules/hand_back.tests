@@ -217,3 +217,11 @@ test "nobody is dropped to wait for a crew while none is free" {
   shift.send_crew(:quarry_road)
   expect steps_on_offer(shift) == []
 }
+
+test "a circuit that trips during a hand-back elsewhere gets its proposals" {
+  var shift = with_mill_full([(71, :priory_fields)])
+  shift.give_order(:normalizing, [open(:t1), close(:q1), close(:m4)])
+  wait_until(edit shift, 75)
+  expect shift.orders.size == 1
+  expect steps_on_offer(shift).first() == [open(:a2), close(:ab), open(:a4), close(:t6)]
+}
