@@ -51,10 +51,15 @@ proof fn fits_keeps_suspects_dead(plan: Sequence, shift: Shift) {
   claim keeps_suspects_dead(plan, shift)
 }
 
-// Whether a circuit has a section that could be fed, and no order is already seeing to it.
+// Whether a circuit has a section that could be fed, and no order is already seeing to it. A
+// hand-back counts only if it has yet to work a switch on that circuit.
 pub spec fn needs_proposal(shift: Shift, circuit: Circuit) -> Bool {
   has_more_to_feed(shift.network, shift.suspects(), circuit) and every order in shift.orders {
-    order.purpose != :restoring(circuit) and order.purpose != :normalizing
+    order.purpose != :restoring(circuit) and every at, step in order.steps {
+      order.purpose != :normalizing
+        or at < order.done
+        or (step.switch.near.circuit != circuit and step.switch.far.circuit != circuit)
+    }
   }
 }
 
