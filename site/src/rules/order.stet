@@ -25,6 +25,11 @@ pub type Objection =
 
 pub fn Order.next_step(self) -> Step? { @steps.get(@done) }
 
+// Whether a step that's left has a switch on this circuit.
+pub fn Order.will_work_on(self, circuit: Circuit) -> Bool {
+  @steps[@done..].any(it => it.switch.near.circuit == circuit or it.switch.far.circuit == circuit)
+}
+
 // A step that's left which can't be taken, and why.
 pub fn Order.objection(self, network: Network, suspects: [Section]) -> (Step, Objection)? {
   next = try @next_step()

@@ -174,9 +174,13 @@ fn for_circuit(shift: Shift, circuit: Circuit) -> List<Proposal> {
   found
 }
 
-// While a circuit's order waits on a crew, a remote plan may open up, as when a repair ends.
+// While a circuit's order waits on a crew, a remote plan may open up, as when a repair ends. One
+// that's part of a hand-back gets none, since it would only close the tie again.
 fn reaches_on_offer(shift: Shift, circuit: Circuit) -> List<Reach> {
-  if shift.orders.any(order => order.purpose == :normalizing) { return [] }
+  if shift.orders.any(order => order.purpose == :normalizing and order.will_work_on(circuit)) {
+    return []
+  }
+
   order =
     shift.orders.first_where(order => order.purpose == :restoring(circuit)) else return Reach.all
   if order.next_step()?.switch.needs_crew() == true { [:remote_only] } else { [] }
