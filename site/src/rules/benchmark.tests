@@ -45,3 +45,23 @@ test "whatever a trainee does, no known fault is left live, and the advice can s
   ended = play_on(shift, :veteran)
   expect ended.is_restored() and ended.faults().size == 5
 }
+
+// Plays to the end as a trainee does who takes the advice in every minute.
+fn taking_all_advice(take shift: Shift) -> Shift {
+  loop {
+    next = advise(shift, proposals(shift))
+    if next.is_action() {
+      follow(edit shift, next)
+    } else if shift.is_over() {
+      return shift
+    } else {
+      shift.advance()
+    }
+  }
+}
+
+test "the veteran takes advice that comes in a minute when nothing is logged" {
+  storm = Scenario.unforecast.storm(1060)
+  expect play(storm, :veteran).customer_minutes()
+    == taking_all_advice(Shift(storm)).customer_minutes()
+}
