@@ -14,6 +14,9 @@ pub fn play(storm: Storm, operator: Operator) -> Shift { play_on(Shift(storm), o
 
 // Has an operator take over a shift, and see it to its end.
 pub fn play_on(take shift: Shift, operator: Operator) -> Shift {
+  // No minute passes while there's advice that the operator has yet to take.
+  claim before Shift.advance(now) { not next_move(now, operator).is_action() }
+
   act(edit shift, operator)
   while not shift.is_over() {
     entries = shift.log.size
@@ -28,13 +31,14 @@ pub fn play_on(take shift: Shift, operator: Operator) -> Shift {
 
 fn act(edit shift: Shift, operator: Operator) {
   loop {
-    next = advise(
-      shift,
-      proposals(shift).filter(it => operator == :veteran or is_after_repair(shift, it)),
-    )
+    next = next_move(shift, operator)
     if not next.is_action() { return }
     follow(edit shift, next)
   }
+}
+
+fn next_move(shift: Shift, operator: Operator) -> Advice {
+  advise(shift, proposals(shift).filter(it => operator == :veteran or is_after_repair(shift, it)))
 }
 
 pub fn follow(edit shift: Shift, advice: Advice) {
