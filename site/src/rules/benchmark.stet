@@ -17,24 +17,12 @@ pub fn play_on(take shift: Shift, operator: Operator) -> Shift {
   // No minute passes while there's advice that the operator has yet to take.
   claim before Shift.advance(now) { not next_move(now, operator).is_action() }
 
-  act(edit shift, operator)
   while not shift.is_over() {
-    entries = shift.log.size
-    shift.advance()
-
-    // There's only something new to decide when something has happened.
-    if shift.log.size > entries { act(edit shift, operator) }
+    next = next_move(shift, operator)
+    if next.is_action() { follow(edit shift, next) } else { shift.advance() }
   }
 
   shift
-}
-
-fn act(edit shift: Shift, operator: Operator) {
-  loop {
-    next = next_move(shift, operator)
-    if not next.is_action() { return }
-    follow(edit shift, next)
-  }
 }
 
 fn next_move(shift: Shift, operator: Operator) -> Advice {
