@@ -91,3 +91,17 @@ test "trying an unforecast storm again brings the same faults" {
   wait_minutes(6)
   expect log_lines(tab) == opening and opening.size > 3
 }
+
+test "the fault report has the faults that were never noticed too" {
+  set_time_limit(2m)
+  tab = begin("The great storm")
+  while tab.count(css(".debrief")) == 0 {
+    tab.press("3")
+    wait(1s)
+  }
+
+  tab.click("Fault report")
+  expect tab.count(css("tbody tr")) == 7
+  expect tab.texts(css("tbody tr:nth-child(5) td"))
+    == ["5", "Bridge Street", "Fallen branch", "Never", "Never", "Never"]
+}
