@@ -16,6 +16,6 @@ limits site
   // Whether a shift is over depends on whether there are strikes still to come.
   only site/src/desk, site/src/rules/benchmark may use site/src/rules/shift.Shift.is_over
   only site/src/rules/benchmark, site/src/panels/debrief may use site/src/rules/shift.Shift.is_restored
-  only site/src/panels/fault_report may use site/src/rules/shift.Shift.reveal_strike
+  only site/src/panels/fault_report may use site/src/rules/shift.Shift.reveal_strikes
 
 ui site/

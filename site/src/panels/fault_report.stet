@@ -3,7 +3,7 @@ import fields
 import extra/data_table
 import widgets/dialog
 import ../desk
-import ../rules/fault { Fault }
+import ../rules/storm { Strike }
 import ../words
 
 // The times are minutes into the shift, so that they sort properly past midnight.
@@ -19,8 +19,7 @@ pub data Row {
 pub Row is fields.Fields
 
 pub view FaultReport(on.close) {
-  live rows =
-    List.filled_by(desk.shift.faults().size, index => row(index, desk.shift.faults()[index]))
+  live rows = all_rows()
   live columns = [
     data_table.column("number", "Fault"),
     data_table.column("section", "Section"),
@@ -47,8 +46,13 @@ pub view FaultReport(on.close) {
   </dialog.Dialog>
 }
 
-fn row(index: Int, fault: Fault) -> Row {
-  strike = desk.shift.reveal_strike(index) else panic("the report is for a shift that's over")
+fn all_rows() -> List<Row> {
+  strikes = desk.shift.reveal_strikes() else panic("the report is for a shift that's over")
+  List.filled_by(strikes.size, index => row(index, strikes[index]))
+}
+
+fn row(index: Int, strike: Strike) -> Row {
+  fault = desk.shift.faults()[index]
   Row {
     number: index + 1,
     section: strike.site.label,

@@ -127,10 +127,8 @@ fn Audit.note_lit(edit self, minute: Int) {
 }
 
 fn audit(ended: Shift) {
-  records = List.filled_by(ended.faults().size, index => Record {
-    strike: ended.reveal_strike(index) else panic("only a shift that's over is audited"),
-  })
-
+  strikes = ended.reveal_strikes() else panic("only a shift that's over is audited")
+  records = strikes[..ended.faults().size].map(strike => Record { strike })
   expect Set.of(records.map(it => it.strike)) == Set.of(ended.storm_faced().strikes)
 
   var books = Audit { records, closed: Set.of(Switch.all.filter(switch => not switch.is_tie())) }

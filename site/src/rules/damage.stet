@@ -77,7 +77,8 @@ pub fn Damage.is_mended(self) -> Bool {
   @unseen.is_empty() and @faults.all(fault => fault.is_repaired())
 }
 
-pub fn Damage.strike_behind(self, index: Int) -> Strike { @struck[index] }
+// The strike behind each fault.
+pub fn Damage.strikes(self) -> List<Strike> { @struck }
 
 // Whether these sections, if there are any, take in every fault.
 pub spec fn Damage.is_within(self, sections: [Section], minute: Int) -> Bool {

@@ -30,8 +30,9 @@ fn expect_same_console(one: Shift, other: Shift) {
   for index in 0..one.faults().size {
     expect Switch.all.map(it => one.signal(index, it))
       == Switch.all.map(it => other.signal(index, it))
-    expect one.reveal_strike(index) is none or one.is_over()
   }
+
+  expect one.reveal_strikes() is none or one.is_over()
 
   for switch in Switch.all.filter(switch => not one.network.closed.has(switch)) {
     expect outlook(one, flip(one, switch)) == outlook(other, flip(other, switch))
@@ -93,7 +94,7 @@ test "whatever the trainee does, storms with the same log have the same console"
 test "where a fault really was is told only once the shift is over" {
   var shift = shift_with([(1, :school_lane)], radio_loss: 1.0)
   wait_until(edit shift, 719)
-  expect shift.reveal_strike(0) is none and shift.faults()[0].cause is none
+  expect shift.reveal_strikes() is none and shift.faults()[0].cause is none
   shift.advance()
-  expect shift.reveal_strike(0) == Strike { minute: 1, site: :school_lane, cause: :limb }
+  expect shift.reveal_strikes() == [Strike { minute: 1, site: :school_lane, cause: :limb }]
 }

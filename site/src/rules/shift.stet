@@ -93,11 +93,16 @@ pub fn Shift.is_restored(self) -> Bool { @damage.is_mended() and @network.custom
 
 pub fn Shift.is_over(self) -> Bool { @is_restored() or @minute() >= longest_shift }
 
-// What really caused a fault, which isn't told until the shift is over.
-pub fn Shift.reveal_strike(self, index: Int) -> Strike? {
+// All that the storm really did, which isn't told until the shift is over. It begins with the
+// strike behind each fault, in the faults' order.
+pub fn Shift.reveal_strikes(self) -> List<Strike>? {
   claim (result is not none) == @is_over()
+  claim if result is some(strikes) {
+    (every strike in @damage.storm.strikes { strikes.has(strike) })
+      and every index, fault in @faults() { strikes.get(index)?.site == fault.site }
+  }
 
-  if @is_over() { @damage.strike_behind(index) } else { none }
+  if @is_over() { @damage.strikes() } else { none }
 }
 
 // Lets a minute pass.
