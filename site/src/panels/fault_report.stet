@@ -51,15 +51,16 @@ fn all_rows() -> List<Row> {
   List.filled_by(strikes.size, index => row(index, strikes[index]))
 }
 
+// A strike that stayed hidden has no fault on the console.
 fn row(index: Int, strike: Strike) -> Row {
-  fault = desk.shift.faults()[index]
+  fault = desk.shift.faults().get(index)
   Row {
     number: index + 1,
     section: strike.site.label,
     damage: strike.cause.label,
-    noticed: fault.known_since(),
-    found: fault.found_at(),
-    repaired: fault.repaired_at,
+    noticed: fault?.known_since(),
+    found: fault?.found_at(),
+    repaired: fault?.repaired_at,
   }
 }
 

@@ -77,8 +77,8 @@ pub fn Damage.is_mended(self) -> Bool {
   @unseen.is_empty() and @faults.all(fault => fault.is_repaired())
 }
 
-// The strike behind each fault.
-pub fn Damage.strikes(self) -> List<Strike> { @struck }
+// The strike behind each fault, and then those that nobody has noticed.
+pub fn Damage.strikes(self) -> List<Strike> { @struck + @unseen }
 
 // Whether these sections, if there are any, take in every fault.
 pub spec fn Damage.is_within(self, sections: [Section], minute: Int) -> Bool {
