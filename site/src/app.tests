@@ -100,3 +100,12 @@ test "the console fits a phone" {
   tab.click("Tie T4, open")
   expect not tab.overflows_horizontally(css("html"))
 }
+
+test "a reload asks first only if it would throw away a shift" {
+  tab = begin("First squall")
+  wait_minutes(10)
+  tab.reload()
+  expect tab.browser_messages() == ["Leave site?"] and tab.is_visible("Start the shift")
+  tab.reload()
+  expect tab.browser_messages().size == 1
+}
