@@ -104,7 +104,8 @@ the first minute.
   it stops and says why.
 - A shift ends when the storm has passed, every fault is repaired and everyone has power, or else at
   06:00. Borrowed sections needn't be handed back.
-- Best tallies are saved in the browser. A shift that's under way is lost on a reload.
+- Best tallies are saved in the browser. A shift that's under way isn't, so the browser asks before
+  a reload, though a phone's may not.
 
 ## The code
 

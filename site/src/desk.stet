@@ -1,4 +1,5 @@
 // The state of the console, and everything that the trainee can do to it.
+import router
 import tab
 import widgets/dialog
 import widgets/toasts
@@ -60,6 +61,13 @@ task run_clock {
     await sleep(@pace.minute)
     pass_minute()
   }
+}
+
+// A shift isn't saved, so the browser asks before a reload or a closed tab throws one away.
+task guard_shift {
+  run while @phase == :on_duty
+
+  await router.ask_before_leaving("Leave this shift? Its tally won't be kept.")
 }
 
 fn pass_minute() {
