@@ -83,6 +83,8 @@ test "wherever the storm strikes, a hand-back cuts off only those whom it can br
     _ = advise_a_minute(edit shift)
     for entry in shift.log[logged..] {
       :switched(step, gain) = entry.event else continue
+
+      // If anything has happened since the step, the lines are no longer as it left them.
       if gain >= 0 or entry != shift.log.last() { continue }
       order = shift.orders.first_where(it => it.purpose == :normalizing)
         else panic("only a hand-back cuts anyone off, and never as its last step")
