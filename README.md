@@ -13,6 +13,19 @@ only been tried in Chromium.
     stet prove          # proves the claims
     stet release        # writes the site to site/dist
 
+## Questions for the owner
+
+1. **Does a crew at a switch count as working in a section?** Here it doesn't, so it works a live
+   switch from the ground. If it did, no manual switch could be closed to bring power back.
+2. **Should a proposal wait for a dead section to be patrolled?** Here it doesn't, so it can close
+   onto a hidden fault and trip a healthy circuit. That happens in the great storm, and in a third
+   of the unforecast ones. Waiting would keep customers dark for longer in all the others.
+3. **Should a remote switch worked by hand take time?** Here it takes none. So a trainee can pause,
+   close onto a fault, trip a neighbor and put it all back, with nothing added to the tally.
+4. **Should the console move a lender's own customers to a third circuit to make room?** Here it
+   only hands back what was borrowed. In the gale, that leaves 380 customers dark for an hour.
+5. **Should a shift survive a reload?** Here the browser only asks first, and a phone's may not.
+
 ## How to play
 
 1. Choose a storm and start the shift. Unless you turn them off, a coach points to the next move,
@@ -52,15 +65,19 @@ switches. These are proved:
 - **So narrowing never rules out the real fault.** It keeps exactly the sections that all its clues
   allow.
 - **A circuit gets a proposal if one of its dark sections could safely be fed on its own** from a
-  live neighbor with amps to spare, unless it's already being restored or ties are being handed
-  back.
+  live neighbor with amps to spare, unless it's already being restored, or a hand-back has yet to
+  work one of its switches.
+- **A hand-back ends with power for everyone who had it, and for someone more.** Each one is checked
+  for that before it's offered.
 - **The count on a Run button** is the customers who are dark now and have power after the last
-  step.
+  step. A proposal is said to need a crew exactly if one of its steps does.
+- **The debrief's veteran lets no minute pass with advice untaken.**
 
 **The console goes only by its clues,** and the compiler enforces that. The real sites and causes,
 and the strikes that nobody has seen, are private to [damage.stet](site/src/rules/damage.stet).
 package.stet and app.stet keep the planner, the advice and the views from running a copy of the
-shift to look ahead. The fault report gets the truth only once the shift is over, which is proved.
+shift to look ahead. It's proved that the fault report gets the truth only once the shift is over,
+and then gets every strike, noticed or not.
 
 The proofs stop at the rules' values, and say nothing of a call that panics or never ends. The
 planner's search isn't proved safe: each step that it tries goes through a proved check, and is
@@ -69,12 +86,18 @@ dropped if that fails. These are only tested:
 - A real run takes the time on its Run button and brings back that count, unless a new fault,
   another order, or a crew that starts or ends a job interferes. Proposals are chosen greedily, and
   aren't always the best.
-- A remote plan is offered where one would help, and so is handing back a tie.
+- A restoration takes nobody's power away, and leaves out no section that could be fed on its own.
+  A remote one is offered where it would help.
+- A hand-back is offered if one tie and one other switch would do it, and opens no tie that it could
+  do without. It opens none once the storm has left it unable to relight the borrowers.
+- No order closes onto a known fault unless the trainee was warned. Each step is proved to keep
+  clear of the suspects that it's given, and giving it the right ones is only tested.
 - What damage.stet does give out tells no more than the log. Two storms are played side by side, and
   must have the same proposals, advice and what-ifs for as long as their logs read the same.
 - A clue narrows as far as it should, every indicator on the tripped circuit reports or is listed as
   silent, and the log's counts are right. Whole shifts are audited against a separate search.
-- The times that crews and orders take, and why an order stops.
+- A switch moves only by an order or a trip, and a manual one only with a crew. So too the times
+  that crews and orders take, and the reason that's given for a lockout or a stopped order.
 - After random moves by a trainee, taking the advice still ends the storm.
 - The town's own tables, and a few helpers such as which sections a switch touches and whether a
   fault is repaired. The claims share those with the code, so the audit works them out separately.
@@ -95,17 +118,21 @@ the first minute.
 - "Beyond" an indicator means away from the source that fed it at the trip, so on a borrowed line it
   can be the opposite of usual.
 - You may close a switch onto a suspect section by hand, after a warning. If the fault is there, the
-  circuit that fed it trips. If it would energize a suspect that the warning didn't name by the time
-  that a crew gets there, the order stops.
+  circuit that fed it trips. While a crew is on its way to the switch, the order stops if it would
+  now energize a suspect that you weren't warned of.
 - A fault on a dead line is hidden until it's patrolled or energized, so even a proposal can run
   into one. The console is told whether a trip is a new fault or one that it knows, and which fault
   each reading and call is about.
 - What's left of an order is checked before each step. If the storm has made it unsafe or useless,
-  it stops and says why.
+  it stops and says why. Running a proposal replaces any order that's restoring the same circuit.
+- A hand-back returns borrowed sections to their own circuit, to free amps for someone who's dark.
+  It drops the borrowers until they're relit, and is offered when nothing else is proposed or under
+  way. If they'd have to wait for a crew, one has to be free, and the coach doesn't advise it while
+  a fault is known.
 - A shift ends when the storm has passed, every fault is repaired and everyone has power, or else at
   06:00. Borrowed sections needn't be handed back.
 - Best tallies are saved in the browser. A shift that's under way isn't, so the browser asks before
-  a reload, though a phone's may not.
+  a reload.
 
 ## The code
 
