@@ -3,6 +3,7 @@ import fields
 import extra/data_table
 import widgets/dialog
 import ../desk
+import ../rules/fault { Fault }
 import ../rules/storm { Strike }
 import ../words
 
@@ -53,7 +54,7 @@ fn all_rows() -> List<Row> {
 
 // A strike that stayed hidden has no fault on the console.
 fn row(index: Int, strike: Strike) -> Row {
-  fault = desk.shift.faults().get(index)
+  fault: read Fault? = desk.shift.faults().get(index)
   Row {
     number: index + 1,
     section: strike.site.label,
