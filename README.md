@@ -23,7 +23,7 @@ only been tried in Chromium.
 3. **Should a remote switch worked by hand take time?** Here it takes none. So a trainee can pause,
    close onto a fault, trip a neighbor and put it all back, with nothing added to the tally.
 4. **Should the console move a lender's own customers to a third circuit to make room?** Here it
-   only hands back what was borrowed. In the gale, that leaves 380 customers dark for an hour.
+   only hands back what was borrowed. In the gale, that leaves some customers dark for an hour.
 5. **Should a shift survive a reload?** Here the browser only asks first, and a phone's may not.
 
 ## How to play
@@ -96,8 +96,8 @@ dropped if that fails. These are only tested:
   must have the same proposals, advice and what-ifs for as long as their logs read the same.
 - A clue narrows as far as it should, every indicator on the tripped circuit reports or is listed as
   silent, and the log's counts are right. Whole shifts are audited against a separate search.
-- A switch moves only by an order or a trip, and a manual one only with a crew. So too the times
-  that crews and orders take, and the reason that's given for a lockout or a stopped order.
+- A switch moves only by an order or a trip, and a manual one only with a crew.
+- The times that crews and orders take, and the reason given for a lockout or a stopped order.
 - After random moves by a trainee, taking the advice still ends the storm.
 - The town's own tables, and a few helpers such as which sections a switch touches and whether a
   fault is repaired. The claims share those with the code, so the audit works them out separately.
