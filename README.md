@@ -13,30 +13,36 @@ only been tried in Chromium.
     stet prove          # proves the claims
     stet release        # writes the site to site/dist
 
-## Questions for the owner
-
-1. **Does a crew at a switch count as working in a section?** Here it doesn't, so it works a live
-   switch from the ground. If it did, no manual switch could be closed to bring power back.
-2. **Should a proposal wait for a dead section to be patrolled?** Here it doesn't, so it can close
-   onto a hidden fault and trip a healthy circuit. That happens in the great storm, and in a third
-   of the unforecast ones. Waiting would keep customers dark for longer in all the others.
-3. **Should a remote switch worked by hand take time?** Here it takes none. So a trainee can pause,
-   close onto a fault, trip a neighbor and put it all back, with nothing added to the tally.
-4. **Should the console move a lender's own customers to a third circuit to make room?** Here it
-   only hands back what was borrowed. In the gale, that leaves some customers dark for an hour.
-5. **Should a shift survive a reload?** Here the browser only asks first, and a phone's may not.
-
 ## How to play
 
 1. Choose a storm and start the shift. Unless you turn them off, a coach points to the next move,
    and the clock waits for each decision.
 2. When a breaker trips, watch the red stretch shrink as the clues come in.
 3. Run a proposed sequence, or click a switch to see what it would do and work it yourself. Square
-   switches are remote, and round ones need a crew to drive there.
+   switches are remote, and the console works one of them a minute. Round ones need a crew to drive
+   there.
 4. Send a crew to find and repair the fault, and then switch its section back on.
 
 The debrief charts your night beside a veteran who takes all the advice, and who can be beaten. `P`
 pauses, `1`, `2` and `3` set the speed, and `?` shows the help.
+
+## Remote switching takes time
+
+- **The console works at most one remote switch in any minute, in the whole town.** A breaker counts
+  as one. It makes no difference whether the step comes by hand, from a proposal or from a hand-back,
+  and the debrief's made-up operators keep the same rule.
+- A new order's remote first step is immediate if none has been worked yet in this minute. Otherwise
+  it waits, and the page says so before it's ordered. A waiting order is listed, and can be canceled.
+- Each minute's turn goes to the oldest order whose next step is remote and due. An order's next step
+  is due in the minute after its last. One that's waiting on a crew holds up no other, and canceling
+  an order doesn't give back a turn that it used.
+- A trip, a switch that a crew works, and sending a crew use no turn and wait for none. Nor does a
+  step that's passed over because its switch is already in position, though it's still its order's
+  step for that minute.
+- A waiting step is checked again in each minute, up to the one when it's taken, and stops with its
+  reason as any step does.
+- A Run button's time includes the wait when this minute's turn is gone. Other orders may still delay
+  the run.
 
 ## The rules, and what's proved
 
@@ -107,32 +113,34 @@ dropped if that fails. These are only tested:
 It's checked as a storm is made that it strikes no section twice, no substation, and nothing before
 the first minute.
 
-## What the brief left open
+## Settled rules and limits
 
 - Each section draws a fixed load, and a line's limit is that of the switch on it. Substations never
   fail.
-- A remote step takes a minute, though an order's first is immediate. A crew drives a block a
-  minute, and takes 3 minutes at a switch, 8 to patrol and 30 to 80 to repair.
+- A crew drives a block a minute, and takes 3 minutes at a switch, 8 to patrol and 30 to 80 to
+  repair.
 - A crew counts as working from when it arrives to patrol until it leaves. Its section only has to
-  be dead, and the interlock keeps it so. A crew at a switch works it from the ground, live or dead.
+  be dead, and the interlock keeps it so. A crew at a switch isn't working in a section. It works
+  the switch from the ground, live or dead.
 - "Beyond" an indicator means away from the source that fed it at the trip, so on a borrowed line it
   can be the opposite of usual.
 - You may close a switch onto a suspect section by hand, after a warning. If the fault is there, the
-  circuit that fed it trips. While a crew is on its way to the switch, the order stops if it would
+  circuit that fed it trips. While the order waits for a crew or for its turn, it stops if it would
   now energize a suspect that you weren't warned of.
-- A fault on a dead line is hidden until it's patrolled or energized, so even a proposal can run
-  into one. The console is told whether a trip is a new fault or one that it knows, and which fault
-  each reading and call is about.
+- A fault on a dead line is hidden until it's patrolled or energized. A proposal doesn't wait for a
+  patrol, so it can meet a hidden fault and trip a healthy circuit.
+- The console is told which fault each trip, reading and call is about.
 - What's left of an order is checked before each step. If the storm has made it unsafe or useless,
   it stops and says why. Running a proposal replaces any order that's restoring the same circuit.
 - A hand-back returns borrowed sections to their own circuit, to free amps for someone who's dark.
   It drops the borrowers until they're relit, and is offered when nothing else is proposed or under
   way. If they'd have to wait for a crew, one has to be free, and the coach doesn't advise it while
   a fault is known.
+- The console doesn't move a lender's own customers to a third circuit to make room. A trainee may.
 - A shift ends when the storm has passed, every fault is repaired and everyone has power, or else at
   06:00. Borrowed sections needn't be handed back.
-- Best tallies are saved in the browser. A shift that's under way isn't, so the browser asks before
-  a reload.
+- Best tallies are saved in the browser, and those from before remote switching took time stay as
+  they are. A shift doesn't survive a reload, so the browser asks first, though a phone's may not.
 
 ## The code
 
