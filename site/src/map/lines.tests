@@ -1,5 +1,5 @@
 import test_tabs { css }
-import ../playing { begin }
+import ../playing { begin, wait_minutes }
 import ../rules/streets { Corner }
 
 with test_tabs
@@ -10,6 +10,7 @@ test "a borrowed section's power is drawn flowing in from the tie, and fills its
   tab.click("Open A4")
   tab.click("Tie T6, open")
   tab.click("Close T6")
+  wait_minutes(1)
 
   // The gauge runs from -24 to 24, and Harbor now carries 400 of its 450 amps.
   expect tab.attribute(css("[data-name=harbor_substation] .load"), "x2") == "18"

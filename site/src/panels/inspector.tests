@@ -28,6 +28,7 @@ test "a section can be moved to a neighbor by hand, but only by opening first" {
   expect outlook_for(tab, "Castle Green") == "Dark, with no known fault."
   expect outlook_for(tab, "Tie T6, open") == "Closing it would bring back 630 customers."
   tab.click("Close T6")
+  wait_minutes(1)
   expect outlook_for(tab, "Castle Green") == "Borrowing from Harbor."
   expect tab.texts(css(".facts")) == ["220 customers · 35 A"]
 }
@@ -56,8 +57,10 @@ test "closing onto a fault is warned of, and trips the neighbor" {
   wait_minutes(6)
   tab.click("Switch Q2, closed")
   tab.click("Open Q2")
+  wait_minutes(1)
   tab.click("Switch Q4, closed")
   tab.click("Open Q4")
+  wait_minutes(1)
   expect outlook_for(tab, "Tie T2, open")
     == "Closing it would energize Chapel Street. A fault there will trip all of Abbey."
   tab.click("Close T2")

@@ -22,4 +22,13 @@ pub type Event =
   | closed_onto_fault(Switch, was_known: Bool)
   | halted(Step, Objection)
 
+// The switch that an order moved, if that's what this is. A breaker that trips isn't worked.
+pub fn Event.worked_switch(self) -> Switch? {
+  match self {
+    :switched(step, _) => step.switch
+    :closed_onto_fault(switch, _) => switch
+    else => none
+  }
+}
+
 pub data Entry { minute: Int, event: Event }

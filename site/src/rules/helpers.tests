@@ -1,7 +1,7 @@
 import ./fault { Cause }
 import ./network { Network, Step }
 import ./shift { Shift }
-import ./storm { Storm, Strike }
+import ./storm { Scenario, Storm, Strike }
 import ./town { Section }
 
 // The network after these steps from normal. It fails with the Hazard if one is refused.
@@ -29,4 +29,12 @@ pub fn shift_with(strikes: [(Int, Section)], crews: Int = 2, radio_loss: F64 = 0
 
 pub fn wait_until(edit shift: Shift, minute: Int) {
   while shift.minute() < minute { shift.advance() }
+}
+
+// First squall at 18:06, with its fault narrowed to Chapel Street and nothing done yet.
+pub fn squall_at_six() -> Shift {
+  var shift = Shift(Scenario.squall.storm(0))
+  wait_until(edit shift, 6)
+  expect shift.customer_minutes() == 4770 and shift.suspects() == [:chapel_street]
+  shift
 }

@@ -192,9 +192,11 @@ fn proposal(shift: Shift, purpose: Purpose, take plan: Sequence) -> Proposal {
   Proposal { purpose, reach, plan, minutes }
 }
 
-// The minutes until the last step is taken, if the crews that are free now stay free for it.
+// The minutes until the last step is taken, if the crews that are free now stay free for it, and no
+// other order takes a turn that it needs.
 fn minutes_for(shift: Shift, steps: [Step]) -> Int? {
   var crews = shift.crews, minutes = steps.size - 1
+  if steps.first() is some(first) and shift.must_wait_turn(first.switch) { minutes += 1 }
   for step in steps.filter(step => step.switch.needs_crew()) {
     pole = streets.pole(step.switch)
     edit crew = crews[try nearest_free(crews, pole)]

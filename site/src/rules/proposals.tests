@@ -124,9 +124,12 @@ test "at any point in a storm, a Run button's count and time are those of a real
   _ = compared_offers(seed)
 }
 
-test "those runs include several faults, borrowed lines, and crews that are busy or far away" {
+test "those runs include a wait for a turn, several faults, borrowed lines, and busy or far crews" {
   set_time_limit(2m)
-  manual = [1, 2, 3, 4, 5, 6].flat_map(compared_offers).filter(it => it.0.plan.crew_steps() > 0)
+  compared = [1, 2, 3, 4, 5, 6].flat_map(compared_offers)
+  expect compared.any(((offer, shift)) => shift.must_wait_turn(offer.plan.steps()[0].switch))
+
+  manual = compared.filter(it => it.0.plan.crew_steps() > 0)
   expect manual.any(((_, shift)) => shift.faults().count(fault => not fault.is_repaired()) > 1)
   expect manual.any(((_, shift)) => shift.network.closed.any(switch => switch.is_tie()))
   expect manual.any(((_, shift)) => shift.crews.any(crew => not crew.is_free()))

@@ -134,6 +134,7 @@ test "closing onto a fault trips the lender too" {
   var shift = shift_with([(1, :school_lane)])
   wait_until(edit shift, 5)
   shift.give_order(:by_hand, [open(:q4)])
+  shift.advance()
   shift.give_order(:by_hand, [close(:t4)])
   expect shift.has_logged(:closed_onto_fault(:t4, true)) and shift.network.position(:mb) == :open
   expect shift.has_logged(:tripped(0, :mill, 1540))
@@ -144,6 +145,7 @@ test "a section that holds when it's tried is cleared" {
   var shift = shift_with([(1, :school_lane)], radio_loss: 1.0)
   wait_until(edit shift, 1)
   shift.give_order(:by_hand, [open(:q4)])
+  shift.advance()
   shift.give_order(:by_hand, [close(:qb)])
   expect shift.suspects() == [:school_lane, :market_square]
 }
@@ -178,7 +180,8 @@ test "an order stops if the circuit that it was to borrow from trips" {
 test "an order stops if a switch that it opened has been closed again" {
   var shift = shift_with([(1, :chapel_street)])
   wait_until(edit shift, 5)
-  shift.give_order(:restoring(:quarry), [open(:q2), close(:qb)])
+  shift.give_order(:restoring(:quarry), [open(:q2), open(:q1), close(:qb)])
+  shift.advance()
   shift.give_order(:by_hand, [close(:q2)])
   shift.advance()
   expect shift.has_logged(:halted(close(:qb), :may_be_faulted(:chapel_street)))
@@ -215,8 +218,8 @@ test "a switch that's ordered twice gets one crew, and canceling frees it" {
 test "an order passes over a step that has been taken by hand" {
   var shift = shift_with([(1, :chapel_street)])
   wait_until(edit shift, 5)
-  shift.give_order(:restoring(:quarry), [open(:q2), close(:qb), open(:q4), close(:t4)])
-  shift.give_order(:normalizing, [close(:qb)])
+  shift.give_order(:by_hand, [open(:q2), close(:qb)])
+  shift.give_order(:restoring(:quarry), [close(:qb), open(:q4), close(:t4)])
   wait_until(edit shift, 8)
   expect shift.network.dark_sections() == [:chapel_street, :north_gate]
 }

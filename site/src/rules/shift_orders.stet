@@ -1,8 +1,9 @@
-// How orders are given and carried out. Each takes one step a minute, or waits for its crew.
+// How orders are given and carried out. Each takes one step a minute, or waits for its crew or its
+// turn, since the console works only one remote switch in a minute.
 part of shift
 
-// Orders some switching, and starts on it at once. A new proposal replaces one for the same
-// circuit.
+// Orders some switching, and starts on it at once if it can. A new proposal replaces one for the
+// same circuit.
 pub fn Shift.give_order(edit self, purpose: Purpose, steps: [Step]) {
   if purpose == :by_hand and steps.any(step => @order_for(step.switch) is not none) { return }
   if purpose != :by_hand
@@ -37,6 +38,16 @@ pub fn Shift.crew_for_order(self, id: Int) -> Int? {
   @crews.find_where(crew => crew.job is some(:switching(order_id, _)) and order_id == id)
 }
 
+// Whether working this switch has to wait for a later minute's turn. The log keeps a turn that was
+// used, whatever has become of the order that used it.
+pub fn Shift.must_wait_turn(self, switch: Switch) -> Bool {
+  not switch.needs_crew()
+    and @log.any(
+      entry => entry.minute == @minute() and entry.event.worked_switch()?.needs_crew() == false
+    )
+}
+
+// The orders are kept oldest first, so the oldest that can use this minute's turn gets it.
 fn Shift.work_orders(edit self) {
   for id in @orders.map(order => order.id) { @work_order(id) }
 }
@@ -52,6 +63,7 @@ fn Shift.work_order(edit self, id: Int) {
   step = order.next_step() else return @cancel(id)
   is_needed = @network.position(step.switch) != step.to
   if is_needed and step.switch.needs_crew() and not @has_crew_ready(id, step.switch) { return }
+  if is_needed and @must_wait_turn(step.switch) { return }
   @tick_off(id)
   if is_needed { @operate(step, order) }
 }
