@@ -13,6 +13,21 @@ pub fn begin(scenario: Str, waits: Bool = false) -> BrowserTab {
 // Lets this many of the storm's minutes pass, at the steady pace.
 pub fn wait_minutes(count: Int) { wait(800ms * count) }
 
+// First squall, paused at 18:06 with nothing done yet.
+pub fn paused_at_six() -> BrowserTab {
+  tab = begin("First squall")
+  wait_minutes(6)
+  tab.click("Pause")
+  tab
+}
+
+// Lets this many minutes pass in a shift that's paused, and pauses it again.
+pub fn step_minutes(tab: BrowserTab, count: Int) {
+  tab.click("Resume")
+  wait_minutes(count)
+  tab.click("Pause")
+}
+
 pub fn figure(tab: BrowserTab, id: Str) -> Text { tab.texts(css("#{id}")).join("") }
 
 // The log's sentences, with the latest first.

@@ -31,6 +31,13 @@ pub view Help() {
         </p>
       </section>
       <section>
+        <h3>"One remote switch a minute"</h3>
+        <p>
+          "The console works at most one remote switch or breaker in any minute, in the whole town, whether by hand or from a proposal. "
+          "The rest wait their turn, oldest order first, and are checked again before they move. Trips and crews use no turn, and wait for none."
+        </p>
+      </section>
+      <section>
         <h3>"What's locked out"</h3>
         <p>
           "No switch will close if that would join two live sources, overload a line or energize a section where a crew is working. "

@@ -6,3 +6,12 @@ p { margin: 0 }
 .outlook { font-size: 0.95rem; line-height: 1.3 }
 .risky { color: #ffb0a4 }
 .inspector > :global(button) { flex: none }
+.control { position: relative; flex: none }
+
+/* It hangs under the button, so that nothing moves as turns come and go. */
+.turn { position: absolute; top: 100%; left: 50%; translate: -50% 2px; color: var(--lamp); font-size: 0.84rem; white-space: nowrap }
+
+/* Here the crews are listed just below, so it needs room of its own. */
+@media (width < 1240px) {
+  .control { margin-bottom: 1.1rem }
+}

@@ -42,26 +42,38 @@ view SwitchDetails(switch: Switch) {
     </p>
   </div>
   if desk.phase == :on_duty {
-    <button
-      id="operate"
-      class.danger={@is_risky}
-      disabled={@is_barred}
-      on.click={if is_first_click(event) { desk.operate(@step) }}
-    >
-      <Icon
-        name={
-          if @forecast is :refused(_) {
-            icons.lock
-          } else if switch.needs_crew() {
-            icons.truck
-          } else {
-            icons.radio_tower
+    <div class="control">
+      <button
+        id="operate"
+        class.danger={@is_risky}
+        disabled={@is_barred}
+        on.click={if is_first_click(event) { desk.operate(@step) }}
+      >
+        <Icon
+          name={
+            if @forecast is :refused(_) {
+              icons.lock
+            } else if switch.needs_crew() {
+              icons.truck
+            } else {
+              icons.radio_tower
+            }
           }
-        }
-      />
-      {words.command(@step)}
-    </button>
+        />
+        {words.command(@step)}
+      </button>
+      if turn_note(@step, @forecast) is some(note) { <p class="turn">{note}</p> }
+    </div>
   }
+}
+
+fn turn_note(step: Step, forecast: Outlook) -> Str? {
+  if desk.shift.orders.any(order => order.is_waiting_turn and order.next_step() == step) {
+    return "Waiting its turn"
+  }
+
+  if forecast is :refused(_) | :already_ordered { return none }
+  if desk.shift.must_wait_turn(step.switch) { "Will wait its turn" } else { none }
 }
 
 fn foretell(step: Step, forecast: Outlook) -> Text {

@@ -27,3 +27,4 @@ li::before {
 .choices { display: flex; gap: 6px }
 .choices button { display: grid; flex: 1; gap: 0; height: auto; padding: 5px 8px; line-height: 1.25; white-space: normal }
 .choices span { font-size: 0.84rem; font-weight: 400 }
+.turn { color: var(--lamp); font-size: 0.84rem }

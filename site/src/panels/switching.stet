@@ -46,6 +46,11 @@ view ProposalCard(purpose: Purpose) {
     <div class="choices">
       for offer in @offers key offer.reach { <RunButton offer={offer}/> }
     </div>
+    if plan.stages.first() is some(first) and desk.shift.must_wait_turn(first.step.switch) {
+      <p class="turn">
+        "One remote switch a minute: {first.step.switch.label()} will wait its turn."
+      </p>
+    }
   </article>
 }
 
@@ -77,12 +82,19 @@ fn when(minutes: Int?) -> Text {
 }
 
 view OrderCard(order: Order) {
+  // Several of the trainee's own orders may be waiting, so each is known by its step.
+  live name = if order.purpose == :by_hand {
+    words.listed(order.steps.map(words.command))
+  } else {
+    words.purpose(order.purpose)
+  }
+
   <article class="slip order">
     <header>
       <h3>{words.purpose(order.purpose)}</h3>
       <button
         class="link"
-        aria-label="Cancel: {words.purpose(order.purpose)}"
+        aria-label="Cancel: {@name}"
         on.click={if is_first_click(event) { desk.cancel(order.id) }}
       >
         "Cancel"
@@ -101,6 +113,7 @@ view OrderCard(order: Order) {
 fn progress(order: Order, index: Int) -> Text {
   if index < order.done { return "done" }
   if index > order.done { return "" }
+  if order.is_waiting_turn { return "waiting its turn" }
   if desk.shift.crew_for_order(order.id) is some(at) {
     crew = desk.shift.crews[at]
     return "{crew.name} {words.activity(desk.shift, crew)}"

@@ -15,6 +15,8 @@ pub data Order {
   steps: List<Step>,
   warned_of: List<Section>,
   done: Size = 0,
+  // Whether its next step is due, and another remote switch has had this minute's turn.
+  is_waiting_turn: Bool = false,
 } where purpose == :by_hand or warned_of.is_empty()
 
 pub type Objection =

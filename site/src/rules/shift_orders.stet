@@ -63,7 +63,9 @@ fn Shift.work_order(edit self, id: Int) {
   step = order.next_step() else return @cancel(id)
   is_needed = @network.position(step.switch) != step.to
   if is_needed and step.switch.needs_crew() and not @has_crew_ready(id, step.switch) { return }
-  if is_needed and @must_wait_turn(step.switch) { return }
+  is_waiting = is_needed and @must_wait_turn(step.switch)
+  if edit @orders.first_where(it => it.id == id) is some(it) { it.is_waiting_turn = is_waiting }
+  if is_waiting { return }
   @tick_off(id)
   if is_needed { @operate(step, order) }
 }
