@@ -58,6 +58,8 @@ switches. These are proved:
 - **The town itself is never in such a state,** whatever is switched by hand and however orders
   overlap. It never has a live loop either. The interlock refuses a step only for one of those
   reasons, and never refuses to open a switch.
+- **The log never has two remote switches worked in the same minute,** whatever the trainee does, and
+  nothing is ever taken out of it. That it has every switch that moves is only tested.
 - **A patrol is finished, or a minute of repair done, only on a section that's dead and tagged,**
   whatever the crew's job is called. No tag outlasts its crew.
 - **Once the storm has struck a section, it has no power until it's repaired,** even if nobody has
@@ -103,6 +105,8 @@ dropped if that fails. These are only tested:
 - A clue narrows as far as it should, every indicator on the tripped circuit reports or is listed as
   silent, and the log's counts are right. Whole shifts are audited against a separate search.
 - A switch moves only by an order or a trip, and a manual one only with a crew.
+- Each minute's turn goes to the oldest order that's due, and no step waits while the turn is free.
+  Shifts with long queues are checked a move at a time, against the switches' real positions.
 - The times that crews and orders take, and the reason given for a lockout or a stopped order.
 - After random moves by a trainee, taking the advice still ends the storm.
 - The town's own tables, and a few helpers such as which sections a switch touches and whether a

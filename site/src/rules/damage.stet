@@ -99,10 +99,12 @@ pub fn Damage.trip_breakers(
   claim @is_cut_off(network.closed, minute)
   claim identical(network.tagged, (old network).tagged)
   claim if result.is_empty() { identical(network, old network) }
+  claim every event in result { event is :tripped(_, _, _) }
 
   var trips = List<Event>()
   while @notice_live_fault(network, minute) is some(index) {
     invariant @is_within(was_dark, minute)
+    invariant every event in trips { event is :tripped(_, _, _) }
 
     trips.push(@trip(edit network, index, minute, was_dark))
   }
@@ -217,6 +219,7 @@ fn Damage.send_reports(edit self, faulted: Network, index: Int, breaker: Switch,
 // Takes the readings and calls that come in this minute.
 pub fn Damage.take_reports(edit self, network: Network, minute: Int) -> List<Event> {
   claim @narrows(old self)
+  claim every event in result { not event.is_remote_work() }
 
   var events = @read_indicators(@readings.filter(reading => reading.due == minute), minute)
   for call in @calls.filter(call => call.due == minute) {
@@ -236,6 +239,7 @@ pub fn Damage.take_reports(edit self, network: Network, minute: Int) -> List<Eve
 // Takes the readings that a crew can see from this corner.
 pub fn Damage.read_poles_at(edit self, place: Corner, minute: Int) -> List<Event> {
   claim @narrows(old self)
+  claim every event in result { not event.is_remote_work() }
 
   @read_indicators(@readings.filter(reading => streets.pole(reading.pole) == place), minute)
 }

@@ -31,4 +31,11 @@ pub fn Event.worked_switch(self) -> Switch? {
   }
 }
 
+// What counts as working a remote switch, a breaker included. The claims go by this, and the code
+// goes by `worked_switch`.
+pub spec fn Event.is_remote_work(self) -> Bool {
+  (self is :switched(step, _) and step.switch.control != :manual)
+    or (self is :closed_onto_fault(switch, _) and switch.control != :manual)
+}
+
 pub data Entry { minute: Int, event: Event }

@@ -40,6 +40,18 @@ pub type Shift {
   }
   // No fault has power on it, noticed or not, and nor does any section that's suspected.
   claim @damage.is_cut_off(@network.closed, @outages.size)
+  // No two remote switches are ever worked in the same minute.
+  claim every i, one in @log {
+    every j, other in @log {
+      if i != j and one.event.is_remote_work() and other.event.is_remote_work() {
+        one.minute != other.minute
+      }
+    }
+  }
+  // Nothing is taken out of the log, so a turn that has been used is never given back.
+  claim every method {
+    old @log.size <= @log.size and @log[..old @log.size] == old @log
+  }
   // Only the passing of a minute moves the tally or the clock, and nothing that the trainee does.
   claim every method except [advance] { @outages == old @outages }
 
@@ -123,9 +135,21 @@ pub fn Shift.advance(edit self) {
   @work_orders()
 }
 
-fn Shift.record(edit self, take event: Event) { @log.push(Entry { minute: @minute(), event }) }
+spec fn Shift.is_turn_free(self) -> Bool {
+  every entry in @log {
+    entry.minute != @minute() or not entry.event.is_remote_work()
+  }
+}
+
+fn Shift.record(edit self, take event: Event) {
+  proved require not event.is_remote_work() or @is_turn_free()
+
+  @log.push(Entry { minute: @minute(), event })
+}
 
 fn Shift.record_all(edit self, events: [Event]) {
+  proved require every event in events { not event.is_remote_work() }
+
   minute = @minute()
   @log += events.map(event => Entry { minute, event })
 }

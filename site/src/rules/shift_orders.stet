@@ -41,6 +41,8 @@ pub fn Shift.crew_for_order(self, id: Int) -> Int? {
 // Whether working this switch has to wait for a later minute's turn. The log keeps a turn that was
 // used, whatever has become of the order that used it.
 pub fn Shift.must_wait_turn(self, switch: Switch) -> Bool {
+  claim result == (switch.control != :manual and not @is_turn_free())
+
   not switch.needs_crew()
     and @log.any(
       entry => entry.minute == @minute() and entry.event.worked_switch()?.needs_crew() == false
@@ -89,6 +91,8 @@ fn Shift.tick_off(edit self, id: Int) {
 }
 
 fn Shift.operate(edit self, step: Step, order: Order) {
+  proved require step.switch.control == :manual or @is_turn_free()
+
   (minute, known) = (@minute(), @faults().size)
   (was_dark, were_out) = (@network.dark_sections(), @network.customers_out())
   @network = order.take_step(@network, step, @suspects()) catch _ {

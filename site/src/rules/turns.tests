@@ -1,10 +1,15 @@
 // The console works one remote switch in a minute, and orders take turns at it.
+import random { Rng }
+import ./benchmark { Operator, play }
 import ./hazard { Hazard }
 import ./helpers { shift_with, squall_at_six, wait_until }
 import ./network { Step, close, open }
 import ./outlook { outlook }
 import ./proposals { proposals }
 import ./shift { Shift }
+import ./storm { Scenario }
+import ./town { Switch }
+import ./trainee { Move, make, reckless_move }
 
 // Gives a separate order for each step.
 fn by_hand(edit shift: Shift, steps: [Step]) {
@@ -136,4 +141,73 @@ test "a hand-back waits its turn too, and then keeps it until the dropped are re
   wait_until(edit shift, now + 4)
   expect taken(shift)[5..]
     == [(now + 1, open(:t6)), (now + 2, close(:a4)), (now + 3, close(:t3)), (now + 4, open(:m5))]
+}
+
+fn is_remote(switch: Switch) -> Bool { switch.control is :remote | :breaker }
+
+// The remote switches that have moved without tripping, going by the lines and not by the orders.
+fn moved_remotely(before: Shift, after: Shift) -> List<Switch> {
+  tripped = after.log[before.log.size..].filter_map(
+    entry => if entry.event is :tripped(_, circuit, _) { some(circuit.breaker) } else { none }
+  )
+
+  Switch.all.filter(switch => {
+    has_moved = before.network.position(switch) != after.network.position(switch)
+    is_remote(switch) and has_moved != (tripped.count(it => it == switch) % 2 == 1)
+  })
+}
+
+// Orders a remote switch about half the time, so that a queue builds up.
+fn hasty_move(edit rng: Rng, shift: Shift) -> Move {
+  if rng.chance(0.4) and rng.choice(Switch.all.filter(is_remote)) is some(it) { return :flip(it) }
+  reckless_move(edit rng, shift)
+}
+
+// Plays a hasty trainee, checks each move against the rule, and returns the longest queue.
+fn longest_queue(seed: Int) -> Int {
+  var shift = Shift(Scenario.unforecast.storm(seed)), rng = random.new(seed)
+  var this_minute = List<Switch>(), longest = 0
+  while shift.minute() < 60 {
+    before = copy shift
+    make(edit shift, hasty_move(edit rng, shift), _ => {})
+    is_new_minute = shift.minute() > before.minute()
+    if is_new_minute { this_minute.clear() }
+    this_minute += moved_remotely(before, shift)
+    expect this_minute.size <= 1
+    expect shift.must_wait_turn(:q2) == (this_minute.size == 1)
+
+    for order in shift.orders {
+      earlier = before.orders.first_where(it => it.id == order.id)
+      if earlier is not none and not is_new_minute { continue }
+
+      // An order whose remote step was due, and wasn't taken, has lost the turn to an older one.
+      step = order.steps[order.done]
+      is_held_up = is_remote(step.switch) and order.done == (earlier?.done else 0)
+      expect order.is_waiting_turn == is_held_up
+      if not is_held_up { continue }
+      expect this_minute.size == 1
+      expect earlier is none
+        or before.orders.any(it => it.id < order.id and it.next_step()?.switch == this_minute[0])
+    }
+
+    longest = max(longest, shift.orders.count(order => order.is_waiting_turn))
+  }
+
+  longest
+}
+
+test "whatever a trainee does, one remote switch moves in a minute, for the oldest order" (
+  seed: u16,
+) {
+  set_time_limit(2m)
+  _ = longest_queue(seed)
+}
+
+test "those shifts have long queues" { expect longest_queue(1) >= 5 }
+
+test "the made-up operators work one remote switch a minute too" {
+  set_time_limit(2m)
+  shift = play(each(Scenario.all).storm(1), each(Operator.all))
+  minutes = taken(shift).filter(((_, step)) => is_remote(step.switch)).map(it => it.0)
+  expect shift.is_restored() and Set.of(minutes).size == minutes.size
 }
