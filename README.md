@@ -58,6 +58,9 @@ switches. These are proved:
 - **The town itself is never in such a state,** whatever is switched by hand and however orders
   overlap. It never has a live loop either. The interlock refuses a step only for one of those
   reasons, and never refuses to open a switch.
+- **A lockout names a danger that the refused step would really cause:** a tagged section that it
+  would energize, two sources that it would join, a ring that it would complete, or a line that it
+  would overload, with the amps that the line would carry. Putting that into words is only tested.
 - **The log never has two remote switches worked in the same minute,** whatever the trainee does, and
   nothing is ever taken out of it. That it has every switch that moves is only tested.
 - **A patrol is finished, or a minute of repair done, only on a section that's dead and tagged,**
@@ -107,7 +110,7 @@ dropped if that fails. These are only tested:
 - A switch moves only by an order or a trip, and a manual one only with a crew.
 - Each minute's turn goes to the oldest order that's due, and no step waits while the turn is free.
   Shifts with long queues are checked a move at a time, against the switches' real positions.
-- The times that crews and orders take, and the reason given for a lockout or a stopped order.
+- The times that crews and orders take, and the step and reason that a stopped order names.
 - After random moves by a trainee, taking the advice still ends the storm.
 - The town's own tables, and a few helpers such as which sections a switch touches and whether a
   fault is repaired. The claims share those with the code, so the audit works them out separately.

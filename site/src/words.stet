@@ -103,6 +103,8 @@ pub fn activity(shift: Shift, crew: Crew) -> Text {
   }
 }
 
+expect hazard(:overloads(:h3, 210)) == "overload the line at H3, with 210 A where it can take 180 A"
+
 expect clock(0) == "18:00" and clock(365) == "00:05"
 
 expect listed([]) == ""

@@ -1,5 +1,5 @@
 import test_tabs { BrowserTab, css, open_tab }
-import ../playing { begin, figure, log_lines, wait_minutes }
+import ../playing { begin, figure, log_lines, paused_at_six, step_minutes, wait_minutes }
 
 with test_tabs
 
@@ -50,6 +50,21 @@ test "a section is locked out while a crew works on it" {
   expect outlook_for(tab, "Breaker QB, open")
     == "Locked out. Closing it would energize Chapel Street, where a crew is working."
   expect tab.is_disabled("Close QB")
+}
+
+test "of two sections with crews, a lockout names the one that would be energized" {
+  tab = paused_at_six()
+  tab.click("Switch Q4, closed")
+  tab.click("Open Q4")
+  tab.click("Send a crew to Chapel Street")
+  tab.press_in("Market Square", "enter")
+  tab.click("Send a crew to Market Square")
+  step_minutes(tab, 6)
+  expect tab.texts(css(".crews span")).all(crew => crew.contains("is patrolling"))
+  expect outlook_for(tab, "Tie T3, open")
+    == "Locked out. Closing it would energize Market Square, where a crew is working."
+  expect outlook_for(tab, "Breaker QB, open")
+    == "Locked out. Closing it would energize Chapel Street, where a crew is working."
 }
 
 test "closing onto a fault is warned of, and trips the neighbor" {

@@ -12,6 +12,20 @@ proof fn finds_a_real_loop(closed: Set<Switch>, supply: Supply, switch: Switch) 
   prove leads(closed, supply[switch.far].source, supply[switch.far].route, switch.far)
 }
 
+// Each side of such a switch has its own route from a source. If that's one source, it's a ring.
+proof fn names_what_it_joins(closed: Set<Switch>, supply: Supply, switch: Switch) {
+  require is_sound(closed, supply) and is_settled(closed, supply)
+  require closed.has(switch) and supply.has(switch.near) and not carries(supply, switch)
+
+  spec near = supply[switch.near]
+  spec far = supply[switch.far]
+  claim feeds(closed, near.source, switch.near) and feeds(closed, far.source, switch.far)
+  claim if near.source == far.source { completes_ring(closed, switch) }
+
+  prove leads(closed, near.source, near.route, switch.near) and not near.route.has(switch)
+  prove leads(closed, far.source, far.route, switch.far) and not far.route.has(switch)
+}
+
 // In a radial network, any path to a section starts at its feed's source and covers its route.
 proof fn has_one_route(
   closed: Set<Switch>,

@@ -36,6 +36,7 @@ pub type Network {
 // Fails with the Hazard if this arrangement isn't safe.
 pub fn Network.new(take closed: Set<Switch>, take tagged: Set<Section>) -> Network {
   claim succeeds == is_safe(closed, tagged)
+  claim if fails found { found.is_true_of(closed, tagged) }
   claim if succeeds {
     identical(result.closed, closed) and identical(result.tagged, tagged)
   }
@@ -60,6 +61,8 @@ pub fn Network.after(self, step: Step) -> Network {
     }
   }
 
+  claim if fails found { @would_cause(step, found) }
+
   var closed = copy @closed
   if step.to == :closed { closed.add(step.switch) } else { closed.swap_remove(step.switch) }
   proof if step.to == :open {
@@ -67,6 +70,13 @@ pub fn Network.after(self, step: Step) -> Network {
   }
 
   Network(closed, copy @tagged)
+}
+
+// Whether taking a step would really bring about this danger.
+pub spec fn Network.would_cause(self, step: Step, danger: Hazard) -> Bool {
+  any closed: Set<Switch> {
+    step.leads_to(@closed, closed) and danger.is_true_of(closed, @tagged)
+  }
 }
 
 // Whether this is `before` with one step taken, and nothing else changed.

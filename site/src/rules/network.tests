@@ -1,4 +1,6 @@
+import random
 import ./helpers { after_steps, after_trying }
+import ./trainee { reached_from }
 
 test "normally everyone has power, and each breaker carries its own circuit" {
   network = Network.normal()
@@ -48,4 +50,64 @@ test "a ring of dead lines can't be energized" {
 // A breaker has to be able to trip whatever else is going on.
 test "opening a switch is never refused" (steps: List<Step>, switch: Switch) {
   expect after_trying(steps).after(open(switch)).position(switch) == :open
+}
+
+// Whether a plain search finds this danger with these switches closed.
+fn is_real(danger: Hazard, closed: Set<Switch>, tagged: Set<Section>) -> Bool {
+  match danger {
+    :endangers_crew(section) => tagged.has(section) and is_fed(section, closed)
+    :joins_sources(one, other) => one != other
+      and one.is_source()
+      and other.is_source()
+      and reached_from(one, closed).has(other)
+    :makes_loop(switch) => closed.has(switch)
+      and is_fed(switch.near, closed)
+      and reached_from(switch.near, without(switch, closed)).has(switch.far)
+    :overloads(switch, amps) => {
+      rest = without(switch, closed)
+      beyond = Section.all.filter(it => is_fed(it, closed) and not is_fed(it, rest))
+      amps == beyond.sum(it => Int(it.amps)) and amps > switch.rating
+    }
+  }
+}
+
+fn is_fed(section: Section, closed: Set<Switch>) -> Bool {
+  reached_from(section, closed).any(it => it.is_source())
+}
+
+fn without(switch: Switch, closed: Set<Switch>) -> Set<Switch> {
+  Set.of(closed.keys().filter(other => other != switch))
+}
+
+// Switches and tags at random, checks the reason for each lockout, and returns those reasons.
+fn checked_lockouts(seed: Int) -> List<Hazard> {
+  var network = Network.normal(), rng = random.new(seed), reasons = List<Hazard>()
+  for _ in 0..100 {
+    switch = Switch.all[rng.below(Switch.all.size)]
+    if rng.chance(0.05) { _ = network.tag(switch.far) }
+    step = if rng.chance(0.2) or (switch.control == :breaker and rng.chance(0.5)) {
+      open(switch)
+    } else {
+      close(switch)
+    }
+
+    network = network.after(step) catch danger {
+      expect is_real(danger, Set.of(network.closed.keys() + [switch]), network.tagged)
+      reasons.push(danger)
+      continue
+    }
+  }
+
+  reasons
+}
+
+test "a lockout names a danger that the step would really cause" (seed: u16) {
+  _ = checked_lockouts(seed)
+}
+
+test "those lockouts are of every kind" {
+  reasons = List.filled_by(40, seed => seed).flat_map(checked_lockouts)
+  expect reasons.any(it => it is :endangers_crew(_)) and reasons.any(it => it is :makes_loop(_))
+  expect reasons.any(it => it is :joins_sources(_, _))
+  expect reasons.any(it => it is :overloads(line, _) and line.control != :breaker)
 }

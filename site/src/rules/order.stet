@@ -50,6 +50,7 @@ pub fn Order.objection(self, network: Network, suspects: [Section]) -> (Step, Ob
 // The network after a step. It fails with an Objection.
 pub fn Order.take_step(self, before: Network, step: Step, suspects: [Section]) -> Network {
   claim if succeeds { result.follows(before, step) }
+  claim if fails :unsafe(danger) { before.would_cause(step, danger) }
   claim if succeeds {
     every section in suspects {
       @warned_of.has(section)

@@ -19,6 +19,9 @@ pub fn flip(shift: Shift, switch: Switch) -> Step {
 }
 
 pub fn outlook(shift: Shift, step: Step) -> Outlook {
+  // A lockout names a danger that the refused step would really cause.
+  claim if result is :refused(danger) { shift.network.would_cause(step, danger) }
+
   if shift.order_for(step.switch) is not none { return :already_ordered }
   after = shift.network.after(step) catch hazard { return :refused(hazard) }
   tried = shift.tried_by(step)

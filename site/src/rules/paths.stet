@@ -56,6 +56,19 @@ pub spec fn is_in_loop(closed: Set<Switch>, switch: Switch) -> Bool {
     and not depends_on(closed, switch.far, switch)
 }
 
+// Whether one source reaches both sides of a closed switch without it, so that it completes a ring.
+pub spec fn completes_ring(closed: Set<Switch>, switch: Switch) -> Bool {
+  closed.has(switch) and any source: Section {
+    source.is_source()
+      and (any path: List<Switch> {
+        leads(closed, source, path, switch.near) and not path.has(switch)
+      })
+      and any path: List<Switch> {
+        leads(closed, source, path, switch.far) and not path.has(switch)
+      }
+  }
+}
+
 // `tagged` has the sections where crews are working. Loops are ruled out too, since the load on a
 // line means little if power can go round it.
 pub spec fn is_safe(closed: Set<Switch>, tagged: Set<Section>) -> Bool {
