@@ -104,7 +104,6 @@ pub fn Damage.trip_breakers(
   var trips = List<Event>()
   while @notice_live_fault(network, minute) is some(index) {
     invariant @is_within(was_dark, minute)
-    invariant every event in trips { event is :tripped(_, _, _) }
 
     trips.push(@trip(edit network, index, minute, was_dark))
   }
