@@ -29,20 +29,21 @@ pauses, `1`, `2` and `3` set the speed, and `?` shows the help.
 ## Remote switching takes time
 
 - **The console works at most one remote switch in any minute, in the whole town.** A breaker counts
-  as one. It makes no difference whether the step comes by hand, from a proposal or from a hand-back,
-  and the debrief's made-up operators keep the same rule.
+  as one. It makes no difference whether the step comes by hand, from a proposal or from a
+  hand-back, and the debrief's made-up operators keep the same rule.
 - A new order's remote first step is immediate if none has been worked yet in this minute. Otherwise
-  it waits, and the page says so before it's ordered. A waiting order is listed, and can be canceled.
-- Each minute's turn goes to the oldest order whose next step is remote and due. An order's next step
-  is due in the minute after its last. One that's waiting on a crew holds up no other, and canceling
-  an order doesn't give back a turn that it used.
+  it waits, and the page says so before it's ordered. A waiting order is listed, and can be
+  canceled.
+- Each minute's turn goes to the oldest order whose next step is remote and due. An order's next
+  step is due in the minute after its last. One that's waiting on a crew holds up no other, and
+  canceling an order doesn't give back a turn that it used.
 - A trip, a switch that a crew works, and sending a crew use no turn and wait for none. Nor does a
   step that's passed over because its switch is already in position, though it's still its order's
   step for that minute.
 - A waiting step is checked again in each minute, up to the one when it's taken, and stops with its
   reason as any step does.
-- A Run button's time includes the wait when this minute's turn is gone. Other orders may still delay
-  the run.
+- A Run button's time includes the wait when this minute's turn is gone. Other orders may still
+  delay the run.
 
 ## The rules, and what's proved
 
@@ -61,8 +62,8 @@ switches. These are proved:
 - **A lockout names a danger that the refused step would really cause:** a tagged section that it
   would energize, two sources that it would join, a ring that it would complete, or a line that it
   would overload, with the amps that the line would carry. Putting that into words is only tested.
-- **The log never has two remote switches worked in the same minute,** whatever the trainee does, and
-  nothing is ever taken out of it. That it has every switch that moves is only tested.
+- **The log never has two remote switches worked in the same minute,** whatever the trainee does,
+  and nothing is ever taken out of it. That it has every switch that moves is only tested.
 - **A patrol is finished, or a minute of repair done, only on a section that's dead and tagged,**
   whatever the crew's job is called. No tag outlasts its crew.
 - **Once the storm has struck a section, it has no power until it's repaired,** even if nobody has
