@@ -20,7 +20,7 @@ only been tried in Chromium.
 2. When a breaker trips, watch the red stretch shrink as the clues come in.
 3. Run a proposed sequence, or click a switch to see what it would do and work it yourself. Square
    switches are remote, and the console works one of them a minute. Round ones need a crew to drive
-   there.
+   there. Or write a switching order of your own, and see it checked before you run it.
 4. Send a crew to find and repair the fault, and then switch its section back on.
 
 The debrief charts your night beside a veteran who takes all the advice, and who can be beaten. `P`
@@ -29,8 +29,8 @@ pauses, `1`, `2` and `3` set the speed, and `?` shows the help.
 ## Remote switching takes time
 
 - **The console works at most one remote switch in any minute, in the whole town.** A breaker counts
-  as one. It makes no difference whether the step comes by hand, from a proposal or from a
-  hand-back, and the debrief's made-up operators keep the same rule.
+  as one. It makes no difference whether the step comes by hand, or from a proposal, a hand-back or
+  a written order, and the debrief's made-up operators keep the same rule.
 - A new order's remote first step is immediate if none has been worked yet in this minute. Otherwise
   it waits, and the page says so before it's ordered. A waiting order is listed, and can be
   canceled.
@@ -44,6 +44,50 @@ pauses, `1`, `2` and `3` set the speed, and `?` shows the help.
   reason as any step does.
 - A Run button's time includes the wait when this minute's turn is gone. Other orders may still
   delay the run.
+
+## Writing a switching order
+
+**Writing.** "Write an order" begins an empty draft, and "Copy to draft" begins one from a proposal.
+Select any switch on the map to add its Open or Close, even if it's locked out or in the draft
+already. To move a step, drag it, tap its handle and then its new place, or press Space on its handle
+and use the arrow keys.
+
+- There's one draft, and it lasts until it's run or discarded, or the shift ends. A copy asks before
+  it overwrites a draft that has any steps.
+- Drafting changes nothing in the town and doesn't stop the clock, even while that question is open.
+
+**Checking.** The check takes the steps in order from the town as it stands, ignores other orders,
+and follows every change to the draft or the town.
+
+- Each step says how many it brings back or cuts off, whether it needs a crew, or that its switch is
+  already in position. One that brings customers back names the line with the fewest amps to spare,
+  of those whose load it raises. On a tie, that's the one carrying most.
+- The first step that the interlock would refuse, or that would energize a suspect, is marked with
+  its reason, the interlock's first. Later steps are unchecked. A marked or empty draft can't be
+  run, so trying a suspect is still a single switch by hand.
+- Picking a step that passed previews the town after it, on the map alone. The top bar, the desk and
+  the selected switch go on telling of the real town. The preview ends with its own button or
+  Escape, or when its step is removed or no longer passes.
+- The Run button gives how many are dark now and lit at the end, how many are lit now and left off,
+  and the time. A step that's passed over takes its minute, but needs no crew and waits for no turn.
+- Under every Run button, a proposal's too, are the customer minutes that it saves or costs over the
+  next 60 minutes, against nothing changing at all. If a crew is needed and none is free, there's no
+  time or saving, but it can still be run.
+
+**Running.** The draft becomes a listed order that replaces no other. It takes turns, uses crews and
+is canceled as any order is, and several may run at once. It may cut customers off on purpose. "Its
+check" is the one that was shown when Run was pressed.
+
+- It stops, with the step and the reason, once what's left would be marked, would cut off a section
+  that no step of its check did, or would cut one off and no longer bring it back as checked. That
+  means by the step that brought it back in the check, and at the end if the check left it lit.
+- That last reason is about cuts that are still to come. If it can no longer bring back someone whom
+  it has already cut off, it goes on, since its other steps may still help the rest.
+- It doesn't stop for a later step while its next is a closing that passes the check and relights
+  someone it cut off.
+- However it ends, even at 06:00, the log says how many of those it cut off are still dark, if any.
+  Someone who has had power since, or who lost it to a trip, isn't one of those.
+- While it has yet to work a switch on a circuit, that circuit gets no proposal.
 
 ## The rules, and what's proved
 
