@@ -1,5 +1,5 @@
 // Steps and questions that the page tests share.
-import test_tabs { BrowserTab, css, open_tab, wait }
+import test_tabs { BrowserTab, css, open_tab, role, wait }
 
 // Starts a shift. Unless it `waits`, its clock doesn't stop for decisions.
 pub fn begin(scenario: Str, waits: Bool = false) -> BrowserTab {
@@ -26,6 +26,11 @@ pub fn step_minutes(tab: BrowserTab, count: Int) {
   tab.click("Resume")
   wait_minutes(count)
   tab.click("Pause")
+}
+
+pub fn send_crew(tab: BrowserTab, section: Str) {
+  tab.press_in(role(:button, section), "enter")
+  tab.click("Send a crew to {section}")
 }
 
 pub fn figure(tab: BrowserTab, id: Str) -> Text { tab.texts(css("#{id}")).join("") }

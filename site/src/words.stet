@@ -47,9 +47,8 @@ pub fn purpose(aim: Purpose) -> Text {
 
 // What a plan's step is for.
 pub fn effect(plan: Sequence, index: Int) -> Text {
-  before = if index == 0 { plan.start } else { plan.stages[index - 1].network }
+  (before, gain) = (plan.before(index), plan.gain(index))
   (after, switch) = (plan.stages[index].network, plan.stages[index].step.switch)
-  gain = before.customers_out() - after.customers_out()
   if gain < 0 { return "drops {(-gain).with_commas()} for now" }
   if gain == 0 { return cut(plan, index) }
 

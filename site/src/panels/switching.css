@@ -25,6 +25,7 @@ li::before {
 .done b { color: var(--dim) }
 
 .choices { display: flex; gap: 6px }
-.choices button { display: grid; flex: 1; gap: 0; height: auto; padding: 5px 8px; line-height: 1.25; white-space: normal }
+.choice { display: grid; flex: 1; align-content: start; gap: 4px }
+.choices button { display: grid; gap: 0; height: auto; padding: 5px 8px; line-height: 1.25; white-space: normal }
 .choices span { font-size: 0.84rem; font-weight: 400 }
 .turn { color: var(--lamp); font-size: 0.84rem }

@@ -6,6 +6,7 @@ import ../rules/order { Order, Purpose }
 import ../rules/proposals { Proposal }
 import ../words
 import ./clicks { is_first_click }
+import ./saving { Saving }
 
 pub view Switching() {
   live purposes = Set.of(desk.offers.map(offer => offer.purpose)).keys()
@@ -44,7 +45,9 @@ view ProposalCard(purpose: Purpose) {
       }
     </ol>
     <div class="choices">
-      for offer in @offers key offer.reach { <RunButton offer={offer}/> }
+      for offer in @offers key offer.reach {
+        <div class="choice"><RunButton offer={offer}/><Saving plan={offer.plan}/></div>
+      }
     </div>
     if plan.stages.first() is some(first) and desk.shift.must_wait_turn(first.step.switch) {
       <p class="turn">

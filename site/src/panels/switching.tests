@@ -1,5 +1,5 @@
 import test_tabs { css }
-import ../playing { begin, figure, log_lines, wait_minutes }
+import ../playing { begin, figure, log_lines, paused_at_six, send_crew, wait_minutes }
 
 with test_tabs
 
@@ -66,4 +66,14 @@ test "of two proposals, the map shows the one that's pointed at" {
   tab.focus("Restore Mill remotely")
   expect tab.texts(css(".previewed h3")) == ["Restore Mill"]
     and tab.count(css(".step-number[data-name=h2]")) == 0
+}
+
+test "each Run button has its saving, unless it needs a crew and none is free" {
+  tab = paused_at_six()
+  expect tab.texts(css(".saving"))
+    == ["Saves 61,930 customer minutes over 60 min", "Saves 70,390 customer minutes over 60 min"]
+  send_crew(tab, "North Gate")
+  send_crew(tab, "Slate Hill")
+  expect tab.has_text("Restore Quarry with a crew", "1,250 back once a crew is free")
+  expect tab.texts(css(".saving b")) == ["Saves 61,930"]
 }

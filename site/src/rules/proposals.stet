@@ -1,14 +1,12 @@
 // The sequences that the console offers at a moment in a shift.
-import ./crew { nearest_free, switching_minutes }
 import ./feedable { has_more_to_feed }
 import ./hand_back
-import ./network { Step }
 import ./order { Purpose }
 import ./paths { has_power, is_safe }
 import ./planner { Reach }
 import ./sequence { Sequence }
 import ./shift { Shift }
-import ./streets
+import ./timing
 import ./town { Circuit, Section, customers_in }
 
 // `minutes` is how long it would take, and is none if it needs a crew and none is free.
@@ -188,21 +186,6 @@ fn reaches_on_offer(shift: Shift, circuit: Circuit) -> List<Reach> {
 
 fn proposal(shift: Shift, purpose: Purpose, take plan: Sequence) -> Proposal {
   reach: Reach = if plan.crew_steps() == 0 { :remote_only } else { :with_crews }
-  minutes = minutes_for(shift, plan.steps())
+  minutes = timing.minutes(shift, plan)
   Proposal { purpose, reach, plan, minutes }
-}
-
-// The minutes until the last step is taken, if the crews that are free now stay free for it, and no
-// other order takes a turn that it needs.
-fn minutes_for(shift: Shift, steps: [Step]) -> Int? {
-  var crews = shift.crews, minutes = steps.size - 1
-  if steps.first() is some(first) and shift.must_wait_turn(first.switch) { minutes += 1 }
-  for step in steps.filter(step => step.switch.needs_crew()) {
-    pole = streets.pole(step.switch)
-    edit crew = crews[try nearest_free(crews, pole)]
-    minutes += crew.place.blocks_to(pole) + switching_minutes
-    crew.place = pole
-  }
-
-  minutes
 }

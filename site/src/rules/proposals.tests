@@ -1,10 +1,11 @@
 import random
 import ./event { Event }
 import ./helpers { shift_with, wait_until }
-import ./network { Network, close, open }
+import ./network { Network, Step, close, open }
 import ./storm { Scenario }
 import ./town { Switch, districts }
 import ./trainee { make, reckless_move }
+import ./streets
 
 fn summaries(shift: Shift) -> List<(Reach, Int, Int?)> {
   proposals(shift).map(it => (it.reach, it.customers(), it.minutes))

@@ -43,6 +43,22 @@ pub fn Sequence.end(self) -> read Network {
   if @stages.is_empty() { @start } else { @stages[@stages.size - 1].network }
 }
 
+// The network just before a step.
+pub fn Sequence.before(self, index: Int) -> read Network {
+  if index == 0 { @start } else { @stages[index - 1].network }
+}
+
+// How many customers a step brings back, which is negative if it cuts some off.
+pub fn Sequence.gain(self, index: Int) -> Int {
+  @before(index).customers_out() - @stages[index].network.customers_out()
+}
+
+// Whether a step finds its switch already in position.
+pub fn Sequence.passes_over(self, index: Int) -> Bool {
+  step = @stages[index].step
+  @before(index).position(step.switch) == step.to
+}
+
 // Whether this arrangement is safe, and turns on no section that's to be avoided.
 pub spec fn Sequence.allows(self, closed: Set<Switch>) -> Bool {
   is_safe(closed, @start.tagged) and every section in @avoided {
