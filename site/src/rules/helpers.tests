@@ -1,3 +1,4 @@
+import ./check { Check }
 import ./fault { Cause }
 import ./network { Network, Step }
 import ./shift { Shift }
@@ -38,3 +39,5 @@ pub fn squall_at_six() -> Shift {
   expect shift.customer_minutes() == 4770 and shift.suspects() == [:chapel_street]
   shift
 }
+
+pub fn checked(shift: Shift, steps: [Step]) -> Check { Check(shift.network, shift.suspects(), steps) }
