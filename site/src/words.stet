@@ -42,6 +42,7 @@ pub fn purpose(aim: Purpose) -> Text {
     :by_hand => "Your own switching"
     :restoring(circuit) => "Restore {circuit.label}"
     :normalizing => "Hand back borrowed lines"
+    :written(_) => "Your written order"
   }
 }
 
@@ -84,6 +85,8 @@ pub fn objection(reason: Objection) -> Text {
     :unsafe(danger) => hazard(danger)
     :may_be_faulted(section) => "energize {section.label}, which may be faulted"
     :out_of_date => "no longer do what it was proposed for"
+    :cuts_off_more(lost) => "now cut off {sections(lost)} too"
+    :fails_to_relight(stranded) => "no longer bring back {sections(stranded)}"
   }
 }
 

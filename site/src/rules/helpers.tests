@@ -1,6 +1,7 @@
 import ./check { Check }
 import ./fault { Cause }
 import ./network { Network, Step }
+import ./promise { Promise }
 import ./shift { Shift }
 import ./storm { Scenario, Storm, Strike }
 import ./town { Section }
@@ -41,3 +42,10 @@ pub fn squall_at_six() -> Shift {
 }
 
 pub fn checked(shift: Shift, steps: [Step]) -> Check { Check(shift.network, shift.suspects(), steps) }
+
+// Runs these steps as a written order. They have to pass their check.
+pub fn run_written(edit shift: Shift, steps: [Step]) {
+  check = checked(shift, steps)
+  expect check.can_run()
+  shift.give_order(:written(Promise(check.passed)), steps)
+}

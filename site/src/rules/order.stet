@@ -1,11 +1,13 @@
 // Switching that the trainee has ordered. The storm goes on while it's carried out, so what's left
 // of an order is checked again before each step.
+import ./check { Check }
 import ./hazard { Hazard }
 import ./network { Network, Step }
 import ./paths { has_power }
+import ./promise { Promise }
 import ./town { Circuit, Section }
 
-pub type Purpose = by_hand | restoring(Circuit) | normalizing
+pub type Purpose = by_hand | restoring(Circuit) | normalizing | written(Promise)
 
 // `done` is how many of the steps have been taken. Trying a suspect section to see whether it holds
 // is the trainee's right, so `warned_of` has the ones that were named as the order was given.
@@ -17,6 +19,8 @@ pub data Order {
   done: Size = 0,
   // Whether its next step is due, and another remote switch has had this minute's turn.
   is_waiting_turn: Bool = false,
+  // The sections that a written order has cut off, and that have been dark ever since.
+  cut_off: List<Section> = [],
 } where purpose == :by_hand or warned_of.is_empty()
 
 pub type Objection =
@@ -24,6 +28,9 @@ pub type Objection =
   | may_be_faulted(Section)
   // The step would no longer do what it was proposed for.
   | out_of_date
+  // A written order's step would do worse by these sections than its check said.
+  | cuts_off_more(List<Section>)
+  | fails_to_relight(List<Section>)
 
 pub fn Order.next_step(self) -> Step? { @steps.get(@done) }
 
@@ -35,6 +42,7 @@ pub fn Order.will_work_on(self, circuit: Circuit) -> Bool {
 // A step that's left which can't be taken, and why.
 pub fn Order.objection(self, network: Network, suspects: [Section]) -> (Step, Objection)? {
   next = try @next_step()
+  if @purpose is :written(promise) { return @objection_to_written(promise, network, suspects) }
 
   // Those whom a hand-back has dropped aren't kept waiting because a later step is off.
   is_relighting = @purpose == :normalizing and next.to == :closed
@@ -45,6 +53,18 @@ pub fn Order.objection(self, network: Network, suspects: [Section]) -> (Step, Ob
 
   strands_someone = not network.lost_in(end).is_empty()
   if strands_someone and @purpose != :by_hand { (next, :out_of_date) } else { none }
+}
+
+fn Order.objection_to_written(self, promise: Promise, network: Network, suspects: [Section]) -> (Step, Objection)? {
+  rest = Check(network, suspects, @steps[@done..])
+
+  // Those whom it has cut off aren't kept waiting because a later step is off.
+  if rest.passed.stages.first() is some(next) and @cut_off.any(section => next.network.is_live(section)) {
+    return none
+  }
+
+  if rest.mark is some(reason) { return (@steps[@done + rest.passed.stages.size], reason) }
+  promise.breach(@done, rest.passed)
 }
 
 // The network after a step. It fails with an Objection.
@@ -67,7 +87,7 @@ pub fn Order.take_step(self, before: Network, step: Step, suspects: [Section]) -
   }
 
   // Each closing that was proposed brings someone back, and a restoration opens only dead lines.
-  if @purpose == :by_hand or before.position(step.switch) == step.to { return after }
+  if @purpose is :by_hand | :written(_) or before.position(step.switch) == step.to { return after }
   gain = before.customers_out() - after.customers_out()
   is_useful = if step.to == :closed { gain > 0 } else { gain == 0 or @purpose == :normalizing }
   if not is_useful { fail Objection.out_of_date }

@@ -53,6 +53,14 @@ pub fn Sequence.gain(self, index: Int) -> Int {
   @before(index).customers_out() - @stages[index].network.customers_out()
 }
 
+pub fn Sequence.cut_off_by(self, index: Int) -> List<Section> {
+  @before(index).lost_in(@stages[index].network)
+}
+
+pub fn Sequence.brought_back_by(self, index: Int) -> List<Section> {
+  @stages[index].network.lost_in(@before(index))
+}
+
 // Whether a step finds its switch already in position.
 pub fn Sequence.passes_over(self, index: Int) -> Bool {
   step = @stages[index].step

@@ -8,7 +8,7 @@ import ./order { Order, Purpose }
 import ./paths { has_power }
 import ./storm { Storm, Strike }
 import ./streets
-import ./town { Section, Switch }
+import ./town { Section, Switch, customers_in }
 
 part shift_crews
 part shift_orders

@@ -6,7 +6,7 @@ part of shift
 // same circuit.
 pub fn Shift.give_order(edit self, purpose: Purpose, steps: [Step]) {
   if purpose == :by_hand and steps.any(step => @order_for(step.switch) is not none) { return }
-  if purpose != :by_hand
+  if purpose is :restoring(_) | :normalizing
       and @orders.first_where(order => order.purpose == purpose)?.id is some(id) {
     @cancel(id)
   }
@@ -23,9 +23,11 @@ pub fn Shift.tried_by(self, step: Step) -> List<Section> {
   @suspects().filter(section => after.is_live(section))
 }
 
-// Drops the steps of an order that haven't been taken, and frees its crew.
+// Drops the steps of an order that haven't been taken, and frees its crew. Every order ends here.
 pub fn Shift.cancel(edit self, id: Int) {
   if @crew_for_order(id) is some(index) { @crews[index].assign(none) }
+  dark = customers_in(@orders.first_where(order => order.id == id)?.cut_off else [])
+  if dark > 0 { @record(:left_dark(dark)) }
   @orders.retain(order => order.id != id)
 }
 
@@ -52,13 +54,17 @@ pub fn Shift.must_wait_turn(self, switch: Switch) -> Bool {
 // The orders are kept oldest first, so the oldest that can use this minute's turn gets it.
 fn Shift.work_orders(edit self) {
   for id in @orders.map(order => order.id) { @work_order(id) }
+
+  // The day shift is told whom a written order has left dark.
+  if @minute() < longest_shift { return }
+  for order in @orders.filter(order => order.purpose is :written(_)) { @cancel(order.id) }
 }
 
 fn Shift.work_order(edit self, id: Int) {
   order = copy @orders.first_where(order => order.id == id) else return
   if order.objection(@network, @suspects()) is some((step, objection)) {
-    @cancel(id)
     @record(:halted(step, objection))
+    @cancel(id)
     return
   }
 
@@ -70,6 +76,7 @@ fn Shift.work_order(edit self, id: Int) {
   if is_waiting { return }
   @tick_off(id)
   if is_needed { @operate(step, order) }
+  if order.done + 1 == order.steps.size { @cancel(id) }
 }
 
 // Sends a crew to the switch if none has been sent, and says whether it has finished there.
@@ -87,7 +94,6 @@ fn Shift.has_crew_ready(edit self, id: Int, switch: Switch) -> Bool {
 fn Shift.tick_off(edit self, id: Int) {
   if @crew_for_order(id) is some(index) { @crews[index].assign(none) }
   if edit @orders.first_where(order => order.id == id) is some(order) { order.done += 1 }
-  @orders.retain(order => order.done < order.steps.size)
 }
 
 fn Shift.operate(edit self, step: Step, order: Order) {
@@ -100,6 +106,7 @@ fn Shift.operate(edit self, step: Step, order: Order) {
   }
 
   gain = were_out - @network.customers_out()
+  lost = @network.dark_sections().filter(section => not was_dark.has(section))
   trips = @damage.trip_breakers(edit @network, minute, was_dark: was_dark)
   @record(match trips.first() {
     some(:tripped(index, _, _)) => :closed_onto_fault(step.switch, index < known)
@@ -107,4 +114,13 @@ fn Shift.operate(edit self, step: Step, order: Order) {
   })
 
   @record_all(trips)
+  @note_cut_off(order.id, lost)
+}
+
+// Notes what an order's step has cut off, and has every order forget those who have power again.
+fn Shift.note_cut_off(edit self, id: Int, lost: [Section]) {
+  for edit order in @orders {
+    if order.id == id and order.purpose is :written(_) { order.cut_off.extend(lost) }
+    order.cut_off.retain(section => not @network.is_live(section))
+  }
 }

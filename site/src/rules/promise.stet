@@ -1,0 +1,47 @@
+// What a written order's check said that it would do to the customers. The order is held to that.
+import ./network { Step }
+import ./order { Objection }
+import ./sequence { Sequence }
+import ./town { Section }
+
+pub type Promise {
+  // The sections that any step cuts off.
+  cut_off: List<Section>,
+  // For each step, the sections that it brings back.
+  brought_back: List<List<Section>>,
+  lit_at_end: List<Section>,
+}
+
+pub fn Promise.new(plan: Sequence) -> Promise {
+  cuts = List.filled_by(plan.stages.size, index => plan.cut_off_by(index))
+  Promise {
+    cut_off: Section.all.filter(section => cuts.any(cut => cut.has(section))),
+    brought_back: List.filled_by(plan.stages.size, index => plan.brought_back_by(index)),
+    lit_at_end: plan.end().live_sections(),
+  }
+}
+
+// A step that would break the promise, and how. `rest` has what's left after `done` steps, as it
+// would go now.
+pub fn Promise.breach(self, done: Size, rest: Sequence) -> (Step, Objection)? {
+  var cut = List<Section>()
+  for index, stage in rest.stages {
+    lost = rest.cut_off_by(index)
+    unplanned = lost.filter(section => not @cut_off.has(section))
+    if not unplanned.is_empty() { return (stage.step, :cuts_off_more(unplanned)) }
+
+    cut += lost
+    due_back = @brought_back[done + index].filter(section => cut.has(section))
+    stranded = due_back.filter(section => not stage.network.is_live(section))
+    if not stranded.is_empty() { return (stage.step, :fails_to_relight(stranded)) }
+  }
+
+  // A section may also be cut off afresh, after the last step that was to bring it back.
+  left_off = @lit_at_end.filter(section => not rest.end().is_live(section))
+  for index, stage in reverse rest.stages {
+    stranded = rest.cut_off_by(index).filter(section => left_off.has(section))
+    if not stranded.is_empty() { return (stage.step, :cuts_off_more(stranded)) }
+  }
+
+  none
+}
