@@ -3,13 +3,16 @@ import router
 import tab
 import widgets/dialog
 import widgets/toasts
+import ./draft
 import ./log_words
 import ./records { Best }
 import ./rules/advice { Advice, advise }
 import ./rules/benchmark
 import ./rules/network { Step }
 import ./rules/order { Purpose }
+import ./rules/promise { Promise }
 import ./rules/proposals { Proposal }
+import ./rules/sequence { Sequence }
 import ./rules/shift { Shift }
 import ./rules/storm { Scenario, Storm }
 import ./rules/town { Section, Switch }
@@ -97,6 +100,7 @@ fn finish() {
   stars = benchmark.stars(@shift, veteran.customer_minutes())
   @phase = :finished(Review { veteran: veteran.outages, repairs_only: repairs_only.outages, stars })
   records.submit(@scenario, Best { tally: @shift.customer_minutes(), stars })
+  draft.discard()
 }
 
 // Everything that the trainee does to the shift goes through here. Once there's nothing more to
@@ -129,6 +133,7 @@ pub fn leave() {
   @shift = Shift(@scenario.storm(0))
   @phase = :briefing
   @selection = none
+  draft.discard()
 }
 
 pub action abandon() {
@@ -166,6 +171,10 @@ pub fn send_crew(section: Section) {
 
 pub fn run(offer: Proposal) {
   command(it => it.give_order(offer.purpose, offer.plan.steps()))
+}
+
+pub fn run_written(plan: Sequence) {
+  command(it => it.give_order(:written(Promise(plan)), plan.steps()))
 }
 
 pub fn operate(step: Step) { command(it => it.give_order(:by_hand, [step])) }

@@ -33,6 +33,15 @@ pub fn send_crew(tab: BrowserTab, section: Str) {
   tab.click("Send a crew to {section}")
 }
 
+// Adds steps such as "Open Q4" to the draft, which is begun if there isn't one.
+pub fn write(tab: BrowserTab, steps: [Str]) {
+  if tab.is_visible("Write an order") { tab.click("Write an order") }
+  for step in steps {
+    tab.press_in(css(".switch[data-name={step[step.size - 2..].lower_ascii()}]"), "enter")
+    tab.press_in("Add {step} to the draft", "enter")
+  }
+}
+
 pub fn figure(tab: BrowserTab, id: Str) -> Text { tab.texts(css("#{id}")).join("") }
 
 // The log's sentences, with the latest first.

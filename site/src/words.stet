@@ -46,6 +46,18 @@ pub fn purpose(aim: Purpose) -> Text {
   }
 }
 
+pub fn when(minutes: Int?) -> Text {
+  match minutes {
+    none => "once a crew is free"
+    some(0) => "at once"
+    some(count) => "in {count} min"
+  }
+}
+
+pub fn turn_wait(switch: Switch) -> Text {
+  "One remote switch a minute: {switch.label()} will wait its turn."
+}
+
 // What a plan's step is for.
 pub fn effect(plan: Sequence, index: Int) -> Text {
   (before, gain) = (plan.before(index), plan.gain(index))

@@ -8,6 +8,10 @@ p { margin: 0 }
 .inspector > :global(button) { flex: none }
 .control { position: relative; flex: none }
 
+.adding { display: flex; flex-wrap: wrap; align-items: center; gap: 4px 6px; margin-top: 4px }
+.adding span { color: var(--lamp); font-size: 0.9rem }
+.adding button { border: 1px dashed var(--lamp) }
+
 /* It hangs under the button, so that nothing moves as turns come and go. */
 .turn { position: absolute; top: 100%; left: 50%; translate: -50% 2px; color: var(--lamp); font-size: 0.84rem; white-space: nowrap }
 

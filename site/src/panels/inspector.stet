@@ -1,7 +1,8 @@
 // The switch or section that's selected on the map, and what can be done with it.
 import icons { Icon }
 import ../desk
-import ../rules/network { Step }
+import ../draft
+import ../rules/network { Step, close, open }
 import ../rules/outlook { Outlook, flip }
 import ../rules/town { Section, Switch }
 import ../words
@@ -40,6 +41,7 @@ view SwitchDetails(switch: Switch) {
     <p class="outlook" class.risky={@is_risky or @forecast is :refused(_)}>
       {foretell(@step, @forecast)}
     </p>
+    if draft.is_open { <AddToDraft switch={switch}/> }
   </div>
   if desk.phase == :on_duty {
     <div class="control">
@@ -65,6 +67,22 @@ view SwitchDetails(switch: Switch) {
       if turn_note(@step, @forecast) is some(note) { <p class="turn">{note}</p> }
     </div>
   }
+}
+
+// Both steps are offered, whatever the switch's position, since an earlier step may change that.
+view AddToDraft(switch: Switch) {
+  <div class="adding">
+    <span>"Draft step {draft.rows.size + 1}:"</span>
+    for step in [open(switch), close(switch)] key step.to {
+      <button
+        class="small"
+        aria-label="Add {words.command(step)} to the draft"
+        on.click={draft.add(step)}
+      >
+        <Icon name={icons.plus}/>{words.command(step)}
+      </button>
+    }
+  </div>
 }
 
 fn turn_note(step: Step, forecast: Outlook) -> Str? {

@@ -1,3 +1,6 @@
+.switching { position: relative }
+.write { position: absolute; top: -6px; right: 0; min-height: 28px }
+
 .proposal { border-left: 3px solid var(--rule) }
 .previewed { border-left-color: white }
 .order { border-left: 3px solid var(--crew) }

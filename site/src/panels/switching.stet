@@ -1,18 +1,25 @@
-// The sequences that the console proposes, and the orders that are under way.
+// The sequences that the console proposes, the trainee's draft, and the orders that are under way.
 import icons { Icon }
 import ../desk
+import ../draft
 import ../rules/network { Step }
 import ../rules/order { Order, Purpose }
 import ../rules/proposals { Proposal }
 import ../words
 import ./clicks { is_first_click }
+import ./draft_card { DraftCard }
 import ./saving { Saving }
 
 pub view Switching() {
   live purposes = Set.of(desk.offers.map(offer => offer.purpose)).keys()
 
-  <section class="panel" aria-label="Switching" tabindex="-1">
+  <section class="panel switching" aria-label="Switching" tabindex="-1">
     <h2>"Switching"</h2>
+    if draft.is_open {
+      <DraftCard/>
+    } else {
+      <button class="link write" on.click={draft.begin()}>"Write an order"</button>
+    }
     for purpose in @purposes key words.purpose(purpose) { <ProposalCard purpose={purpose}/> }
     for order in desk.shift.orders { <OrderCard order={order}/> }
     if @purposes.is_empty() and desk.shift.orders.is_empty() {
@@ -50,9 +57,7 @@ view ProposalCard(purpose: Purpose) {
       }
     </div>
     if plan.stages.first() is some(first) and desk.shift.must_wait_turn(first.step.switch) {
-      <p class="turn">
-        "One remote switch a minute: {first.step.switch.label()} will wait its turn."
-      </p>
+      <p class="turn">{words.turn_wait(first.step.switch)}</p>
     }
   </article>
 }
@@ -72,21 +77,13 @@ view RunButton(offer: Proposal) {
       if @steps == 1 { "Run step 1" } else { "Run steps 1–{@steps}" }
     </strong>
     " "
-    <span>"{offer.customers().with_commas()} back {when(offer.minutes)}"</span>
+    <span>"{offer.customers().with_commas()} back {words.when(offer.minutes)}"</span>
   </button>
-}
-
-fn when(minutes: Int?) -> Text {
-  match minutes {
-    none => "once a crew is free"
-    some(0) => "at once"
-    some(count) => "in {count} min"
-  }
 }
 
 view OrderCard(order: Order) {
   // Several of the trainee's own orders may be waiting, so each is known by its step.
-  live name = if order.purpose == :by_hand {
+  live name = if order.purpose is :by_hand | :written(_) {
     words.listed(order.steps.map(words.command))
   } else {
     words.purpose(order.purpose)
