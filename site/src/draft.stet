@@ -1,5 +1,6 @@
 // The switching order that the trainee is writing. Nothing here changes the town until it's run.
 import extra/sortable
+import widgets/dialog
 import ./desk
 import ./rules/check { Check }
 import ./rules/network { Step }
@@ -13,19 +14,42 @@ var rows_made = 0
 
 pub live checked = Check(desk.shift.network, desk.suspects, @rows.map(row => row.step))
 
-pub fn begin() {
+// Begins a draft with these steps, asking first if that would lose any.
+pub action begin(steps: List<Step>) {
+  skip if running
+
+  if not @rows.is_empty() {
+    detail = "The proposal will take the place of its {@rows.size.with_noun("step", "steps")}."
+    if not await dialog.confirm(
+      "Overwrite your draft?",
+      detail: detail,
+      accept: "Overwrite",
+      decline: "Keep it",
+    ) {
+      return
+    }
+  }
+
   @is_open = true
+  @rows.clear()
+  for step in steps { add_row(step) }
   Window.focus("draft")
 }
 
+// If the shift ends while the question above is open, that goes too.
 pub fn discard() {
+  begin.stop()
   @is_open = false
   @rows.clear()
 }
 
-pub fn add(step: Step) {
+fn add_row(step: Step) {
   @rows_made += 1
   @rows.push(Row { id: @rows_made, step })
+}
+
+pub fn add(step: Step) {
+  add_row(step)
 
   // On a narrow screen, this would scroll the page away from the map.
   if Window.matches_media("(width >= 900px)") { Window.scroll_into_view("run-draft") }

@@ -1,5 +1,5 @@
 // Writing, checking and running an order on the page.
-import test_tabs { BrowserTab, css }
+import test_tabs { BrowserTab, css, wait }
 import ./playing {
   figure, follow_the_coach, log_lines, paused_at_six, send_crew, step_minutes, wait_minutes, write,
 }
@@ -134,4 +134,40 @@ test "steps are reordered by the keys, by dragging, or by tapping on a phone" {
     "Open H5 cuts off 390 · needs a crew",
     "Close T3 would overload the line at MB, with 455 A where it can take 450 A",
   ]
+}
+
+test "a proposal is copied, marked while a step is out of place, and passes once it's back" {
+  tab = paused_at_six()
+  tab.click("Copy to draft: Restore Quarry with a crew")
+  expect tab.is_focused(css("#draft"))
+  expect totals(tab) == ["1,250 back and 0 left off in 13 min", "Saves 70,390"]
+  for key in ["space", "up", "space"] { tab.press_in("Move Close QB", key) }
+  expect steps(tab)[0] == "Close QB would energize Chapel Street, which may be faulted"
+  expect tab.count(css(".unchecked")) == 5 and tab.is_disabled(css("#run-draft"))
+  for key in ["space", "down", "space"] { tab.press_in("Move Close QB", key) }
+  expect totals(tab) == ["1,250 back and 0 left off in 13 min", "Saves 70,390"]
+}
+
+test "a copy asks before it overwrites a draft, and the clock goes on meanwhile" {
+  tab = paused_at_six()
+  write(tab, ["Open H4"])
+  tab.click("Resume")
+  tab.click("Copy to draft: Restore Quarry remotely")
+  wait_minutes(1)
+  tab.click("Keep it")
+  expect steps(tab) == ["Open H4 cuts off 820"] and figure(tab, "tally") == "6,360"
+  tab.click("Copy to draft: Restore Quarry remotely")
+  tab.click("Overwrite")
+  expect tab.texts(css(".says b")) == ["Open Q2", "Close QB", "Open Q4", "Close T4"]
+}
+
+test "the question goes if the shift ends while it's open" {
+  set_time_limit(2m)
+  tab = paused_at_six()
+  write(tab, ["Open H4"])
+  tab.click("16×")
+  tab.click("Copy to draft: Restore Quarry remotely")
+  expect tab.is_visible("Overwrite your draft?")
+  wait(1m)
+  expect tab.is_visible("Try it again") and not tab.is_visible("Overwrite your draft?")
 }

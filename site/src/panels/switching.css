@@ -31,4 +31,6 @@ li::before {
 .choice { display: grid; flex: 1; align-content: start; gap: 4px }
 .choices button { display: grid; gap: 0; height: auto; padding: 5px 8px; line-height: 1.25; white-space: normal }
 .choices span { font-size: 0.84rem; font-weight: 400 }
+.copies { display: flex; justify-content: space-around; margin-top: -6px }
+.copies button { min-height: 26px; font-size: 0.9rem }
 .turn { color: var(--lamp); font-size: 0.84rem }

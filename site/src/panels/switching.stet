@@ -18,7 +18,9 @@ pub view Switching() {
     if draft.is_open {
       <DraftCard/>
     } else {
-      <button class="link write" on.click={draft.begin()}>"Write an order"</button>
+      <button class="link write" on.click={if is_first_click(event) { draft.begin([]) }}>
+        "Write an order"
+      </button>
     }
     for purpose in @purposes key words.purpose(purpose) { <ProposalCard purpose={purpose}/> }
     for order in desk.shift.orders { <OrderCard order={order}/> }
@@ -56,20 +58,35 @@ view ProposalCard(purpose: Purpose) {
         <div class="choice"><RunButton offer={offer}/><Saving plan={offer.plan}/></div>
       }
     </div>
+    <div class="copies">
+      for offer in @offers key offer.reach {
+        <button
+          class="link"
+          aria-label="Copy to draft: {title(offer)}"
+          on.click={if is_first_click(event) { draft.begin(offer.plan.steps()) }}
+        >
+          "Copy to draft"
+        </button>
+      }
+    </div>
     if plan.stages.first() is some(first) and desk.shift.must_wait_turn(first.step.switch) {
       <p class="turn">{words.turn_wait(first.step.switch)}</p>
     }
   </article>
 }
 
+fn title(offer: Proposal) -> Text {
+  how = if offer.reach == :remote_only { "remotely" } else { "with a crew" }
+  "{words.purpose(offer.purpose)} {how}"
+}
+
 view RunButton(offer: Proposal) {
   live steps = offer.plan.stages.size
   live is_advised = desk.hint is some(:run(advised))
     and (advised.purpose, advised.reach) == (offer.purpose, offer.reach)
-  live how = if offer.reach == :remote_only { "remotely" } else { "with a crew" }
 
   <button
-    aria-label="{words.purpose(offer.purpose)} {@how}"
+    aria-label={title(offer)}
     class.primary={@is_advised}
     on.click={if is_first_click(event) { desk.run(offer) }}
   >
