@@ -1,6 +1,7 @@
 // The keyboard's shortcuts.
 import widgets/shortcuts { Command }
 import ./desk { Pace }
+import ./draft
 
 pub type Shortcut = pause | set_pace(Pace) | deselect | help
 
@@ -9,7 +10,7 @@ pub const commands: List<Command<Shortcut>> = [
   Command { id: :set_pace(:steady), label: "Run at 1×", keys: "1" },
   Command { id: :set_pace(:brisk), label: "Run at 4×", keys: "2" },
   Command { id: :set_pace(:racing), label: "Run at 16×", keys: "3" },
-  Command { id: :deselect, label: "Deselect", keys: "escape" },
+  Command { id: :deselect, label: "End a preview, or deselect", keys: "escape" },
   Command { id: :help, label: "Show this help", keys: "?" },
 ]
 
@@ -17,7 +18,7 @@ pub fn run(shortcut: Shortcut) {
   match shortcut {
     :pause => desk.toggle_pause()
     :set_pace(pace) => desk.set_pace(pace)
-    :deselect => desk.deselect()
+    :deselect => if draft.picked is none { desk.deselect() } else { draft.end_preview() }
     :help => desk.show_help(true)
   }
 }

@@ -1,5 +1,6 @@
-// The sections and switches on the map.
+// The sections and switches on the map, as they stand or as a draft's preview has them.
 import ../desk
+import ../draft
 import ../rules/streets
 import ../rules/town { Section, Switch }
 import ../words
@@ -12,7 +13,7 @@ const window_shape = "m-2.2 -1.4 h4.4 v4.4 h-4.4 z"
 pub view Houses(section: Section) {
   live homes = housing(section)
 
-  <g class="houses" data-name={section.name} class.lit={desk.shift.network.is_live(section)}>
+  <g class="houses" data-name={section.name} class.lit={draft.mapped.is_live(section)}>
     for i, block in @homes.blocks key i {
       <circle class="glow" cx={block.x} cy={block.y} r="52" fill="url(#lamplight)"/>
     }
@@ -24,14 +25,19 @@ pub view Houses(section: Section) {
 // A section's wires, in the color of the circuit that feeds it now. If it's dark, it has a halo in
 // the color of the one that's proposed.
 pub view Wires(section: Section) {
-  live feeder = desk.shift.network.feeder(section)
-  live promised = if @feeder is none { desk.previewed?.plan.end().feeder(section) } else { none }
-  live inlet = desk.shift.network.inlet(section)
+  live feeder = draft.mapped.feeder(section)
+  live promised = if @feeder is none and draft.picked is none {
+    desk.previewed?.plan.end().feeder(section)
+  } else {
+    none
+  }
+
+  live inlet = draft.mapped.inlet(section)
 
   <g
     class="section fed-by-{@feeder?.name else "none"}"
     class.suspect={desk.suspects.has(section)}
-    class.tagged={desk.shift.network.tagged.has(section)}
+    class.tagged={draft.mapped.tagged.has(section)}
     data-promised={@promised?.name}
     class.selected={desk.selection == :section(section)}
     data-name={section.name}
@@ -67,7 +73,7 @@ fn flow(section: Section, inlet: Switch?) -> Text {
 // A substation, with a gauge of how near its breaker is to its limit.
 view Substation(section: Section) {
   live breaker = section.circuit.breaker
-  live amps = desk.shift.network.load(@breaker)
+  live amps = draft.mapped.load(@breaker)
 
   <g class="substation" transform={point(streets.worksite(section)).translation()}>
     <rect x="-22" y="-22" width="44" height="44" rx="9"/>
@@ -80,8 +86,8 @@ view Substation(section: Section) {
 
 // A closed switch is filled and an open one is hollow. One that needs a crew is round.
 pub view SwitchMark(switch: Switch) {
-  live is_closed = desk.shift.network.closed.has(switch)
-  live feeder = if @is_closed { desk.shift.network.feeder(switch.near) } else { none }
+  live is_closed = draft.mapped.closed.has(switch)
+  live feeder = if @is_closed { draft.mapped.feeder(switch.near) } else { none }
 
   <g
     class="switch fed-by-{@feeder?.name else "none"}"
@@ -92,7 +98,7 @@ pub view SwitchMark(switch: Switch) {
     transform={point(streets.pole(switch)).translation()}
     role="button"
     tabindex="0"
-    aria-label="{words.switch_name(switch)}, {desk.shift.network.position(switch).name}"
+    aria-label="{words.switch_name(switch)}, {draft.mapped.position(switch).name}"
     on.click={desk.select(:switch(switch))}
     on.keydown.enter={desk.select(:switch(switch))}
     on.keydown.space.prevent={desk.select(:switch(switch))}

@@ -1,6 +1,8 @@
 // The town at night.
 import extra/zoomable { Zoomable }
+import ../draft
 import ../rules/town { Section, Switch, districts }
+import ../words
 import ./geometry
 import ./lines { Houses, SwitchMark, Wires }
 import ./markers { LowerMarkers, UpperMarkers }
@@ -8,7 +10,7 @@ import ./scenery { Scenery }
 import ./weather { Weather }
 
 pub view TownMap() {
-  <div class="map">
+  <div id="map" class="map" tabindex="-1">
     <Zoomable label="Map of Wickhaven" fills={true} most={4.0}>
       <svg viewBox="0 0 {geometry.width} {geometry.height}">
         <defs>
@@ -26,5 +28,17 @@ pub view TownMap() {
       </svg>
     </Zoomable>
     <Weather/>
+    if draft.picked is some(index) { <PreviewFrame index={index}/> }
+  </div>
+}
+
+view PreviewFrame(index: Int) {
+  row = draft.rows.get(index) else return
+
+  <div class="preview">
+    <div class="banner">
+      <p role="status"><b>"Preview"</b>" after step {index + 1}, {words.command(row.step)}"</p>
+      <button class="small" on.click={draft.end_preview()}>"Back to now"</button>
+    </div>
   </div>
 }

@@ -1,5 +1,6 @@
 // What comes and goes on the map: indicators, calls, faults, trucks and a proposal's steps.
 import ../desk
+import ../draft
 import ../rules/crew { Crew }
 import ../rules/damage { Signal }
 import ../rules/reports { indicators }
@@ -28,6 +29,8 @@ pub view LowerMarkers() {
 }
 
 pub view UpperMarkers() {
+  live proposed = if draft.picked is none { desk.previewed } else { none }
+
   <g class="markers" aria-hidden="true">
     for pole in indicators { <Indicator pole={pole}/> }
     for index, fault in desk.shift.faults() key index {
@@ -36,7 +39,7 @@ pub view UpperMarkers() {
       }
     }
     for index, crew in desk.shift.crews { <Truck crew={crew} index={index}/> }
-    for i, step in desk.previewed?.plan.steps() else [] key i {
+    for i, step in @proposed?.plan.steps() else [] key i {
       <g
         class="step-number"
         data-name={step.switch.name}

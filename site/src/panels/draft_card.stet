@@ -44,10 +44,14 @@ pub view DraftCard() {
 view DraftStep(item: Row) {
   index = draft.rows.find_where(row => row.id == item.id) else return
   verdict = draft.checked.verdict(index)
+  has_passed = verdict is not (:marked(_) | :unchecked)
 
   <div class="draft-step" class.marked={verdict is :marked(_)} class.unchecked={verdict == :unchecked}>
-    <span class="place">"{index + 1}"</span>
-    <p class="says"><b>{words.command(item.step)}</b>" "<span>{note(item.step, verdict)}</span></p>
+    <button class="plain pick" aria-pressed={draft.picked == index} disabled={not has_passed} on.click={if is_first_click(event) { draft.pick(item.id) }}>
+      <span class="place">"{index + 1}"</span>
+      <span class="says"><b>{words.command(item.step)}</b>" "<span>{note(item.step, verdict)}</span></span>
+      if has_passed { <Icon name={icons.eye} role="img" aria-label="Preview"/> }
+    </button>
     <button
       class="icon ghost"
       aria-label="Remove step {index + 1}"

@@ -8,6 +8,8 @@ p { margin: 0 }
 .inspector > :global(button) { flex: none }
 .control { position: relative; flex: none }
 
+.now { margin-right: 6px; padding: 1px 6px; background: var(--secondary); border-radius: 4px; color: inherit; font-weight: 700; text-transform: uppercase }
+
 .adding { display: flex; flex-wrap: wrap; align-items: center; gap: 4px 6px; margin-top: 4px }
 .adding span { color: var(--lamp); font-size: 0.9rem }
 .adding button { border: 1px dashed var(--lamp) }
@@ -18,4 +20,9 @@ p { margin: 0 }
 /* Here the crews are listed just below, so it needs room of its own. */
 @media (width < 1240px) {
   .control { margin-bottom: 1.1rem }
+}
+
+/* It takes more width for the draft's buttons, so that the map keeps its height. */
+@media (width >= 1240px) {
+  .inspector:has(.adding) { flex-grow: 1.7 }
 }

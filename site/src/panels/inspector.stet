@@ -26,6 +26,11 @@ view Selected(selection: desk.Selection) {
   </section>
 }
 
+// While the map is a preview, this says that the details aren't.
+view NowTag() {
+  if draft.picked is not none { <small class="now">"Now"</small> }
+}
+
 view SwitchDetails(switch: Switch) {
   live step = flip(desk.shift, switch)
   live forecast = outlook.outlook(desk.shift, @step)
@@ -33,6 +38,7 @@ view SwitchDetails(switch: Switch) {
   live is_barred = @forecast is :refused(_) | :already_ordered
 
   <div class="details">
+    <NowTag/>
     <h2>"{words.switch_name(switch)} is {desk.shift.network.position(switch).name}"</h2>
     <p class="facts">
       if switch.needs_crew() { "Needs a crew" } else { "Remote" }
@@ -111,6 +117,7 @@ view SectionDetails(section: Section) {
   live is_dark = not desk.shift.network.is_live(section)
 
   <div class="details">
+    <NowTag/>
     <h2>{section.label}</h2>
     if section.is_source() {
       <p class="facts">"Supplying {desk.shift.network.load(@breaker)} of {@breaker.rating} A"</p>
