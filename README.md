@@ -48,9 +48,9 @@ pauses, `1`, `2` and `3` set the speed, and `?` shows the help.
 ## Writing a switching order
 
 **Writing.** "Write an order" begins an empty draft, and "Copy to draft" begins one from a proposal.
-Select any switch on the map to add its Open or Close, even if it's locked out or in the draft
-already. To move a step, drag it, tap its handle and then its new place, or press Space on its handle
-and use the arrow keys.
+Select any switch on the map, even if it's locked out or in the draft already, and add its Open or
+Close with the buttons under the map, or with `O` or `C`. To move a step, drag it, tap its handle
+and then its new place, or press Space on its handle and use the arrow keys.
 
 - There's one draft, and it lasts until it's run or discarded, or the shift ends. A copy asks before
   it overwrites a draft that has any steps.

@@ -171,3 +171,20 @@ test "the question goes if the shift ends while it's open" {
   wait(1m)
   expect tab.is_visible("Try it again") and not tab.is_visible("Overwrite your draft?")
 }
+
+test "O and C add the selected switch's steps, but only to a draft that's been begun" {
+  tab = paused_at_six()
+  tab.press_in("Switch H4, closed", "enter")
+  tab.press("c")
+  tab.press_in("Write an order", "enter")
+  for key in ["o", "c"] { tab.press(key) }
+  expect tab.texts(css(".says b")) == ["Open H4", "Close H4"]
+    and tab.is_visible("Switch H4 is closed")
+}
+
+test "the help explains written orders" {
+  tab = paused_at_six()
+  tab.press("?")
+  expect tab.is_visible("Write your own order")
+    and tab.is_visible("Draft the selected switch's Open")
+}

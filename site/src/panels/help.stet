@@ -4,6 +4,7 @@ import widgets/shortcuts
 import ../desk
 import ../keys
 import ../rules/crew { patrol_minutes, switching_minutes }
+import ../rules/timing { saving_minutes }
 
 pub view Help() {
   <dialog.Dialog class="wide-dialog" aria-label="How it works" on.close={desk.show_help(false)}>
@@ -33,7 +34,7 @@ pub view Help() {
       <section>
         <h3>"One remote switch a minute"</h3>
         <p>
-          "The console works at most one remote switch or breaker in any minute, in the whole town, whether by hand or from a proposal. "
+          "The console works at most one remote switch or breaker in any minute, in the whole town, whether by hand, from a proposal or from a written order. "
           "The rest wait their turn, oldest order first, and are checked again before they move. Trips and crews use no turn, and wait for none."
         </p>
       </section>
@@ -42,6 +43,22 @@ pub view Help() {
         <p>
           "No switch will close if that would join two live sources, overload a line or energize a section where a crew is working. "
           "You may try a suspect section by hand. If it holds it's cleared, and if not, the breaker trips."
+        </p>
+      </section>
+      <section>
+        <h3>"Write your own order"</h3>
+        <p>
+          "Press “Write an order”, or copy a proposal. Select switches to add their steps, and move a step by its handle. "
+          "The draft is checked against the town as it stands, and can't be run while a step is locked out or would energize a suspect. "
+          "Pick a step to preview the town after it. The clock doesn't stop."
+        </p>
+      </section>
+      <section>
+        <h3>"Run it"</h3>
+        <p>
+          "Under each Run button is what it saves or costs over the next {saving_minutes} minutes, against nothing changing. "
+          "A written order may cut customers off. It stops if what's left fails the check, would cut off anyone else, or would cut someone off and no longer bring them back. "
+          "If its next step safely relights those it cut off, it takes that first."
         </p>
       </section>
       <section>
