@@ -13,7 +13,7 @@ import ./storm { Scenario, Strike }
 import ./town { Circuit, Section, Switch, customers_in, districts }
 import ./trainee { make, reached_from, reckless_move }
 
-fn lit(closed: Set<Switch>) -> List<Section> {
+pub fn lit(closed: Set<Switch>) -> List<Section> {
   reached = Circuit.all.flat_map(circuit => reached_from(circuit.source, closed))
   districts.filter(section => reached.has(section))
 }

@@ -5,13 +5,14 @@ import ../log_words
 import ../words
 import ./advice { Advice, advise }
 import ./fault { Cause }
-import ./helpers { shift_with, wait_until }
+import ./helpers { checked, shift_with, wait_until }
 import ./outlook { flip, outlook }
 import ./proposals { proposals }
 import ./shift { Shift }
 import ./storm { Scenario, Storm, Strike }
+import ./timing
 import ./town { Section, Switch, districts }
-import ./trainee { make, reckless_move }
+import ./trainee { make, random_steps, reckless_move }
 
 fn log_of(shift: Shift) -> List<Text> {
   shift.log.map(entry => "{entry.minute} {log_words.sentence(shift, entry.event)}")
@@ -37,6 +38,13 @@ fn expect_same_console(one: Shift, other: Shift) {
   for switch in Switch.all.filter(switch => not one.network.closed.has(switch)) {
     expect outlook(one, flip(one, switch)) == outlook(other, flip(other, switch))
   }
+
+  // A preview draws one of the check's stages.
+  steps = (offers.last()?.plan.steps() else []) + random_steps(one.minute(), one)
+  (check, other_check) = (checked(one, steps), checked(other, steps))
+  expect check == other_check
+  expect timing.minutes(one, check.passed) == timing.minutes(other, other_check.passed)
+  expect timing.saving(one, check.passed) == timing.saving(other, other_check.passed)
 }
 
 test "two faults that the readings can't tell apart get the same proposals and advice" {

@@ -1,12 +1,15 @@
 // A trainee who does things at random, for the tests that play whole shifts.
 import random { Rng }
+import ./helpers { run_written }
+import ./network { Step }
 import ./outlook { flip }
 import ./proposals { proposals }
+import ./sequence { Sequence }
 import ./shift { Shift }
 import ./town { Section, Switch }
 
 // Anything that a trainee can do.
-pub type Move = flip(Switch) | send(Section) | call_off(u8) | run(u8) | cancel | wait(u8)
+pub type Move = flip(Switch) | send(Section) | call_off(u8) | run(u8) | write(seed: u8) | cancel | wait(u8)
 
 pub fn make(edit shift: Shift, move: Move, each_minute: fn(Shift)) {
   match move {
@@ -18,12 +21,30 @@ pub fn make(edit shift: Shift, move: Move, each_minute: fn(Shift)) {
       offer = offers.get(Int(pick) % max(offers.size, 1)) else return
       shift.give_order(offer.purpose, offer.plan.steps())
     }
+    :write(seed) => {
+      steps = random_steps(seed, shift)
+      if not steps.is_empty() { run_written(edit shift, steps) }
+    }
     :cancel => if shift.orders.first()?.id is some(id) { shift.cancel(id) }
     :wait(minutes) => for _ in 0..minutes % 16 {
       shift.advance()
       each_minute(shift)
     }
   }
+}
+
+// Steps that pass their check. Half are next to the dark, and a few find their switch in position.
+pub fn random_steps(seed: Int, shift: Shift, except: [Switch] = []) -> List<Step> {
+  var rng = random.new(seed), plan = Sequence(shift.network, shift.suspects())
+  for _ in 0..rng.between(1, 9) {
+    beside_dark = plan.end().dark_sections().flat_map(section => section.switches())
+    choices: [Switch] = if rng.chance(0.5) { beside_dark } else { Switch.all }
+    switch = rng.choice(choices) else continue
+    closes = plan.end().closed.has(switch) == rng.chance(0.15)
+    if not except.has(switch) { _ = plan.add(Step { switch, to: if closes { :closed } else { :open } }) }
+  }
+
+  plan.steps()
 }
 
 // A move that's likely to matter. Most are next to the dark, so that sections get borrowed, and

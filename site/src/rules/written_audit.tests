@@ -1,0 +1,173 @@
+// Random written orders in random storms, compared with what their checks said.
+import random
+import ./audit { lit }
+import ./check { Check }
+import ./event { Event }
+import ./helpers { checked, run_written }
+import ./shift { Shift }
+import ./storm { Scenario }
+import ./timing
+import ./town { Section, Switch, customers_in }
+import ./trainee { make, random_steps, reckless_move }
+
+fn only_in(some_sections: [Section], others: [Section]) -> List<Section> {
+  some_sections.filter(section => not others.has(section))
+}
+
+// What the log should say of the steps, going by their verdicts.
+fn foretold(check: Check) -> List<Event> {
+  var events = List<Event>()
+  for index, step in check.passed.steps() {
+    match check.verdict(index) {
+      :brings_back(count, _, _) => events.push(:switched(step, count))
+      :cuts_off(count) => events.push(:switched(step, -count))
+      :no_change => events.push(:switched(step, 0))
+      verdict => expect verdict == :in_position
+    }
+  }
+
+  events
+}
+
+// Runs a random order on its own, and compares it with its check unless a trip or another crew's
+// job interfered. It says if it did.
+fn is_compared(take shift: Shift, seed: Int) -> Bool {
+  for id in shift.orders.map(order => order.id) { shift.cancel(id) }
+  (before, steps) = (copy shift, random_steps(seed, shift))
+  check = checked(before, steps)
+  minutes = timing.minutes(before, check.passed) else {
+    expect steps.is_empty() or not before.has_free_crew()
+    return false
+  }
+
+  run_written(edit shift, steps)
+  while not shift.orders.is_empty() and shift.minute() - before.minute() <= minutes {
+    shift.advance()
+    if shift.network.tagged != before.network.tagged { return false }
+  }
+
+  events = shift.log[before.log.size..].map(entry => entry.event)
+  if events.any(event => event is :tripped(_, _, _) | :stood_down(_, _)) { return false }
+  expect shift.minute() - before.minute() == minutes
+  expect events.filter(event => event is :switched(_, _) | :halted(_, _)) == foretold(check)
+
+  (was_lit, is_lit) = (lit(before.network.closed), lit(shift.network.closed))
+  expect check.passed.restored() == only_in(is_lit, was_lit)
+  expect check.passed.dropped() == only_in(was_lit, is_lit)
+
+  outages = shift.outages[before.minute()..] + List.filled(60, shift.network.customers_out())
+  expect timing.saving(before, check.passed)
+    == 60 * before.network.customers_out() - outages[..60].sum()
+  true
+}
+
+fn runs_compared(seed: Int) -> Int {
+  var shift = Shift(Scenario.unforecast.storm(seed)), rng = random.new(seed), count = 0
+  while shift.minute() < 80 {
+    make(edit shift, reckless_move(edit rng, shift), _ => {})
+    if rng.chance(0.1) and is_compared(copy shift, rng.below(1_000_000)) { count += 1 }
+  }
+
+  count
+}
+
+test "left alone, a run has the customers, time and saving of its check" (seed: u16) {
+  set_time_limit(2m)
+  _ = runs_compared(seed)
+}
+
+test "plenty of those runs are left alone" { expect [1, 2, 3].sum(runs_compared) >= 10 }
+
+// A written order, with what its check cut off, and those it has cut off that are dark so far.
+data Watched { id: Int, may_cut: List<Section>, dark: List<Section> = [] }
+
+// Replays what one move logged, and returns how many orders it stopped for their customers' sake.
+fn audit_move(
+  before: Shift,
+  after: Shift,
+  edit watched: List<Watched>,
+  owner: fn(Switch) -> Int?,
+) -> Int {
+  var closed = copy before.network.closed, stops = 0
+  has_ended = watched.map(it => it.id).filter(id => not after.orders.any(order => order.id == id))
+  for entry in after.log[before.log.size..] {
+    match entry.event {
+      :tripped(_, circuit, _) => closed.swap_remove(circuit.breaker)
+      :closed_onto_fault(switch, was_known) => {
+        expect not (was_known and watched.any(it => it.id == owner(switch)))
+        closed.add(switch)
+      }
+      :switched(step, _) => {
+        was_lit = lit(closed)
+        if step.to == :open { closed.swap_remove(step.switch) } else { closed.add(step.switch) }
+        is_lit = lit(closed)
+        for edit order in watched {
+          order.dark = only_in(order.dark, is_lit)
+          if order.id != owner(step.switch) { continue }
+          order.dark += only_in(was_lit, is_lit)
+          expect only_in(order.dark, order.may_cut) == []
+        }
+      }
+      :left_dark(count) => {
+        at = watched.find_where(it => has_ended.has(it.id) and customers_in(it.dark) == count)
+        _ = watched.remove(at else panic("no order that has ended left {count} dark"))
+      }
+      :halted(_, :cuts_off_more(_) | :fails_to_relight(_)) => stops += 1
+      else => {}
+    }
+  }
+
+  expect watched.all(it => it.dark.is_empty() or not has_ended.has(it.id))
+  watched.retain(it => not has_ended.has(it.id))
+  stops
+}
+
+fn cut_by(check: Check) -> List<Section> {
+  var was_lit = lit(check.passed.start.closed), cut = List<Section>()
+  for stage in check.passed.stages {
+    cut += only_in(was_lit, lit(stage.network.closed))
+    was_lit = lit(stage.network.closed)
+  }
+
+  cut
+}
+
+// Plays a storm with several written orders at once. No two orders share a switch, so that the log
+// shows whose each step was.
+fn stops_among_orders(seed: Int) -> Int {
+  var shift = Shift(Scenario.unforecast.storm(seed)), rng = random.new(seed)
+  var watched = List<Watched>(), stops = 0
+  while shift.minute() < 80 {
+    before = copy shift
+    if shift.orders.size < 4 and rng.chance(0.2) {
+      ordered = Switch.all.filter(switch => shift.order_for(switch) is not none)
+      steps = random_steps(rng.below(1_000_000), shift, except: ordered)
+      last = steps.last() else continue
+      run_written(edit shift, steps)
+
+      // One that's over at once is never listed, so it's given an id that no order has.
+      id = shift.order_for(last.switch)?.id else 0
+      watched.push(Watched { id, may_cut: cut_by(checked(before, steps)) })
+      stops += audit_move(before, shift, edit watched, _ => id)
+    } else {
+      move = reckless_move(edit rng, shift)
+      if move is :run(_) and not shift.orders.is_empty() { continue }
+      make(edit shift, move, _ => {})
+      stops += audit_move(before, shift, edit watched, switch => before.order_for(switch)?.id)
+    }
+  }
+
+  stops
+}
+
+test "however orders overlap, each cuts off only what its check did, and logs whom it left dark" (
+  seed: u16,
+) {
+  set_time_limit(2m)
+  _ = stops_among_orders(seed)
+}
+
+test "some of those orders have to be stopped" {
+  set_time_limit(2m)
+  expect List.filled_by(12, stops_among_orders).sum() >= 3
+}
