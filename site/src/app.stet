@@ -21,7 +21,13 @@ import ./rules/shift
 // The desk may run the shift, but only to pass a minute or to obey the trainee, and it plays the
 // storm through only for the debrief. So nothing on the page can look ahead.
 claim never uses shift.Shift.advance except [desk.pass_minute, desk.finish]
-claim never uses shift.Shift.give_order except [desk.run, desk.run_written, desk.operate, desk.finish]
+
+claim never uses shift.Shift.give_order except [
+  desk.run,
+  desk.run_written,
+  desk.operate,
+  desk.finish,
+]
 
 view Page() {
   var listener = shortcuts.Listener()

@@ -1,6 +1,6 @@
 // The draft of a written order, with what the check says of each step.
-import extra/sortable { Sortable }
 import icons { Icon }
+import extra/sortable { Sortable }
 import ../desk
 import ../draft { Row }
 import ../rules/check { Check, Verdict }
@@ -46,10 +46,21 @@ view DraftStep(item: Row) {
   verdict = draft.checked.verdict(index)
   has_passed = verdict is not (:marked(_) | :unchecked)
 
-  <div class="draft-step" class.marked={verdict is :marked(_)} class.unchecked={verdict == :unchecked}>
-    <button class="plain pick" aria-pressed={draft.picked == index} disabled={not has_passed} on.click={if is_first_click(event) { draft.pick(item.id) }}>
+  <div
+    class="draft-step"
+    class.marked={verdict is :marked(_)}
+    class.unchecked={verdict == :unchecked}
+  >
+    <button
+      class="plain pick"
+      aria-pressed={draft.picked == index}
+      disabled={not has_passed}
+      on.click={if is_first_click(event) { draft.pick(item.id) }}
+    >
       <span class="place">"{index + 1}"</span>
-      <span class="says"><b>{words.command(item.step)}</b>" "<span>{note(item.step, verdict)}</span></span>
+      <span class="says">
+        <b>{words.command(item.step)}</b>" "<span>{note(item.step, verdict)}</span>
+      </span>
       if has_passed { <Icon name={icons.eye} role="img" aria-label="Preview"/> }
     </button>
     <button
@@ -76,7 +87,12 @@ fn note(step: Step, verdict: Verdict) -> Text {
 }
 
 view RunDraft(shown: Check) {
-  <button id="run-draft" class="run" disabled={not shown.can_run()} on.click={if is_first_click(event) { draft.run(shown) }}>
+  <button
+    id="run-draft"
+    class="run"
+    disabled={not shown.can_run()}
+    on.click={if is_first_click(event) { draft.run(shown) }}
+  >
     <strong>"Run the draft"</strong>
     " "
     <span>

@@ -41,7 +41,9 @@ pub fn squall_at_six() -> Shift {
   shift
 }
 
-pub fn checked(shift: Shift, steps: [Step]) -> Check { Check(shift.network, shift.suspects(), steps) }
+pub fn checked(shift: Shift, steps: [Step]) -> Check {
+  Check(shift.network, shift.suspects(), steps)
+}
 
 // Runs these steps as a written order. They have to pass their check.
 pub fn run_written(edit shift: Shift, steps: [Step]) {

@@ -55,11 +55,17 @@ pub fn Order.objection(self, network: Network, suspects: [Section]) -> (Step, Ob
   if strands_someone and @purpose != :by_hand { (next, :out_of_date) } else { none }
 }
 
-fn Order.objection_to_written(self, promise: Promise, network: Network, suspects: [Section]) -> (Step, Objection)? {
+fn Order.objection_to_written(
+  self,
+  promise: Promise,
+  network: Network,
+  suspects: [Section],
+) -> (Step, Objection)? {
   rest = Check(network, suspects, @steps[@done..])
 
   // Those whom it has cut off aren't kept waiting because a later step is off.
-  if rest.passed.stages.first() is some(next) and @cut_off.any(section => next.network.is_live(section)) {
+  if rest.passed.stages.first() is some(next)
+      and @cut_off.any(section => next.network.is_live(section)) {
     return none
   }
 

@@ -1,6 +1,7 @@
 // What a written order's check said that it would do to the customers. The order is held to that.
 import ./network { Step }
 import ./order { Objection }
+import ./paths { has_power }
 import ./sequence { Sequence }
 import ./town { Section }
 
@@ -24,8 +25,26 @@ pub fn Promise.new(plan: Sequence) -> Promise {
 // A step that would break the promise, and how. `rest` has what's left after `done` steps, as it
 // would go now.
 pub fn Promise.breach(self, done: Size, rest: Sequence) -> (Step, Objection)? {
+  // If it may go on, each section that it will cut off was to be, and ends up lit if it was to.
+  claim if result is none {
+    every index in 0..rest.stages.size {
+      every section: Section {
+        if rest.cuts_off(index, section) {
+          @cut_off.has(section)
+            and (has_power(rest.end().closed, section) or not @lit_at_end.has(section))
+        }
+      }
+    }
+  }
+
   var cut = List<Section>()
   for index, stage in rest.stages {
+    invariant every earlier in 0..index {
+      every section: Section {
+        if rest.cuts_off(earlier, section) { @cut_off.has(section) }
+      }
+    }
+
     lost = rest.cut_off_by(index)
     unplanned = lost.filter(section => not @cut_off.has(section))
     if not unplanned.is_empty() { return (stage.step, :cuts_off_more(unplanned)) }
@@ -39,7 +58,12 @@ pub fn Promise.breach(self, done: Size, rest: Sequence) -> (Step, Objection)? {
   // A section may also be cut off afresh, after the last step that was to bring it back.
   left_off = @lit_at_end.filter(section => not rest.end().is_live(section))
   for index, stage in reverse rest.stages {
-    stranded = rest.cut_off_by(index).filter(section => left_off.has(section))
+    invariant every later in index..rest.stages.size {
+      every section in left_off { not rest.cuts_off(later, section) }
+    }
+
+    lost = rest.cut_off_by(index)
+    stranded = left_off.filter(section => lost.has(section))
     if not stranded.is_empty() { return (stage.step, :cuts_off_more(stranded)) }
   }
 

@@ -176,7 +176,9 @@ fn for_circuit(shift: Shift, circuit: Circuit) -> List<Proposal> {
 // that's part of a hand-back gets none, since it would only close the tie again, and so does one
 // that's part of a written order.
 fn reaches_on_offer(shift: Shift, circuit: Circuit) -> List<Reach> {
-  if shift.orders.any(order => order.purpose is :normalizing | :written(_) and order.will_work_on(circuit)) {
+  if shift.orders.any(
+    order => order.purpose is :normalizing | :written(_) and order.will_work_on(circuit)
+  ) {
     return []
   }
 

@@ -53,7 +53,14 @@ pub fn Sequence.gain(self, index: Int) -> Int {
   @before(index).customers_out() - @stages[index].network.customers_out()
 }
 
+pub spec fn Sequence.cuts_off(self, index: Int, section: Section) -> Bool {
+  has_power(@before(index).closed, section)
+    and not has_power(@stages[index].network.closed, section)
+}
+
 pub fn Sequence.cut_off_by(self, index: Int) -> List<Section> {
+  claim every section: Section { result.has(section) == @cuts_off(index, section) }
+
   @before(index).lost_in(@stages[index].network)
 }
 

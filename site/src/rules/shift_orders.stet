@@ -99,6 +99,15 @@ fn Shift.tick_off(edit self, id: Int) {
 fn Shift.operate(edit self, step: Step, order: Order) {
   proved require step.switch.control == :manual or @is_turn_free()
 
+  // Only a switch that's worked by hand puts power on a suspect, even for the instant before a
+  // trip.
+  claim before Damage.trip_breakers(_, switched, _, _) {
+    order.purpose == :by_hand or every fault in old @faults() {
+      fault.is_repaired()
+        or every section in fault.suspects { not has_power(switched.closed, section) }
+    }
+  }
+
   (minute, known) = (@minute(), @faults().size)
   (was_dark, were_out) = (@network.dark_sections(), @network.customers_out())
   @network = order.take_step(@network, step, @suspects()) catch _ {

@@ -9,7 +9,14 @@ import ./shift { Shift }
 import ./town { Section, Switch }
 
 // Anything that a trainee can do.
-pub type Move = flip(Switch) | send(Section) | call_off(u8) | run(u8) | write(seed: u8) | cancel | wait(u8)
+pub type Move =
+  | flip(Switch)
+  | send(Section)
+  | call_off(u8)
+  | run(u8)
+  | write(seed: u8)
+  | cancel
+  | wait(u8)
 
 pub fn make(edit shift: Shift, move: Move, each_minute: fn(Shift)) {
   match move {
@@ -41,7 +48,9 @@ pub fn random_steps(seed: Int, shift: Shift, except: [Switch] = []) -> List<Step
     choices: [Switch] = if rng.chance(0.5) { beside_dark } else { Switch.all }
     switch = rng.choice(choices) else continue
     closes = plan.end().closed.has(switch) == rng.chance(0.15)
-    if not except.has(switch) { _ = plan.add(Step { switch, to: if closes { :closed } else { :open } }) }
+    if not except.has(switch) {
+      _ = plan.add(Step { switch, to: if closes { :closed } else { :open } })
+    }
   }
 
   plan.steps()
