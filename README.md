@@ -100,9 +100,15 @@ switches. These are proved:
 - **A proposed sequence never joins two live sources, overloads a line or energizes a section where
   a crew is working.** That holds after each of its steps, starting from the shift as it stands. No
   step leaves power on a fault that the console knows of, or on any section that's suspected.
-- **The town itself is never in such a state,** whatever is switched by hand and however orders
-  overlap. It never has a live loop either. The interlock refuses a step only for one of those
-  reasons, and never refuses to open a switch.
+- **The town itself is never in such a state,** whatever is switched by hand or by a written order,
+  and however orders overlap. It never has a live loop either. The interlock refuses a step only for
+  one of those reasons, and never refuses to open a switch.
+- **Only a switch that's ordered by hand ever energizes a suspect.** No step of a written order or a
+  proposal does, whatever has changed since it was checked.
+- **A draft's check is true of the lines and suspects that it's given.** The steps that pass are safe
+  and energize no suspect. A marked step would really do what's said, and a suspect is named only if
+  the interlock has no reason of its own. The number that a step brings back or cuts off is right,
+  and so are the line that it names and that line's load.
 - **A lockout names a danger that the refused step would really cause:** a tagged section that it
   would energize, two sources that it would join, a ring that it would complete, or a line that it
   would overload, with the amps that the line would carry. Putting that into words is only tested.
@@ -121,19 +127,19 @@ switches. These are proved:
 - **So narrowing never rules out the real fault.** It keeps exactly the sections that all its clues
   allow.
 - **A circuit gets a proposal if one of its dark sections could safely be fed on its own** from a
-  live neighbor with amps to spare, unless it's already being restored, or a hand-back has yet to
-  work one of its switches.
+  live neighbor with amps to spare, unless it's already being restored, or a hand-back or a written
+  order has yet to work one of its switches.
 - **A hand-back ends with power for everyone who had it, and for someone more.** Each one is checked
   for that before it's offered.
-- **The count on a Run button** is the customers who are dark now and have power after the last
-  step. A proposal is said to need a crew exactly if one of its steps does.
+- **The count on a proposal's Run button** is the customers who are dark now and have power after
+  the last step. A proposal is said to need a crew exactly if one of its steps does.
 - **The debrief's veteran lets no minute pass with advice untaken.**
 
 **The console goes only by its clues,** and the compiler enforces that. The real sites and causes,
 and the strikes that nobody has seen, are private to [damage.stet](site/src/rules/damage.stet).
-package.stet and app.stet keep the planner, the advice and the views from running a copy of the
-shift to look ahead. It's proved that the fault report gets the truth only once the shift is over,
-and then gets every strike, noticed or not.
+package.stet and app.stet keep the planner, the advice, the draft and the views from running a copy
+of the shift to look ahead. It's proved that the fault report gets the truth only once the shift is
+over, and then gets every strike, noticed or not.
 
 The proofs stop at the rules' values, and say nothing of a call that panics or never ends. The
 planner's search isn't proved safe: each step that it tries goes through a proved check, and is
@@ -142,14 +148,20 @@ dropped if that fails. These are only tested:
 - A real run takes the time on its Run button and brings back that count, unless a new fault,
   another order, or a crew that starts or ends a job interferes. Proposals are chosen greedily, and
   aren't always the best.
+- With the same exceptions, a written order has the customers, the time and the saving that its
+  check gave. Random orders are run in random storms, and compared with the log and the tally.
+- When a written order stops, and the count that it leaves dark. It's proved that the comparison
+  with its check lets through no further section cut off or left off. Recording what the check said,
+  and making that comparison before each step, are only tested.
 - A restoration takes nobody's power away, and leaves out no section that could be fed on its own.
   A remote one is offered where it would help.
 - A hand-back is offered if one tie and one other switch would do it, and opens no tie that it could
   do without. It opens none once the storm has left it unable to relight the borrowers.
-- No order closes onto a known fault unless the trainee was warned. Each step is proved to keep
+- No hand order closes onto a known fault unless the trainee was warned. Each step is proved to keep
   clear of the suspects that it's given, and giving it the right ones is only tested.
 - What damage.stet does give out tells no more than the log. Two storms are played side by side, and
-  must have the same proposals, advice and what-ifs for as long as their logs read the same.
+  must have the same proposals, advice, what-ifs, checks and previews for as long as their logs read
+  the same.
 - A clue narrows as far as it should, every indicator on the tripped circuit reports or is listed as
   silent, and the log's counts are right. Whole shifts are audited against a separate search.
 - A switch moves only by an order or a trip, and a manual one only with a crew.
@@ -198,9 +210,10 @@ the first minute.
 
 - site/src/rules has the network, the interlock, the planner and the simulation, with no page in
   them.
-- site/src/desk.stet has the page's state. The views are in site/src/map and site/src/panels.
+- site/src/desk.stet has the page's state, and draft.stet the draft's. The views are in site/src/map
+  and site/src/panels.
 
-It uses Stet's look, zoomable, data_table, dialog, toasts, tooltips, shortcuts and icons. It leaves
-out panes, since the map and the desk have to stack on a phone, and tabs, since an operator needs
-the faults, the switching and the log together. Stet has no part for charts, so the debrief's is
-plain SVG.
+It uses Stet's look, zoomable, sortable, data_table, dialog, toasts, tooltips, shortcuts and icons.
+It leaves out panes, since the map and the desk have to stack on a phone, and tabs, since an
+operator needs the faults, the switching and the log together. Stet has no part for charts, so the
+debrief's is plain SVG.
