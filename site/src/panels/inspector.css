@@ -22,7 +22,12 @@ p { margin: 0 }
   .control { margin-bottom: 1.1rem }
 }
 
-/* It takes more width for the draft's buttons, so that the map keeps its height. */
+/* Room is kept for the draft's buttons, so that the map doesn't jump from one switch to the next. */
 @media (width >= 1240px) {
   .inspector:has(.adding) { flex-grow: 1.7 }
+  .inspector:has(.adding) .outlook { min-height: 2.6em }
+}
+
+@media (width < 620px) {
+  .adding span { flex-basis: 100% }
 }
