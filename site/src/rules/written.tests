@@ -2,6 +2,7 @@
 import ../log_words { sentence }
 import ./helpers { checked, run_written, shift_with, squall_at_six, wait_until }
 import ./network { Step, close, open }
+import ./promise { Promise }
 import ./proposals { proposals }
 import ./shift { Shift }
 import ./storm { Scenario }
@@ -161,4 +162,14 @@ test "written orders replace no other, and take turns with the rest" {
   wait_until(edit shift, 9)
   expect story(shift)[2..] == ["8 Q4 opened.", "9 T4 closed. 600 customers are back on."]
   expect shift.orders.is_empty()
+}
+
+test "it's held to the check that was shown, though the town changed just before Run was pressed" {
+  var shift = squall_at_six()
+  shift.give_order(:by_hand, [open(:q4), close(:t4)])
+  shown = checked(shift, [open(:m2)]).passed
+  shift.advance()
+  shift.give_order(:written(Promise(shown)), shown.steps())
+  expect story(shift).last()
+    == "7 Order stopped. “Open M2” would now cut off School Lane and Market Square too."
 }
