@@ -89,6 +89,26 @@ check" is the one that was shown when Run was pressed.
   Someone who has had power since, or who lost it to a trip, isn't one of those.
 - While it has yet to work a switch on a circuit, that circuit gets no proposal.
 
+## Backing out
+
+Once a listed order has moved a switch, it has "Back out" beside Cancel, whether it's a proposal, a
+hand-back or a written order. That asks no question. It ends the order as Cancel does, and lists a
+new one, "Backing out".
+
+- The new order has the opposite of each step that moved a switch, last first. Steps that were
+  passed over, or not yet taken, are left out. A closing that met a fault did move its switch.
+- It moves no other switch, and turns no clock back: the tally and the log keep all that happened.
+- It's the newest order, and replaces no other. It takes turns, uses crews and passes over a switch
+  that's already in position. It can be canceled, but has no Back out of its own.
+- It may cut off those whom a step of the first order brought back, and nobody else. So if others
+  have since been fed through a switch that it would open, it stops and names them.
+- It also stops, with the step and the reason, once what's left would be locked out or would
+  energize a suspect. It doesn't stop for a later step while its next is a safe closing that brings
+  someone back.
+- However it ends, even at 06:00, the log says how many of those it cut off are still dark, if any.
+  They're counted as a written order's are.
+- While it has yet to work a switch on a circuit, that circuit gets no proposal.
+
 ## The rules, and what's proved
 
 [paths.stet](site/src/rules/paths.stet) says what the rules mean, in terms of paths of closed
