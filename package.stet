@@ -12,6 +12,7 @@ limits site
   only site/src/desk may use site/src/rules/benchmark.stet
   only site/src/desk, site/src/rules/benchmark may use site/src/rules/shift.Shift.advance
   only site/src/desk, site/src/rules/benchmark may use site/src/rules/shift.Shift.give_order
+  only site/src/desk may use site/src/rules/shift.Shift.back_out
 
   // Whether a shift is over depends on whether there are strikes still to come.
   only site/src/desk, site/src/rules/benchmark may use site/src/rules/shift.Shift.is_over

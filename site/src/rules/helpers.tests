@@ -1,3 +1,4 @@
+import ../log_words { sentence }
 import ./check { Check }
 import ./fault { Cause }
 import ./network { Network, Step }
@@ -50,4 +51,10 @@ pub fn run_written(edit shift: Shift, steps: [Step]) {
   check = checked(shift, steps)
   expect check.can_run()
   shift.give_order(:written(Promise(check.passed)), steps)
+}
+
+// What the log says of the orders, with each line's minute.
+pub fn story(shift: Shift) -> List<Text> {
+  told = shift.log.filter(entry => entry.event is :switched(_, _) | :halted(_, _) | :left_dark(_))
+  told.map(entry => "{entry.minute} {sentence(shift, entry.event)}")
 }

@@ -7,7 +7,7 @@ import ./paths { has_power }
 import ./promise { Promise }
 import ./town { Circuit, Section }
 
-pub type Purpose = by_hand | restoring(Circuit) | normalizing | written(Promise)
+pub type Purpose = by_hand | restoring(Circuit) | normalizing | written(Promise) | backing_out
 
 // `done` is how many of the steps have been taken. Trying a suspect section to see whether it holds
 // is the trainee's right, so `warned_of` has the ones that were named as the order was given.
@@ -21,6 +21,8 @@ pub data Order {
   is_waiting_turn: Bool = false,
   // The sections that a written order has cut off, and that have been dark ever since.
   cut_off: List<Section> = [],
+  // The steps that it has taken, less those that it passed over.
+  moved: List<Step> = [],
 } where purpose == :by_hand or warned_of.is_empty()
 
 pub type Objection =
@@ -33,6 +35,13 @@ pub type Objection =
   | fails_to_relight(List<Section>)
 
 pub fn Order.next_step(self) -> Step? { @steps.get(@done) }
+
+fn Order.is_proposed(self) -> Bool { @purpose is :restoring(_) | :normalizing }
+
+pub fn Order.can_back_out(self) -> Bool { not @moved.is_empty() and @purpose != :backing_out }
+
+// The steps that would put back the switches that it has moved.
+pub fn Order.undoing(self) -> List<Step> { @moved.reversed().map(step => step.opposite()) }
 
 // Whether a step that's left has a switch on this circuit.
 pub fn Order.will_work_on(self, circuit: Circuit) -> Bool {
@@ -52,7 +61,7 @@ pub fn Order.objection(self, network: Network, suspects: [Section]) -> (Step, Ob
   }
 
   strands_someone = not network.lost_in(end).is_empty()
-  if strands_someone and @purpose != :by_hand { (next, :out_of_date) } else { none }
+  if strands_someone and @is_proposed() { (next, :out_of_date) } else { none }
 }
 
 fn Order.objection_to_written(
@@ -93,7 +102,7 @@ pub fn Order.take_step(self, before: Network, step: Step, suspects: [Section]) -
   }
 
   // Each closing that was proposed brings someone back, and a restoration opens only dead lines.
-  if @purpose is :by_hand | :written(_) or before.position(step.switch) == step.to { return after }
+  if not @is_proposed() or before.position(step.switch) == step.to { return after }
   gain = before.customers_out() - after.customers_out()
   is_useful = if step.to == :closed { gain > 0 } else { gain == 0 or @purpose == :normalizing }
   if not is_useful { fail Objection.out_of_date }

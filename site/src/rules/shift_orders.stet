@@ -31,6 +31,13 @@ pub fn Shift.cancel(edit self, id: Int) {
   @orders.retain(order => order.id != id)
 }
 
+// Cancels an order, and gives a new one that puts back the switches that it moved.
+pub fn Shift.back_out(edit self, id: Int) {
+  order = copy @orders.first_where(order => order.id == id and order.can_back_out()) else return
+  @cancel(id)
+  @give_order(:backing_out, order.undoing())
+}
+
 // The order that has yet to work this switch, if any.
 pub fn Shift.order_for(self, switch: Switch) -> read Order? {
   @orders.first_where(order => order.steps[order.done..].any(step => step.switch == switch))
@@ -123,12 +130,13 @@ fn Shift.operate(edit self, step: Step, order: Order) {
   })
 
   @record_all(trips)
-  @note_cut_off(order.id, lost)
+  @note_move(order.id, step, lost)
 }
 
-// Notes what an order's step has cut off, and has every order forget those who have power again.
-fn Shift.note_cut_off(edit self, id: Int, lost: [Section]) {
+// Notes an order's step and what it cut off, and has every order forget those who have power again.
+fn Shift.note_move(edit self, id: Int, step: Step, lost: [Section]) {
   for edit order in @orders {
+    if order.id == id { order.moved.push(step) }
     if order.id == id and order.purpose is :written(_) { order.cut_off.extend(lost) }
     order.cut_off.retain(section => not @network.is_live(section))
   }

@@ -1,18 +1,11 @@
 // How an order that the trainee has written is run, and when it stops.
-import ../log_words { sentence }
-import ./helpers { checked, run_written, shift_with, squall_at_six, wait_until }
+import ./helpers { checked, run_written, shift_with, squall_at_six, story, wait_until }
 import ./network { Step, close, open }
 import ./promise { Promise }
 import ./proposals { proposals }
 import ./shift { Shift }
 import ./storm { Scenario }
 import ./timing
-
-// What the log says of the orders, with each line's minute.
-fn story(shift: Shift) -> List<Text> {
-  told = shift.log.filter(entry => entry.event is :switched(_, _) | :halted(_, _) | :left_dark(_))
-  told.map(entry => "{entry.minute} {sentence(shift, entry.event)}")
-}
 
 fn figures(shift: Shift, steps: [Step]) -> (Int?, Int?) {
   plan = checked(shift, steps).passed

@@ -1,0 +1,151 @@
+// Backing out of an order that's under way.
+import ./helpers { run_written, shift_with, squall_at_six, story, wait_until }
+import ./network { Step, close, open }
+import ./proposals { proposals }
+import ./shift { Shift }
+import ./town { Switch }
+
+// Backs out of the oldest order at this minute.
+fn back_out_at(edit shift: Shift, minute: Int) {
+  wait_until(edit shift, minute)
+  expect shift.orders[0].can_back_out()
+  shift.back_out(shift.orders[0].id)
+}
+
+fn run_proposal(edit shift: Shift, index: Int) {
+  offer = copy proposals(shift)[index]
+  shift.give_order(offer.purpose, offer.plan.steps())
+}
+
+fn listed_steps(shift: Shift) -> List<List<Step>> { shift.orders.map(order => order.steps) }
+
+test "backing out of a proposal puts its switches back, last first" {
+  var shift = squall_at_six()
+  run_proposal(edit shift, 0)
+  back_out_at(edit shift, 7)
+  expect listed_steps(shift) == [[open(:qb), close(:q2)]] and shift.orders[0].is_waiting_turn
+  wait_until(edit shift, 9)
+  expect story(shift) == [
+    "6 Q2 opened.",
+    "7 QB closed. 470 customers are back on.",
+    "8 QB opened. 470 customers are off.",
+    "9 Q2 closed.",
+  ]
+  expect shift.customer_minutes() == 9070 and shift.orders.is_empty()
+  expect shift.network.closed == squall_at_six().network.closed
+  expect proposals(shift).map(it => it.customers()) == [1070, 1250]
+}
+
+test "the first order ends as if it were canceled" {
+  var shift = squall_at_six()
+  run_written(edit shift, [open(:h4), close(:t6)])
+  back_out_at(edit shift, 6)
+  expect listed_steps(shift) == [[close(:h4)]]
+  wait_until(edit shift, 7)
+  expect story(shift) == [
+    "6 H4 opened. 820 customers are off.",
+    "6 820 customers whom your written order cut off are still dark.",
+    "7 H4 closed. 820 customers are back on.",
+  ]
+  expect shift.customer_minutes() == 7180 and shift.orders.is_empty()
+}
+
+test "a crew that's on its way is freed, and its switch is left out" {
+  var shift = squall_at_six()
+  run_written(edit shift, [open(:q4), close(:t4), open(:q5), close(:t3)])
+  wait_until(edit shift, 10)
+  expect not shift.crews[0].is_free()
+  back_out_at(edit shift, 10)
+  expect shift.crews[0].is_free()
+  wait_until(edit shift, 30)
+  expect story(shift)[2..] == ["10 T4 opened. 600 customers are off.", "11 Q4 closed."]
+}
+
+test "a manual switch counts once it has moved, and takes a crew to put back" {
+  var shift = squall_at_six()
+  run_written(edit shift, [open(:q5), open(:q3)])
+  wait_until(edit shift, 11)
+  expect not shift.orders[0].can_back_out()
+  back_out_at(edit shift, 12)
+  wait_until(edit shift, 30)
+  expect story(shift) == ["12 Q5 opened.", "15 Q5 closed."]
+  expect shift.log.map(it => it.event).filter(it => it is :sent_to_switch(_, _))
+    == [:sent_to_switch(0, :q5), :sent_to_switch(0, :q5)]
+}
+
+test "steps that were passed over are left out" {
+  var shift = squall_at_six()
+  run_written(edit shift, [close(:q2), open(:q4), open(:q4), open(:q3)])
+  expect shift.orders[0].done == 1 and not shift.orders[0].can_back_out()
+  back_out_at(edit shift, 8)
+  expect story(shift) == ["7 Q4 opened.", "8 Q4 closed."] and shift.orders.is_empty()
+}
+
+test "it passes over a switch that has been put back already" {
+  var shift = squall_at_six()
+  run_written(edit shift, [open(:q4), open(:q3)])
+  shift.advance()
+  shift.give_order(:by_hand, [close(:q4)])
+  back_out_at(edit shift, 8)
+  expect story(shift) == ["6 Q4 opened.", "7 Q4 closed."]
+  expect shift.orders.is_empty() and shift.crews.all(crew => crew.is_free())
+}
+
+test "a switch that moved twice is moved back twice" {
+  var shift = squall_at_six()
+  run_written(edit shift, [open(:q4), open(:q2), close(:q4), open(:q3)])
+  back_out_at(edit shift, 8)
+  expect listed_steps(shift) == [[open(:q4), close(:q2), close(:q4)]]
+}
+
+test "a closing that met a hidden fault is undone too" {
+  var shift = shift_with([(1, :chapel_street), (2, :school_lane)])
+  wait_until(edit shift, 6)
+  run_written(edit shift, [open(:q4), close(:t4), open(:q3)])
+  back_out_at(edit shift, 7)
+  expect shift.log.any(entry => entry.event == :closed_onto_fault(:t4, false))
+  expect listed_steps(shift) == [[open(:t4), close(:q4)]]
+}
+
+test "it stops before it starts if a later step would energize a suspect" {
+  var shift = shift_with([(1, :old_town)])
+  run_written(edit shift, [open(:h4), close(:t6), open(:q3)])
+  back_out_at(edit shift, 1)
+  expect story(shift).last()
+    == "1 Order stopped. “Close H4” would energize Rope Walk, which may be faulted."
+  expect shift.orders.is_empty()
+}
+
+test "it's the newest order, and neither replaces another nor is replaced" {
+  var shift = shift_with([])
+  for switch in [Switch.m5, :h4] {
+    run_written(edit shift, [open(switch), open(:q3)])
+    shift.advance()
+  }
+
+  shift.give_order(:by_hand, [open(:a4), close(:a4)])
+  for _ in 0..2 { back_out_at(edit shift, 2) }
+  expect listed_steps(shift) == [[open(:a4), close(:a4)], [close(:m5)], [close(:h4)]]
+  wait_until(edit shift, 5)
+  expect story(shift)[5..] == [
+    "3 A4 closed. 630 customers are back on.",
+    "4 M5 closed. 200 customers are back on.",
+    "5 H4 closed. 820 customers are back on.",
+  ]
+}
+
+test "nothing happens for an order that has moved nothing, is backing out, or has ended" {
+  var shift = squall_at_six()
+  run_written(edit shift, [open(:q4), open(:q3)])
+  ended = shift.orders[0].id
+  run_written(edit shift, [open(:q5)])
+  back_out_at(edit shift, 6)
+  run_written(edit shift, [open(:q2), open(:m5), open(:q3)])
+  wait_until(edit shift, 9)
+  shift.back_out(shift.orders[1].id)
+  shift.advance()
+  expect shift.orders.map(order => order.moved.size) == [0, 1]
+  before = copy shift
+  for id in before.orders.map(order => order.id) + [ended] { shift.back_out(id) }
+  expect shift.orders == before.orders and shift.log == before.log
+}
