@@ -19,7 +19,7 @@ const complaints: List<Text> = [
 ]
 
 pub table tone(event: Event) -> Tone {
-  :tripped(_, _, _) or :closed_onto_fault(_, _) or :halted(_, _) or :left_dark(_) => :alarm
+  :tripped(_, _, _) or :closed_onto_fault(_, _) or :halted(_, _) or :left_dark(_, _) => :alarm
   :indicated(_, _, _) or :polled(_, _) => :reading
   :called(_, _, _)                     => :call
   :repaired(_, _)                      => :good
@@ -55,7 +55,8 @@ pub fn sentence(shift: Shift, event: Event) -> Text {
       "{switch.label()} closed onto a new fault, which was hidden while its line was dead."
     :halted(step, reason) =>
       "Order stopped. “{words.command(step)}” would {words.objection(reason)}."
-    :left_dark(count) => "{customers(count)} whom your written order cut off are still dark."
+    :left_dark(count, false) => "{customers(count)} whom your written order cut off are still dark."
+    :left_dark(count, true) => "{customers(count)} whom backing out cut off are still dark."
   }
 }
 

@@ -116,7 +116,7 @@ fn Audit.check(edit self, event: Event, minute: Int) {
       expect @sent_to[crew] == @records[index].strike.site and not before.has(@sent_to[crew])
       @records[index].is_repaired = true
     }
-    :called_off(_, _) | :sent_to_switch(_, _) | :halted(_, _) | :left_dark(_) => {}
+    :called_off(_, _) | :sent_to_switch(_, _) | :halted(_, _) | :left_dark(_, _) => {}
   }
 
   if @tried is none { @note_lit(minute) }

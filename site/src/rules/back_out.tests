@@ -30,6 +30,7 @@ test "backing out of a proposal puts its switches back, last first" {
     "7 QB closed. 470 customers are back on.",
     "8 QB opened. 470 customers are off.",
     "9 Q2 closed.",
+    "9 470 customers whom backing out cut off are still dark.",
   ]
   expect shift.customer_minutes() == 9070 and shift.orders.is_empty()
   expect shift.network.closed == squall_at_six().network.closed
@@ -58,7 +59,11 @@ test "a crew that's on its way is freed, and its switch is left out" {
   back_out_at(edit shift, 10)
   expect shift.crews[0].is_free()
   wait_until(edit shift, 30)
-  expect story(shift)[2..] == ["10 T4 opened. 600 customers are off.", "11 Q4 closed."]
+  expect story(shift)[2..] == [
+    "10 T4 opened. 600 customers are off.",
+    "11 Q4 closed.",
+    "11 600 customers whom backing out cut off are still dark.",
+  ]
 }
 
 test "a manual switch counts once it has moved, and takes a crew to put back" {
@@ -148,4 +153,47 @@ test "nothing happens for an order that has moved nothing, is backing out, or ha
   before = copy shift
   for id in before.orders.map(order => order.id) + [ended] { shift.back_out(id) }
   expect shift.orders == before.orders and shift.log == before.log
+}
+
+test "once it's canceled, the log counts those whom it has cut off so far" {
+  var shift = squall_at_six()
+  run_proposal(edit shift, 1)
+  back_out_at(edit shift, 9)
+  expect listed_steps(shift) == [[open(:t4), close(:q4), open(:qb), close(:q2)]]
+  shift.advance()
+  shift.cancel(shift.orders[0].id)
+  wait_until(edit shift, 20)
+  expect story(shift)[4..] == [
+    "10 T4 opened. 600 customers are off.",
+    "10 600 customers whom backing out cut off are still dark.",
+  ]
+  expect shift.network.position(:qb) == :closed and shift.network.customers_out() == 1120
+}
+
+test "those whom it cuts off and relights aren't said to be dark" {
+  var shift = shift_with([])
+  run_written(edit shift, [open(:h4), close(:t6), open(:q3)])
+  back_out_at(edit shift, 1)
+  wait_until(edit shift, 10)
+  expect story(shift)[2..]
+    == ["2 T6 opened. 820 customers are off.", "3 H4 closed. 820 customers are back on."]
+}
+
+test "those who are still dark are logged when its crew is called off, or the shift ends" {
+  var shift = shift_with([(1, :cliff_walk)])
+  wait_until(edit shift, 710)
+  run_written(edit shift, [open(:q5), close(:t3), open(:q3)])
+  back_out_at(edit shift, 717)
+  wait_until(edit shift, 719)
+  if each(true, false) { shift.call_off(0) } else { shift.advance() }
+  expect shift.log.last()?.event == :left_dark(290, true) and shift.orders.is_empty()
+}
+
+test "a circuit gets no proposal until its last switch has been worked" {
+  var shift = squall_at_six()
+  run_written(edit shift, [open(:h4), open(:q2), open(:q3)])
+  back_out_at(edit shift, 7)
+  expect listed_steps(shift) == [[close(:q2), close(:h4)]] and proposals(shift).is_empty()
+  shift.advance()
+  expect Set.of(proposals(shift).map(it => it.purpose)).keys() == [:restoring(:quarry)]
 }

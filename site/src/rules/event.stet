@@ -21,8 +21,8 @@ pub type Event =
   | switched(Step, gain: Int)
   | closed_onto_fault(Switch, was_known: Bool)
   | halted(Step, Objection)
-  // A written order has ended, and this many whom it cut off are still dark.
-  | left_dark(customers: Int)
+  // A written order or a back-out has ended, and this many whom it cut off are still dark.
+  | left_dark(customers: Int, was_backing_out: Bool)
 
 // The switch that an order moved, if that's what this is. A breaker that trips isn't worked.
 pub fn Event.worked_switch(self) -> Switch? {

@@ -19,7 +19,7 @@ pub data Order {
   done: Size = 0,
   // Whether its next step is due, and another remote switch has had this minute's turn.
   is_waiting_turn: Bool = false,
-  // The sections that a written order has cut off, and that have been dark ever since.
+  // If it `may_leave_dark`, the sections that it has cut off, and that have been dark ever since.
   cut_off: List<Section> = [],
   // The steps that it has taken, less those that it passed over.
   moved: List<Step> = [],
@@ -37,6 +37,9 @@ pub type Objection =
 pub fn Order.next_step(self) -> Step? { @steps.get(@done) }
 
 fn Order.is_proposed(self) -> Bool { @purpose is :restoring(_) | :normalizing }
+
+// Whether it may cut customers off on purpose, so that the log has to count them when it ends.
+pub fn Order.may_leave_dark(self) -> Bool { @purpose is :written(_) | :backing_out }
 
 pub fn Order.can_back_out(self) -> Bool { not @moved.is_empty() and @purpose != :backing_out }
 

@@ -50,11 +50,12 @@ proof fn fits_keeps_suspects_dead(plan: Sequence, shift: Shift) {
 }
 
 // Whether a circuit has a section that could be fed, and no order is already seeing to it. A
-// hand-back or a written order counts only if it has yet to work a switch on that circuit.
+// hand-back, a written order or a back-out counts only if it has yet to work a switch on that
+// circuit.
 pub spec fn needs_proposal(shift: Shift, circuit: Circuit) -> Bool {
   has_more_to_feed(shift.network, shift.suspects(), circuit) and every order in shift.orders {
     order.purpose != :restoring(circuit) and every at, step in order.steps {
-      order.purpose is not (:normalizing | :written(_))
+      order.purpose is not (:normalizing | :written(_) | :backing_out)
         or at < order.done
         or (step.switch.near.circuit != circuit and step.switch.far.circuit != circuit)
     }
@@ -174,10 +175,10 @@ fn for_circuit(shift: Shift, circuit: Circuit) -> List<Proposal> {
 
 // While a circuit's order waits on a crew, a remote plan may open up, as when a repair ends. One
 // that's part of a hand-back gets none, since it would only close the tie again, and so does one
-// that's part of a written order.
+// that's part of a written order or a back-out.
 fn reaches_on_offer(shift: Shift, circuit: Circuit) -> List<Reach> {
   if shift.orders.any(
-    order => order.purpose is :normalizing | :written(_) and order.will_work_on(circuit)
+    order => order.purpose is :normalizing | :written(_) | :backing_out and order.will_work_on(circuit)
   ) {
     return []
   }

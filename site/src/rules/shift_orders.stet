@@ -26,8 +26,10 @@ pub fn Shift.tried_by(self, step: Step) -> List<Section> {
 // Drops the steps of an order that haven't been taken, and frees its crew. Every order ends here.
 pub fn Shift.cancel(edit self, id: Int) {
   if @crew_for_order(id) is some(index) { @crews[index].assign(none) }
-  dark = customers_in(@orders.first_where(order => order.id == id)?.cut_off else [])
-  if dark > 0 { @record(:left_dark(dark)) }
+  if @orders.first_where(order => order.id == id) is some(order) and not order.cut_off.is_empty() {
+    @record(:left_dark(customers_in(order.cut_off), order.purpose is :backing_out))
+  }
+
   @orders.retain(order => order.id != id)
 }
 
@@ -62,9 +64,9 @@ pub fn Shift.must_wait_turn(self, switch: Switch) -> Bool {
 fn Shift.work_orders(edit self) {
   for id in @orders.map(order => order.id) { @work_order(id) }
 
-  // The day shift is told whom a written order has left dark.
+  // The day shift is told whom a written order or a back-out has left dark.
   if @minute() < longest_shift { return }
-  for order in @orders.filter(order => order.purpose is :written(_)) { @cancel(order.id) }
+  for order in @orders.filter(order => order.may_leave_dark()) { @cancel(order.id) }
 }
 
 fn Shift.work_order(edit self, id: Int) {
@@ -137,7 +139,7 @@ fn Shift.operate(edit self, step: Step, order: Order) {
 fn Shift.note_move(edit self, id: Int, step: Step, lost: [Section]) {
   for edit order in @orders {
     if order.id == id { order.moved.push(step) }
-    if order.id == id and order.purpose is :written(_) { order.cut_off.extend(lost) }
+    if order.id == id and order.may_leave_dark() { order.cut_off.extend(lost) }
     order.cut_off.retain(section => not @network.is_live(section))
   }
 }

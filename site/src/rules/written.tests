@@ -129,7 +129,7 @@ test "those who are still dark are logged when its crew is called off, or the sh
   run_written(edit shift, [open(:m5), close(:t7)])
   shift.advance()
   if each(true, false) { shift.call_off(0) } else { shift.advance() }
-  expect shift.log.last()?.event == :left_dark(200) and shift.orders.is_empty()
+  expect shift.log.last()?.event == :left_dark(200, false) and shift.orders.is_empty()
 }
 
 test "someone who was relit, and then lost power to a trip, isn't said to be still dark" {
@@ -144,7 +144,7 @@ test "a closing that meets a hidden fault has relit nobody" {
   var shift = shift_with([(1, :old_town)])
   run_written(edit shift, [open(:h4), close(:t6)])
   shift.advance()
-  expect shift.network.position(:ab) == :open and shift.log.last()?.event == :left_dark(820)
+  expect shift.network.position(:ab) == :open and shift.log.last()?.event == :left_dark(820, false)
 }
 
 test "written orders replace no other, and take turns with the rest" {

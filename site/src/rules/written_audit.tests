@@ -108,7 +108,7 @@ fn audit_move(
           expect only_in(order.dark, order.may_cut) == []
         }
       }
-      :left_dark(count) => {
+      :left_dark(count, false) => {
         at = watched.find_where(it => has_ended.has(it.id) and customers_in(it.dark) == count)
         _ = watched.remove(at else panic("no order that has ended left {count} dark"))
       }
