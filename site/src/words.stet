@@ -43,7 +43,7 @@ pub fn purpose(aim: Purpose) -> Text {
     :restoring(circuit) => "Restore {circuit.label}"
     :normalizing => "Hand back borrowed lines"
     :written(_) => "Your written order"
-    :backing_out => "Backing out"
+    :backing_out(_) => "Backing out"
   }
 }
 

@@ -197,3 +197,74 @@ test "a circuit gets no proposal until its last switch has been worked" {
   shift.advance()
   expect Set.of(proposals(shift).map(it => it.purpose)).keys() == [:restoring(:quarry)]
 }
+
+test "it stops rather than cut off anyone whom the first order didn't bring back" {
+  var shift = shift_with([])
+  shift.give_order(:by_hand, [open(:m5), open(:m2)])
+  wait_until(edit shift, 2)
+  run_written(edit shift, [close(:m2), open(:q3)])
+  shift.give_order(:by_hand, [close(:m5)])
+  back_out_at(edit shift, 4)
+  expect story(shift)[2..] == [
+    "2 M2 closed. 720 customers are back on.",
+    "3 M5 closed. 200 customers are back on.",
+    "4 Order stopped. “Open M2” would now cut off Ferry Road too.",
+  ]
+  expect shift.orders.is_empty() and shift.network.customers_out() == 0
+}
+
+// Ferry Road is switched off and tagged, and the order that did it is waiting for a crew.
+fn with_ferry_road_tagged(later_steps: [Step]) -> Shift {
+  var shift = shift_with([], crews: 1)
+  run_written(edit shift, [open(:m5)] + later_steps + [open(:q3)])
+  shift.send_crew(:ferry_road)
+  while shift.network.tagged.is_empty() or shift.orders[0].next_step() != open(:q3) {
+    shift.advance()
+  }
+
+  shift.advance()
+  shift
+}
+
+const stopped_for_ferry_road =
+  "Order stopped. “Close M5” would energize Ferry Road, where a crew is working."
+
+test "it cuts nobody off once a later step is locked out" {
+  var shift = with_ferry_road_tagged([open(:h4), close(:t6)])
+  now = shift.minute()
+  back_out_at(edit shift, now)
+  expect story(shift)[4..] == ["{now} {stopped_for_ferry_road}"] and shift.orders.is_empty()
+}
+
+test "a closing that brings someone back is taken before it stops for a later step" {
+  var shift = with_ferry_road_tagged([open(:h2), open(:a4)])
+  now = shift.minute()
+  back_out_at(edit shift, now)
+  wait_until(edit shift, now + 2)
+  expect story(shift)[4..] == [
+    "{now} A4 closed. 630 customers are back on.",
+    "{now + 1} H2 closed. 1,340 customers are back on.",
+    "{now + 2} {stopped_for_ferry_road}",
+  ]
+}
+
+test "a closing that brings nobody back doesn't put off a stop" {
+  var shift = with_ferry_road_tagged([open(:h2), open(:h4)])
+  now = shift.minute()
+  back_out_at(edit shift, now)
+  expect story(shift)[4..] == ["{now} {stopped_for_ferry_road}"]
+}
+
+test "if it's stopped halfway, the log counts those whom it left dark" {
+  var shift = shift_with([], crews: 1)
+  run_written(edit shift, [open(:q5), close(:t3), open(:q3)])
+  back_out_at(edit shift, 7)
+  shift.advance()
+  shift.send_crew(:market_square)
+  wait_until(edit shift, 30)
+  expect story(shift)[2..] == [
+    "8 T3 opened. 290 customers are off.",
+    "9 Order stopped. “Close Q5” would energize Market Square, where a crew is working.",
+    "9 290 customers whom backing out cut off are still dark.",
+  ]
+}

@@ -7,7 +7,13 @@ import ./paths { has_power }
 import ./promise { Promise }
 import ./town { Circuit, Section }
 
-pub type Purpose = by_hand | restoring(Circuit) | normalizing | written(Promise) | backing_out
+pub type Purpose =
+  | by_hand
+  | restoring(Circuit)
+  | normalizing
+  | written(Promise)
+  // It undoes an order that brought back these sections.
+  | backing_out(may_cut_off: List<Section>)
 
 // `done` is how many of the steps have been taken. Trying a suspect section to see whether it holds
 // is the trainee's right, so `warned_of` has the ones that were named as the order was given.
@@ -23,6 +29,8 @@ pub data Order {
   cut_off: List<Section> = [],
   // The steps that it has taken, less those that it passed over.
   moved: List<Step> = [],
+  // The sections that any of those steps brought back.
+  brought_back: List<Section> = [],
 } where purpose == :by_hand or warned_of.is_empty()
 
 pub type Objection =
@@ -30,7 +38,8 @@ pub type Objection =
   | may_be_faulted(Section)
   // The step would no longer do what it was proposed for.
   | out_of_date
-  // A written order's step would do worse by these sections than its check said.
+  // The step would do worse by these sections than a written order's check said, or than a back-out
+  // may.
   | cuts_off_more(List<Section>)
   | fails_to_relight(List<Section>)
 
@@ -39,9 +48,9 @@ pub fn Order.next_step(self) -> Step? { @steps.get(@done) }
 fn Order.is_proposed(self) -> Bool { @purpose is :restoring(_) | :normalizing }
 
 // Whether it may cut customers off on purpose, so that the log has to count them when it ends.
-pub fn Order.may_leave_dark(self) -> Bool { @purpose is :written(_) | :backing_out }
+pub fn Order.may_leave_dark(self) -> Bool { @purpose is :written(_) | :backing_out(_) }
 
-pub fn Order.can_back_out(self) -> Bool { not @moved.is_empty() and @purpose != :backing_out }
+pub fn Order.can_back_out(self) -> Bool { not @moved.is_empty() and @purpose is not :backing_out(_) }
 
 // The steps that would put back the switches that it has moved.
 pub fn Order.undoing(self) -> List<Step> { @moved.reversed().map(step => step.opposite()) }
@@ -56,8 +65,14 @@ pub fn Order.objection(self, network: Network, suspects: [Section]) -> (Step, Ob
   next = try @next_step()
   if @purpose is :written(promise) { return @objection_to_written(promise, network, suspects) }
 
-  // Those whom a hand-back has dropped aren't kept waiting because a later step is off.
-  is_relighting = @purpose == :normalizing and next.to == :closed
+  // Those whom a hand-back has dropped, or whom a back-out is about to bring back, aren't kept
+  // waiting because a later step is off.
+  is_relighting = next.to == :closed and match @purpose {
+    :normalizing => true
+    :backing_out(_) => network.is_live(next.switch.near) != network.is_live(next.switch.far)
+    else => false
+  }
+
   var end = copy network
   for step in if is_relighting { [next] } else { @steps[@done..] } {
     end = @take_step(end, step, suspects) catch objection { return (step, objection) }
@@ -102,6 +117,11 @@ pub fn Order.take_step(self, before: Network, step: Step, suspects: [Section]) -
     if after.is_live(section) and not before.is_live(section) and not @warned_of.has(section) {
       fail Objection.may_be_faulted(section)
     }
+  }
+
+  if @purpose is :backing_out(may_cut_off) {
+    others = before.lost_in(after).filter(section => not may_cut_off.has(section))
+    if not others.is_empty() { fail Objection.cuts_off_more(others) }
   }
 
   // Each closing that was proposed brings someone back, and a restoration opens only dead lines.

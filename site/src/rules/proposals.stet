@@ -55,7 +55,7 @@ proof fn fits_keeps_suspects_dead(plan: Sequence, shift: Shift) {
 pub spec fn needs_proposal(shift: Shift, circuit: Circuit) -> Bool {
   has_more_to_feed(shift.network, shift.suspects(), circuit) and every order in shift.orders {
     order.purpose != :restoring(circuit) and every at, step in order.steps {
-      order.purpose is not (:normalizing | :written(_) | :backing_out)
+      order.purpose is not (:normalizing | :written(_) | :backing_out(_))
         or at < order.done
         or (step.switch.near.circuit != circuit and step.switch.far.circuit != circuit)
     }
@@ -178,7 +178,7 @@ fn for_circuit(shift: Shift, circuit: Circuit) -> List<Proposal> {
 // that's part of a written order or a back-out.
 fn reaches_on_offer(shift: Shift, circuit: Circuit) -> List<Reach> {
   if shift.orders.any(
-    order => order.purpose is :normalizing | :written(_) | :backing_out and order.will_work_on(circuit)
+    order => order.purpose is :normalizing | :written(_) | :backing_out(_) and order.will_work_on(circuit)
   ) {
     return []
   }

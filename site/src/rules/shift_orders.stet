@@ -27,7 +27,7 @@ pub fn Shift.tried_by(self, step: Step) -> List<Section> {
 pub fn Shift.cancel(edit self, id: Int) {
   if @crew_for_order(id) is some(index) { @crews[index].assign(none) }
   if @orders.first_where(order => order.id == id) is some(order) and not order.cut_off.is_empty() {
-    @record(:left_dark(customers_in(order.cut_off), order.purpose is :backing_out))
+    @record(:left_dark(customers_in(order.cut_off), order.purpose is :backing_out(_)))
   }
 
   @orders.retain(order => order.id != id)
@@ -37,7 +37,7 @@ pub fn Shift.cancel(edit self, id: Int) {
 pub fn Shift.back_out(edit self, id: Int) {
   order = copy @orders.first_where(order => order.id == id and order.can_back_out()) else return
   @cancel(id)
-  @give_order(:backing_out, order.undoing())
+  @give_order(:backing_out(order.brought_back), order.undoing())
 }
 
 // The order that has yet to work this switch, if any.
@@ -132,14 +132,18 @@ fn Shift.operate(edit self, step: Step, order: Order) {
   })
 
   @record_all(trips)
-  @note_move(order.id, step, lost)
+  @note_move(order.id, step, lost, was_dark.filter(section => @network.is_live(section)))
 }
 
-// Notes an order's step and what it cut off, and has every order forget those who have power again.
-fn Shift.note_move(edit self, id: Int, step: Step, lost: [Section]) {
+// Notes what an order's step has done, and has every order forget those who have power again.
+fn Shift.note_move(edit self, id: Int, step: Step, lost: [Section], gained: [Section]) {
   for edit order in @orders {
-    if order.id == id { order.moved.push(step) }
-    if order.id == id and order.may_leave_dark() { order.cut_off.extend(lost) }
+    if order.id == id {
+      order.moved.push(step)
+      order.brought_back.extend(gained)
+      if order.may_leave_dark() { order.cut_off.extend(lost) }
+    }
+
     order.cut_off.retain(section => not @network.is_live(section))
   }
 }
