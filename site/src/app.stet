@@ -26,6 +26,7 @@ claim never uses shift.Shift.give_order except [
   desk.run,
   desk.run_written,
   desk.operate,
+  desk.back_out,
   desk.finish,
 ]
 

@@ -181,6 +181,8 @@ pub fn operate(step: Step) { command(it => it.give_order(:by_hand, [step])) }
 
 pub fn cancel(order_id: Int) { command(it => it.cancel(order_id)) }
 
+pub fn back_out(order_id: Int) { command(it => it.back_out(order_id)) }
+
 pub fn call_off(crew_index: Int) { command(it => it.call_off(crew_index)) }
 
 pub fn point_at(purpose: Purpose) { @pointed_at = purpose }

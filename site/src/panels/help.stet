@@ -62,6 +62,13 @@ pub view Help() {
         </p>
       </section>
       <section>
+        <h3>"Back out of an order"</h3>
+        <p>
+          "Once an order has moved a switch, “Back out” cancels it and puts its switches back, last first. That takes turns and crews like any order, and the tally stands. "
+          "It may cut off those whom the order brought back. It stops if what's left is locked out, would energize a suspect or would cut off anyone else."
+        </p>
+      </section>
+      <section>
         <h3>"Stars"</h3>
         <p>
           "A veteran who takes all the advice faces the same storm. Come within 10% of that tally for three stars, or 50% for two. "

@@ -4,6 +4,9 @@
 .proposal { border-left: 3px solid var(--rule) }
 .previewed { border-left-color: white }
 .order { border-left: 3px solid var(--crew) }
+.order > header { gap: 16px }
+.order h3 { flex: 1 }
+.order button { flex: none }
 
 ol { display: grid; gap: 2px; margin: 0; padding: 0; list-style: none; counter-reset: step; font-size: 0.92rem }
 li { display: flex; align-items: center; gap: 8px; margin: 0; counter-increment: step }

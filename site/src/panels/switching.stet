@@ -100,7 +100,7 @@ view RunButton(offer: Proposal) {
 
 view OrderCard(order: Order) {
   // Several of the trainee's own orders may be waiting, so each is known by its step.
-  live name = if order.purpose is :by_hand | :written(_) {
+  live name = if order.purpose is :by_hand | :written(_) | :backing_out(_) {
     words.listed(order.steps.map(words.command))
   } else {
     words.purpose(order.purpose)
@@ -109,6 +109,15 @@ view OrderCard(order: Order) {
   <article class="slip order">
     <header>
       <h3>{words.purpose(order.purpose)}</h3>
+      if order.can_back_out() {
+        <button
+          class="link"
+          aria-label="Back out: {@name}"
+          on.click={if is_first_click(event) { desk.back_out(order.id) }}
+        >
+          "Back out"
+        </button>
+      }
       <button
         class="link"
         aria-label="Cancel: {@name}"
