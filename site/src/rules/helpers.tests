@@ -55,6 +55,7 @@ pub fn run_written(edit shift: Shift, steps: [Step]) {
 
 // What the log says of the orders, with each line's minute.
 pub fn story(shift: Shift) -> List<Text> {
-  told = shift.log.filter(entry => entry.event is :switched(_, _) | :halted(_, _) | :left_dark(_, _))
+  told =
+    shift.log.filter(entry => entry.event is :switched(_, _) | :halted(_, _) | :left_dark(_, _))
   told.map(entry => "{entry.minute} {sentence(shift, entry.event)}")
 }

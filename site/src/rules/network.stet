@@ -15,7 +15,9 @@ pub fn open(switch: Switch) -> Step { Step { switch, to: :open } }
 
 pub fn close(switch: Switch) -> Step { Step { switch, to: :closed } }
 
-pub fn Step.opposite(self) -> Step { if @to == :open { close(@switch) } else { open(@switch) } }
+pub fn Step.opposite(self) -> Step {
+  if @to == :open { close(@switch) } else { open(@switch) }
+}
 
 // Whether `after` is `before` with this step taken.
 pub spec fn Step.leads_to(self, before: Set<Switch>, after: Set<Switch>) -> Bool {

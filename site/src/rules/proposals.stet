@@ -178,7 +178,8 @@ fn for_circuit(shift: Shift, circuit: Circuit) -> List<Proposal> {
 // that's part of a written order or a back-out.
 fn reaches_on_offer(shift: Shift, circuit: Circuit) -> List<Reach> {
   if shift.orders.any(
-    order => order.purpose is :normalizing | :written(_) | :backing_out(_) and order.will_work_on(circuit)
+    order => order.purpose is :normalizing | :written(_) | :backing_out(_)
+      and order.will_work_on(circuit)
   ) {
     return []
   }

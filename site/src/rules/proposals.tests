@@ -164,6 +164,15 @@ fn left_to_pick_up(network: Network, suspects: [Section], reach: Reach) -> List<
   )
 }
 
+fn is_backing_out_on(shift: Shift, circuit: Circuit) -> Bool {
+  shift.orders.any(
+    order => order.purpose is :backing_out(_)
+      and order.steps[order.done..].any(
+        it => [it.switch.near, it.switch.far].any(side => side.circuit == circuit)
+      )
+  )
+}
+
 test "a circuit's proposals leave out no section that could safely be fed" (seed: u16) {
   set_time_limit(2m)
   in_a_reckless_shift(seed, shift => {
@@ -172,6 +181,11 @@ test "a circuit's proposals leave out no section that could safely be fed" (seed
     for circuit in Circuit.all.filter(
       it => not shift.orders.any(order => order.purpose == :restoring(it))
     ) {
+      if is_backing_out_on(shift, circuit) {
+        expect not offers.any(it => it.purpose == :restoring(circuit))
+        continue
+      }
+
       for reach in Reach.all {
         offer = offers.last_where(
           it => it.purpose == :restoring(circuit) and (reach == :with_crews or it.reach == reach)

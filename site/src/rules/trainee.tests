@@ -16,6 +16,7 @@ pub type Move =
   | run(u8)
   | write(seed: u8)
   | cancel
+  | back_out
   | wait(u8)
 
 pub fn make(edit shift: Shift, move: Move, each_minute: fn(Shift)) {
@@ -33,6 +34,9 @@ pub fn make(edit shift: Shift, move: Move, each_minute: fn(Shift)) {
       if not steps.is_empty() { run_written(edit shift, steps) }
     }
     :cancel => if shift.orders.first()?.id is some(id) { shift.cancel(id) }
+    :back_out => if shift.orders.first_where(it => it.can_back_out())?.id is some(id) {
+      shift.back_out(id)
+    }
     :wait(minutes) => for _ in 0..minutes % 16 {
       shift.advance()
       each_minute(shift)
@@ -66,6 +70,7 @@ pub fn reckless_move(edit rng: Rng, shift: Shift) -> Move {
     4 | 5 => :send(dark)
     6..=8 => :run(u8(rng.below(256)))
     9 => if rng.chance(0.5) { :cancel } else { :call_off(u8(rng.below(3))) }
+    10 if shift.orders.any(it => it.can_back_out()) => :back_out
     else => :wait(1)
   }
 }

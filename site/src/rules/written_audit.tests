@@ -1,9 +1,10 @@
-// Random written orders in random storms, compared with what their checks said.
+// Random written orders in random storms, compared with what their checks said, and backed out of.
 import random
 import ./audit { lit }
 import ./check { Check }
 import ./event { Event }
-import ./helpers { checked, run_written }
+import ./helpers { checked, run_written, wait_until }
+import ./network { Step, close }
 import ./shift { Shift }
 import ./storm { Scenario }
 import ./timing
@@ -78,8 +79,24 @@ test "left alone, a run has the customers, time and saving of its check" (seed: 
 
 test "plenty of those runs are left alone" { expect [1, 2, 3].sum(runs_compared) >= 10 }
 
-// A written order, with what its check cut off, and those it has cut off that are dark so far.
-data Watched { id: Int, may_cut: List<Section>, dark: List<Section> = [] }
+// A written order or a back-out, and what the log has shown it to do. `dark` has those it has cut
+// off that are dark so far. Only a back-out has `to_undo`, the first order's moves that are left.
+data Watched {
+  id: Int,
+  may_cut: List<Section>,
+  dark: List<Section> = [],
+  moved: List<Step> = [],
+  brought_back: List<Section> = [],
+  to_undo: List<Step>? = none,
+}
+
+fn Watched.note_move(edit self, step: Step) {
+  @moved.push(step)
+  if edit @to_undo is some(earlier) {
+    at = earlier.find_last_where(it => it.switch == step.switch and it.to != step.to)
+    earlier.truncate(at else panic("a back-out moved {step.switch.label()} out of order"))
+  }
+}
 
 // Replays what one move logged, and returns how many orders it stopped for their customers' sake.
 fn audit_move(
@@ -96,6 +113,9 @@ fn audit_move(
       :closed_onto_fault(switch, was_known) => {
         expect not (was_known and watched.any(it => it.id == owner(switch)))
         closed.add(switch)
+        for edit order in watched {
+          if order.id == owner(switch) { order.note_move(close(switch)) }
+        }
       }
       :switched(step, _) => {
         was_lit = lit(closed)
@@ -104,12 +124,19 @@ fn audit_move(
         for edit order in watched {
           order.dark = only_in(order.dark, is_lit)
           if order.id != owner(step.switch) { continue }
+          order.note_move(step)
+          order.brought_back += only_in(is_lit, was_lit)
           order.dark += only_in(was_lit, is_lit)
           expect only_in(order.dark, order.may_cut) == []
         }
       }
-      :left_dark(count, false) => {
-        at = watched.find_where(it => has_ended.has(it.id) and customers_in(it.dark) == count)
+      :left_dark(count, was_backing_out) => {
+        at = watched.find_where(
+          it => has_ended.has(it.id)
+            and customers_in(it.dark) == count
+            and (it.to_undo is not none) == was_backing_out
+        )
+
         _ = watched.remove(at else panic("no order that has ended left {count} dark"))
       }
       :halted(_, :cuts_off_more(_) | :fails_to_relight(_)) => stops += 1
@@ -119,7 +146,26 @@ fn audit_move(
 
   expect watched.all(it => it.dark.is_empty() or not has_ended.has(it.id))
   watched.retain(it => not has_ended.has(it.id))
+  for order in after.orders {
+    seen = watched.first_where(it => it.id == order.id) else continue
+    expect order.can_back_out() == (seen.to_undo is none and not seen.moved.is_empty())
+  }
+
   stops
+}
+
+// Backs out of a written order, unless another order has yet to work one of the same switches.
+fn audit_back_out(edit shift: Shift, edit watched: List<Watched>) {
+  before = copy shift
+  first = copy watched.first_where(it => it.to_undo is none and not it.moved.is_empty()) else return
+  if first.moved.any(it => before.order_for(it.switch) is some(other) and other.id != first.id) {
+    return
+  }
+
+  shift.back_out(first.id)
+  id = shift.order_for(first.moved[0].switch)?.id else 0
+  watched.push(Watched { id, may_cut: first.brought_back, to_undo: first.moved })
+  _ = audit_move(before, shift, edit watched, _ => id)
 }
 
 fn cut_by(check: Check) -> List<Section> {
@@ -152,6 +198,11 @@ fn stops_among_orders(seed: Int) -> Int {
     } else {
       move = reckless_move(edit rng, shift)
       if move is :run(_) and not shift.orders.is_empty() { continue }
+      if move == :back_out {
+        audit_back_out(edit shift, edit watched)
+        continue
+      }
+
       make(edit shift, move, _ => {})
       stops += audit_move(before, shift, edit watched, switch => before.order_for(switch)?.id)
     }
@@ -160,7 +211,7 @@ fn stops_among_orders(seed: Int) -> Int {
   stops
 }
 
-test "however orders overlap, each cuts off only what its check did, and logs whom it left dark" (
+test "however orders overlap, each moves and cuts off only what it may, and logs whom it left dark" (
   seed: u16,
 ) {
   set_time_limit(2m)
@@ -171,3 +222,52 @@ test "some of those orders have to be stopped" {
   set_time_limit(2m)
   expect List.filled_by(12, stops_among_orders).sum() >= 3
 }
+
+// Runs a proposal or a random order on its own for a while, and backs out of it. Unless a trip or
+// another crew's job interfered, every switch has to end where it began. It says if it was
+// compared.
+fn is_put_back(take shift: Shift, seed: Int) -> Bool {
+  for id in shift.orders.map(order => order.id) { shift.cancel(id) }
+  var rng = random.new(seed)
+  before = copy shift
+  make(
+    edit shift,
+    if rng.chance(0.5) { :run(u8.wrap(seed)) } else { :write(u8.wrap(seed)) },
+    _ => {},
+  )
+  wait_until(edit shift, shift.minute() + rng.below(12))
+  if not shift.orders.any(order => order.can_back_out()) { return false }
+
+  earlier = copy shift
+  shift.back_out(shift.orders[0].id)
+  expect shift.outages == earlier.outages and shift.log[..earlier.log.size] == earlier.log
+  while not shift.orders.is_empty() {
+    shift.advance()
+    if shift.network.tagged != before.network.tagged or shift.is_over() { return false }
+  }
+
+  if earlier.network.tagged != before.network.tagged
+      or shift.log[before.log.size..].any(entry => entry.event is :tripped(_, _, _)) {
+    return false
+  }
+
+  expect shift.network.closed == before.network.closed
+  true
+}
+
+fn runs_put_back(seed: Int) -> Int {
+  var shift = Shift(Scenario.unforecast.storm(seed)), rng = random.new(seed), count = 0
+  while shift.minute() < 80 {
+    make(edit shift, reckless_move(edit rng, shift), _ => {})
+    if rng.chance(0.3) and is_put_back(copy shift, rng.below(1_000_000)) { count += 1 }
+  }
+
+  count
+}
+
+test "left alone, backing out ends with every switch where it was" (seed: u16) {
+  set_time_limit(2m)
+  _ = runs_put_back(seed)
+}
+
+test "plenty of those are left alone too" { expect [1, 2, 3].sum(runs_put_back) >= 10 }
