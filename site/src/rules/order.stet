@@ -50,10 +50,24 @@ fn Order.is_proposed(self) -> Bool { @purpose is :restoring(_) | :normalizing }
 // Whether it may cut customers off on purpose, so that the log has to count them when it ends.
 pub fn Order.may_leave_dark(self) -> Bool { @purpose is :written(_) | :backing_out(_) }
 
-pub fn Order.can_back_out(self) -> Bool { not @moved.is_empty() and @purpose is not :backing_out(_) }
+pub fn Order.can_back_out(self) -> Bool {
+  not @moved.is_empty() and @purpose is not :backing_out(_)
+}
+
+// Whether these steps are the opposite of each that moved a switch, last first, and no others.
+pub spec fn Order.is_undone_by(self, steps: [Step]) -> Bool {
+  steps.size == @moved.size and every at, step in steps {
+    step.switch == @moved[@moved.size - 1 - at].switch
+      and step.to != @moved[@moved.size - 1 - at].to
+  }
+}
 
 // The steps that would put back the switches that it has moved.
-pub fn Order.undoing(self) -> List<Step> { @moved.reversed().map(step => step.opposite()) }
+pub fn Order.undoing(self) -> List<Step> {
+  claim @is_undone_by(result)
+
+  @moved.reversed().map(step => step.opposite())
+}
 
 // Whether a step that's left has a switch on this circuit.
 pub fn Order.will_work_on(self, circuit: Circuit) -> Bool {
@@ -109,6 +123,14 @@ pub fn Order.take_step(self, before: Network, step: Step, suspects: [Section]) -
       @warned_of.has(section)
         or has_power(before.closed, section)
         or not has_power(result.closed, section)
+    }
+  }
+
+  claim if succeeds and @purpose is :backing_out(may_cut_off) {
+    every section: Section {
+      may_cut_off.has(section)
+        or has_power(result.closed, section)
+        or not has_power(before.closed, section)
     }
   }
 

@@ -35,6 +35,13 @@ pub fn Shift.cancel(edit self, id: Int) {
 
 // Cancels an order, and gives a new one that puts back the switches that it moved.
 pub fn Shift.back_out(edit self, id: Int) {
+  // The new order undoes just what the first one moved, and may cut off just whom it brought back.
+  claim before Shift.give_order(_, purpose, steps) {
+    any first in old @orders {
+      first.id == id and first.is_undone_by(steps) and purpose == :backing_out(first.brought_back)
+    }
+  }
+
   order = copy @orders.first_where(order => order.id == id and order.can_back_out()) else return
   @cancel(id)
   @give_order(:backing_out(order.brought_back), order.undoing())
@@ -107,6 +114,21 @@ fn Shift.tick_off(edit self, id: Int) {
 
 fn Shift.operate(edit self, step: Step, order: Order) {
   proved require step.switch.control == :manual or @is_turn_free()
+
+  // An order works only its next step, and only if that really moves the switch.
+  proved require order.steps.get(order.done) == step
+    and @network.closed.has(step.switch) == (step.to == :open)
+
+  // A back-out's step takes power from nobody but those whom it may cut off.
+  claim before Damage.trip_breakers(_, switched, _, _) {
+    if order.purpose is :backing_out(may_cut_off) {
+      every section: Section {
+        may_cut_off.has(section)
+          or has_power(switched.closed, section)
+          or not has_power(old @network.closed, section)
+      }
+    }
+  }
 
   // Only a switch that's worked by hand puts power on a suspect, even for the instant before a
   // trip.
