@@ -20,7 +20,8 @@ only been tried in Chromium.
 2. When a breaker trips, watch the red stretch shrink as the clues come in.
 3. Run a proposed sequence, or click a switch to see what it would do and work it yourself. Square
    switches are remote, and the console works one of them a minute. Round ones need a crew to drive
-   there. Or write a switching order of your own, and see it checked before you run it.
+   there. Or write a switching order of your own, and see it checked before you run it. If you think
+   better of an order halfway through, back out of it.
 4. Send a crew to find and repair the fault, and then switch its section back on.
 
 The debrief charts your night beside a veteran who takes all the advice, and who can be beaten. `P`
@@ -29,8 +30,8 @@ pauses, `1`, `2` and `3` set the speed, and `?` shows the help.
 ## Remote switching takes time
 
 - **The console works at most one remote switch in any minute, in the whole town.** A breaker counts
-  as one. It makes no difference whether the step comes by hand, or from a proposal, a hand-back or
-  a written order, and the debrief's made-up operators keep the same rule.
+  as one. It makes no difference whether the step comes by hand, or from a proposal, a hand-back,
+  a written order or a back-out, and the debrief's made-up operators keep the same rule.
 - A new order's remote first step is immediate if none has been worked yet in this minute. Otherwise
   it waits, and the page says so before it's ordered. A waiting order is listed, and can be
   canceled.
@@ -115,16 +116,19 @@ new one, "Backing out".
 switches. These are proved:
 
 - **A customer has power exactly when an unbroken path of closed switches reaches a source.** Each
-  minute adds just the customers who have no such path to the tally. Giving or canceling an order,
-  or sending or calling off a crew, never moves the tally or the clock.
+  minute adds just the customers who have no such path to the tally. Giving, canceling or backing
+  out of an order, or sending or calling off a crew, never moves the tally or the clock.
 - **A proposed sequence never joins two live sources, overloads a line or energizes a section where
   a crew is working.** That holds after each of its steps, starting from the shift as it stands. No
   step leaves power on a fault that the console knows of, or on any section that's suspected.
 - **The town itself is never in such a state,** whatever is switched by hand or by a written order,
   and however orders overlap. It never has a live loop either. The interlock refuses a step only for
   one of those reasons, and never refuses to open a switch.
-- **Only a switch that's ordered by hand ever energizes a suspect.** No step of a written order or a
-  proposal does, whatever has changed since it was checked.
+- **Only a switch that's ordered by hand ever energizes a suspect.** No step of a written order, a
+  proposal or a back-out does, whatever has changed since it was checked.
+- **A back-out is given the opposite of each move in the first order's record, last first, and no
+  other step.** An order works no switch but that of its next step. A back-out's step cuts off only
+  those whom that record says were brought back. Keeping the record is only tested.
 - **A draft's check is true of the lines and suspects that it's given.** The steps that pass are safe
   and energize no suspect. A marked step would really do what's said, and a suspect is named only if
   the interlock has no reason of its own. The number that a step brings back or cuts off is right,
@@ -147,8 +151,8 @@ switches. These are proved:
 - **So narrowing never rules out the real fault.** It keeps exactly the sections that all its clues
   allow.
 - **A circuit gets a proposal if one of its dark sections could safely be fed on its own** from a
-  live neighbor with amps to spare, unless it's already being restored, or a hand-back or a written
-  order has yet to work one of its switches.
+  live neighbor with amps to spare, unless it's already being restored, or a hand-back, a written
+  order or a back-out has yet to work one of its switches.
 - **A hand-back ends with power for everyone who had it, and for someone more.** Each one is checked
   for that before it's offered.
 - **The count on a proposal's Run button** is the customers who are dark now and have power after
@@ -173,6 +177,10 @@ dropped if that fails. These are only tested:
 - When a written order stops, and the count that it leaves dark. It's proved that the comparison
   with its check lets through no further section cut off or left off. Recording what the check said,
   and making that comparison before each step, are only tested.
+- Unless a trip, a crew's tag or another order interferes, backing out ends with every switch where
+  it was. Among overlapping orders, its moves and their order, whom it cuts off and the count that it
+  leaves dark are compared with the log. When the button is offered, when a back-out stops, and the
+  proposals that it holds back are tested too.
 - A restoration takes nobody's power away, and leaves out no section that could be fed on its own.
   A remote one is offered where it would help.
 - A hand-back is offered if one tie and one other switch would do it, and opens no tie that it could
