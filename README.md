@@ -113,7 +113,10 @@ new one, "Backing out".
 ## The rules, and what's proved
 
 [paths.stet](site/src/rules/paths.stet) says what the rules mean, in terms of paths of closed
-switches. These are proved:
+switches. Below, a *suspect* is a section where the clues say that a fault may be, and a section is
+*tagged* while a crew is working in it. The *interlock* is what locks out an unsafe step.
+
+These are proved:
 
 - **A customer has power exactly when an unbroken path of closed switches reaches a source.** Each
   minute adds just the customers who have no such path to the tally. Giving, canceling or backing
@@ -121,18 +124,18 @@ switches. These are proved:
 - **A proposed sequence never joins two live sources, overloads a line or energizes a section where
   a crew is working.** That holds after each of its steps, starting from the shift as it stands. No
   step leaves power on a fault that the console knows of, or on any section that's suspected.
-- **The town itself is never in such a state,** whatever is switched by hand or by a written order,
-  and however orders overlap. It never has a live loop either. The interlock refuses a step only for
-  one of those reasons, and never refuses to open a switch.
+- **The town itself never has joined sources, an overloaded line, power on a working crew or a live
+  loop,** whatever is switched and however orders overlap. The interlock refuses a step only for one
+  of those four reasons, and never refuses to open a switch.
 - **Only a switch that's ordered by hand ever energizes a suspect.** No step of a written order, a
   proposal or a back-out does, whatever has changed since it was checked.
-- **A back-out is given the opposite of each move in the first order's record, last first, and no
-  other step.** An order works no switch but that of its next step. A back-out's step cuts off only
-  those whom that record says were brought back. Keeping the record is only tested.
-- **A draft's check is true of the lines and suspects that it's given.** The steps that pass are safe
-  and energize no suspect. A marked step would really do what's said, and a suspect is named only if
-  the interlock has no reason of its own. The number that a step brings back or cuts off is right,
-  and so are the line that it names and that line's load.
+- **A back-out is planned as the opposite of each of the first order's moves, last first, and no
+  other step.** Its switching cuts off only those whom the first order brought back. Recording which
+  switches that order moved, and whom it brought back, is only tested.
+- **The steps that pass a draft's check are safe, and energize no suspect.** A marked step would
+  really do what's said, and a suspect is named only if the interlock has no reason of its own. Any
+  number that a step is said to bring back or cut off is right, and so are the line that it names
+  and that line's load. Saying that a switch is already in position is only tested.
 - **A lockout names a danger that the refused step would really cause:** a tagged section that it
   would energize, two sources that it would join, a ring that it would complete, or a line that it
   would overload, with the amps that the line would carry. Putting that into words is only tested.
@@ -153,20 +156,27 @@ switches. These are proved:
 - **A circuit gets a proposal if one of its dark sections could safely be fed on its own** from a
   live neighbor with amps to spare, unless it's already being restored, or a hand-back, a written
   order or a back-out has yet to work one of its switches.
-- **A hand-back ends with power for everyone who had it, and for someone more.** Each one is checked
-  for that before it's offered.
+- **A hand-back is offered only if its steps would end with power for everyone who has it, and for
+  someone more.** Each one is checked for that.
 - **The count on a proposal's Run button** is the customers who are dark now and have power after
   the last step. A proposal is said to need a crew exactly if one of its steps does.
-- **The debrief's veteran lets no minute pass with advice untaken.**
+- **The debrief's veteran lets no minute pass with advice untaken.** That it gets the same advice as
+  the trainee is only tested.
 
-**The console goes only by its clues,** and the compiler enforces that. The real sites and causes,
-and the strikes that nobody has seen, are private to [damage.stet](site/src/rules/damage.stet).
-package.stet and app.stet keep the planner, the advice, the draft and the views from running a copy
-of the shift to look ahead. It's proved that the fault report gets the truth only once the shift is
-over, and then gets every strike, noticed or not.
+**A real run can differ from its plan.** A fault on a dead line is hidden, and isn't a suspect. So
+any closing, even a proposal's, a checked draft's or a back-out's, can meet one and trip a healthy
+circuit. And it's only tested that an order works the steps that were planned, in their order. The
+town stays safe either way.
 
-The proofs stop at the rules' values, and say nothing of a call that panics or never ends. The
-planner's search isn't proved safe: each step that it tries goes through a proved check, and is
+**The console goes only by its clues.** The compiler keeps the real sites and causes, and the
+strikes that nobody has seen, private to [damage.stet](site/src/rules/damage.stet). It also keeps
+the planner, the advice, the draft and the views from running a copy of the shift to look ahead, by
+the limits in package.stet and app.stet. It's proved that the fault report gets the truth only once
+the shift is over, and then gets every strike, noticed or not. That nothing else gives the truth
+away is only tested.
+
+The proofs cover the rules and not the page, and say nothing of a call that panics or never ends.
+The planner's search isn't proved safe: each step that it tries goes through a proved check, and is
 dropped if that fails. These are only tested:
 
 - A real run takes the time on its Run button and brings back that count, unless a new fault,
@@ -174,22 +184,21 @@ dropped if that fails. These are only tested:
   aren't always the best.
 - With the same exceptions, a written order has the customers, the time and the saving that its
   check gave. Random orders are run in random storms, and compared with the log and the tally.
-- When a written order stops, and the count that it leaves dark. It's proved that the comparison
-  with its check lets through no further section cut off or left off. Recording what the check said,
-  and making that comparison before each step, are only tested.
+- A written order stops rather than do worse than its check, and the log counts those it leaves
+  dark. One part is proved: comparing what's left with the check misses no extra section that would
+  be cut off, or cut off and not relit. Recording the check, and comparing before each step, aren't.
 - Unless a trip, a crew's tag or another order interferes, backing out ends with every switch where
-  it was. Among overlapping orders, its moves and their order, whom it cuts off and the count that it
-  leaves dark are compared with the log. When the button is offered, when a back-out stops, and the
-  proposals that it holds back are tested too.
+  it was. Even among other orders, it moves only the first order's switches, in reverse, and the log
+  counts those it leaves dark. When the button is offered, when a back-out stops, and the proposals
+  that it holds back are tested too.
 - A restoration takes nobody's power away, and leaves out no section that could be fed on its own.
   A remote one is offered where it would help.
 - A hand-back is offered if one tie and one other switch would do it, and opens no tie that it could
   do without. It opens none once the storm has left it unable to relight the borrowers.
 - No hand order closes onto a known fault unless the trainee was warned. Each step is proved to keep
   clear of the suspects that it's given, and giving it the right ones is only tested.
-- What damage.stet does give out tells no more than the log. Two storms are played side by side, and
-  must have the same proposals, advice, what-ifs, checks and previews for as long as their logs read
-  the same.
+- The console tells no more than its log does. Two storms are played side by side, and must have the
+  same proposals, advice, what-ifs, checks and previews for as long as their logs read the same.
 - A clue narrows as far as it should, every indicator on the tripped circuit reports or is listed as
   silent, and the log's counts are right. Whole shifts are audited against a separate search.
 - A switch moves only by an order or a trip, and a manual one only with a crew.
