@@ -50,3 +50,45 @@ README.md's words are narrowed in the next commit. The program has none of these
 - Every step opens Q1, in place of working its own switch.
 - A draft says "already in position" of just the steps that aren't.
 - The veteran is offered only the proposals that wait for a repair.
+
+## 2027-01-09, at 0d7f797
+
+**No bug was found.** The last review looked mostly at backing out, so this one looked at
+hand-backs, the coach, crews that several orders want, and the rest of the page.
+
+### What was tried
+
+- 60,000 more Unforecast storms, played by both made-up operators on the rules alone. All ended with
+  the lights on. The veteran was behind waiting for the repairs in three (seeds 10603, 25032 and
+  52182).
+- 6,000 towns scrambled by up to 70 random hand switchings, and then left to the coach. Proposals
+  that were run undisturbed had the time, count and switches that they promised. None of 1,363
+  hand-backs opened a tie that it could do without, and the coach was never stuck.
+- On the built page in Chromium: the Tab order, shortcuts with nothing focused or with Ctrl held,
+  held keys, what a second click would land on at six window sizes, picking on a zoomed map,
+  scrolling by touch over the map, leaving during a preview, sorting the fault report, and trying an
+  Unforecast storm again.
+
+### For the owner to decide
+
+README.md allows both of these, but each could hurt a trainee who trusts the coach.
+
+1. **A hand-back that's waiting for a crew hides a circuit's proposals, however much they'd bring
+   back.** Follow the coach in the Unforecast storm with seed 2971. The hand-back that it advises at
+   19:34 is waiting for a free crew to open A1 from 19:47 to 20:29. Abbey's fault was repaired at
+   19:46, and Close AB, Close A4 would bring back 1,460 in a minute. But Abbey has no proposal until
+   20:40, and the coach says to wait. Cancel the hand-back at 19:50, and the proposal appears, saving
+   86,970 customer minutes. This was seen on the page, in a copy with just its seed fixed. A
+   restoration that's waiting for a crew lets a remote proposal through. Should a hand-back?
+2. **The coach sends away the crew that a running order is about to need, without saying so.** In
+   Gale warning at 18:06, run "730 back in 12 min", and then send the two crews that the coach asks
+   for. The last 390 come back at 18:26, and not at 18:18. It does this to its own advice too: in 147
+   of 3,000 Unforecast storms, an order that it had advised ran 25 minutes or more over its time. In
+   seed 128, "470 back in 8 min" took 38, and a newer order got a crew while it waited. Should an
+   order keep its claim on a crew?
+
+### Noticed
+
+A large phone on its side (915 × 412) gets the desktop's layout, which doesn't scroll. While a draft
+is written in The great storm, the map is 121 px high, with 4 px switches, and the desk's cards share
+115 px. At 844 × 390 the map and the desk stack, and the switches are 19 px.
