@@ -2,7 +2,7 @@
 import random
 import ./advice { advise }
 import ./benchmark { follow }
-import ./helpers { shift_with, wait_until }
+import ./helpers { advice_for, follow_until, shift_with, story, wait_until }
 import ./network { Network, Step, close, open }
 import ./proposals { Proposal, proposals }
 import ./shift { Shift }
@@ -226,4 +226,44 @@ test "a circuit that trips during a hand-back elsewhere gets its proposals" {
   wait_until(edit shift, 75)
   expect shift.orders.size == 1
   expect steps_on_offer(shift).first() == [open(:a2), close(:ab), open(:a4), close(:t6)]
+}
+
+fn coached(seed: Int, minute: Int) -> Shift {
+  var shift = Shift(Scenario.unforecast.storm(seed))
+  follow_until(edit shift, minute)
+  shift
+}
+
+fn steps_left(shift: Shift) -> List<List<Step>> { shift.orders.map(it => it.steps[it.done..]) }
+
+test "a remote proposal overtakes a hand-back that needs a crew, which then cuts nobody off" {
+  var shift = coached(2, 51)
+  expect steps_left(shift) == [[open(:m3), close(:t4)]]
+  expect steps_on_offer(shift) == [[open(:m5), close(:m2)]]
+  expect advice_for(shift) is :run(offer) and (offer.customers(), offer.minutes) == (720, 2)
+  follow_until(edit shift, 54)
+  expect shift.orders.is_empty() and not shift.crews.any(it => it.job is some(:switching(_, _)))
+  follow_until(edit shift, 62)
+  expect story(shift).reversed()[..3].reversed() == [
+    "52 M5 opened.",
+    "53 M2 closed. 720 customers are back on.",
+    "54 Order stopped. “Open M3” would no longer do what it was proposed for.",
+  ]
+}
+
+test "a hand-back that still has someone to bring back goes on after a remote proposal" {
+  var shift = coached(355, 56)
+  expect steps_left(shift) == [[close(:t7)]] and steps_on_offer(shift) == [[close(:hb)]]
+  expect advice_for(shift) is :run(offer) and (offer.customers(), offer.minutes) == (340, 0)
+  follow_until(edit shift, 59)
+  expect story(shift).reversed()[..2].reversed()
+    == ["56 HB closed. 340 customers are back on.", "59 T7 closed. 270 customers are back on."]
+}
+
+test "a repaired circuit doesn't stay dark for as long as a hand-back waits for a crew" {
+  var shift = coached(2971, 106)
+  expect shift.orders.map(it => it.purpose) == [:normalizing]
+  expect steps_on_offer(shift).has([close(:ab), close(:a4)])
+  follow_until(edit shift, 110)
+  expect shift.network.feeder(:kings_avenue) == :abbey
 }

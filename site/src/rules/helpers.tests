@@ -1,8 +1,11 @@
 import ../log_words { sentence }
+import ./advice { Advice, advise }
+import ./benchmark { follow }
 import ./check { Check }
 import ./fault { Cause }
 import ./network { Network, Step }
 import ./promise { Promise }
+import ./proposals { proposals }
 import ./shift { Shift }
 import ./storm { Scenario, Storm, Strike }
 import ./town { Section }
@@ -32,6 +35,16 @@ pub fn shift_with(strikes: [(Int, Section)], crews: Int = 2, radio_loss: F64 = 0
 
 pub fn wait_until(edit shift: Shift, minute: Int) {
   while shift.minute() < minute { shift.advance() }
+}
+
+pub fn advice_for(shift: Shift) -> Advice { advise(shift, proposals(shift)) }
+
+// Follows the coach up to this minute, whose own advice is left untaken.
+pub fn follow_until(edit shift: Shift, minute: Int) {
+  while shift.minute() < minute {
+    next = advice_for(shift)
+    if next.is_action() { follow(edit shift, next) } else { shift.advance() }
+  }
 }
 
 // First squall at 18:06, with its fault narrowed to Chapel Street and nothing done yet.
