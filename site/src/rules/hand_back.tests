@@ -4,10 +4,11 @@ import ./advice { advise }
 import ./benchmark { follow }
 import ./helpers { advice_for, follow_until, shift_with, story, wait_until }
 import ./network { Network, Step, close, open }
-import ./proposals { Proposal, proposals }
+import ./proposals { Proposal, expect_nothing_left_out, proposals }
 import ./shift { Shift }
 import ./storm { Scenario, Storm, Strike }
 import ./town { districts }
+import ./trainee { make, reckless_move }
 
 // Mill is lending through three ties, and has no amps left for its own Bridge Street.
 fn with_mill_full(strikes: [(Int, Section)], crews: Int = 2) -> Shift {
@@ -266,4 +267,23 @@ test "a repaired circuit doesn't stay dark for as long as a hand-back waits for 
   expect steps_on_offer(shift).has([close(:ab), close(:a4)])
   follow_until(edit shift, 110)
   expect shift.network.feeder(:kings_avenue) == :abbey
+}
+
+test "a hand-back that needs a crew hides no remote restoration but one that would undo it" (
+  seed: u16,
+  is_coached: Bool,
+) {
+  set_time_limit(2m)
+  (storm, minute, _) = a_hand_back(seed)
+  var shift = Shift(storm), rng = random.new(seed)
+  follow_until(edit shift, minute)
+  while shift.minute() < minute + 30 {
+    if is_coached or shift.minute() == minute {
+      follow_until(edit shift, shift.minute() + 1)
+    } else {
+      make(edit shift, reckless_move(edit rng, shift), _ => {})
+    }
+
+    expect_nothing_left_out(shift)
+  }
 }

@@ -5,6 +5,7 @@ import ./hazard { Hazard }
 import ./network { Network, Step }
 import ./paths { has_power }
 import ./promise { Promise }
+import ./sequence { Sequence }
 import ./town { Circuit, Section }
 
 pub type Purpose =
@@ -72,6 +73,16 @@ pub fn Order.undoing(self) -> List<Step> {
 // Whether a step that's left has a switch on this circuit.
 pub fn Order.will_work_on(self, circuit: Circuit) -> Bool {
   @steps[@done..].any(it => it.switch.near.circuit == circuit or it.switch.far.circuit == circuit)
+}
+
+// Whether some of its next steps, taken safely and in order from these lines, end with power on a
+// section.
+pub spec fn Order.would_light(self, network: Network, section: Section) -> Bool {
+  any plan: Sequence {
+    identical(plan.start, network)
+      and (every at, stage in plan.stages { @steps.get(@done + at) == stage.step })
+      and has_power(plan.end().closed, section)
+  }
 }
 
 // A step that's left which can't be taken, and why.

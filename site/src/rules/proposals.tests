@@ -2,6 +2,7 @@ import random
 import ./event { Event }
 import ./helpers { shift_with, wait_until }
 import ./network { Network, Step, close, open }
+import ./order { Order }
 import ./storm { Scenario }
 import ./town { Switch, districts }
 import ./trainee { make, reckless_move }
@@ -164,35 +165,42 @@ fn left_to_pick_up(network: Network, suspects: [Section], reach: Reach) -> List<
   )
 }
 
-fn is_backing_out_on(shift: Shift, circuit: Circuit) -> Bool {
-  shift.orders.any(
-    order => order.purpose is :backing_out(_)
-      and order.steps[order.done..].any(
-        it => [it.switch.near, it.switch.far].any(side => side.circuit == circuit)
-      )
+fn has_yet_to_work(order: Order, circuit: Circuit) -> Bool {
+  order.steps[order.done..].any(
+    it => [it.switch.near, it.switch.far].any(side => side.circuit == circuit)
   )
+}
+
+// The kinds of plan that a circuit is owed, if it isn't being restored already.
+fn reaches_owed(shift: Shift, circuit: Circuit) -> List<Reach> {
+  working = shift.orders.filter(order => has_yet_to_work(order, circuit))
+  if working.any(order => order.purpose is :written(_) | :backing_out(_)) { return [] }
+  handing = working.first_where(order => order.purpose == :normalizing) else return Reach.all
+  remote = planner.restore(shift.network, shift.suspects(), circuit, :remote_only)
+  undoes = remote.steps().any(
+    step => step.switch.is_tie() and step.to == :closed and handing.moved.has(open(step.switch))
+  )
+
+  if handing.steps[handing.done].switch.needs_crew() and not undoes { [:remote_only] } else { [] }
+}
+
+pub fn expect_nothing_left_out(shift: Shift) {
+  for circuit in Circuit.all {
+    if shift.orders.any(order => order.purpose == :restoring(circuit)) { continue }
+    offers = proposals(shift).filter(it => it.purpose == :restoring(circuit))
+    owed = reaches_owed(shift, circuit)
+    expect offers.all(it => owed.has(it.reach))
+    for reach in owed {
+      offer = offers.last_where(it => reach == :with_crews or it.reach == reach)
+      end = offer?.plan.end() else shift.network
+      expect not left_to_pick_up(end, shift.suspects(), reach).any(it => it.circuit == circuit)
+    }
+  }
 }
 
 test "a circuit's proposals leave out no section that could safely be fed" (seed: u16) {
   set_time_limit(2m)
   in_a_reckless_shift(seed, shift => {
-    if shift.minute() % 4 != 0 or shift.orders.any(it => it.purpose == :normalizing) { return }
-    offers = proposals(shift)
-    for circuit in Circuit.all.filter(
-      it => not shift.orders.any(order => order.purpose == :restoring(it))
-    ) {
-      if is_backing_out_on(shift, circuit) {
-        expect not offers.any(it => it.purpose == :restoring(circuit))
-        continue
-      }
-
-      for reach in Reach.all {
-        offer = offers.last_where(
-          it => it.purpose == :restoring(circuit) and (reach == :with_crews or it.reach == reach)
-        )
-        end = offer?.plan.end() else shift.network
-        expect not left_to_pick_up(end, shift.suspects(), reach).any(it => it.circuit == circuit)
-      }
-    }
+    if shift.minute() % 4 == 0 { expect_nothing_left_out(shift) }
   })
 }

@@ -119,6 +119,13 @@ fn Shift.operate(edit self, step: Step, order: Order) {
   proved require order.steps.get(order.done) == step
     and @network.closed.has(step.switch) == (step.to == :open)
 
+  // A hand-back opens a switch only on the way to bringing back someone who's dark.
+  proved require if order.purpose == :normalizing and step.to == :open {
+    any section: Section {
+      not has_power(@network.closed, section) and order.would_light(@network, section)
+    }
+  }
+
   // A back-out's step takes power from nobody but those whom it may cut off.
   claim before Damage.trip_breakers(_, switched, _, _) {
     if order.purpose is :backing_out(may_cut_off) {
