@@ -157,7 +157,8 @@ These are proved:
   live neighbor with amps to spare, unless it's already being restored, or a hand-back, a written
   order or a back-out has yet to work one of its switches.
 - **A hand-back is offered only if its steps would end with power for everyone who has it, and for
-  someone more.** Each one is checked for that.
+  someone more.** Each one is checked for that. Once it's running, it opens a switch only if the
+  steps that it has left would bring back someone who's dark.
 - **The count on a proposal's Run button** is the customers who are dark now and have power after
   the last step. A proposal is said to need a crew exactly if one of its steps does.
 - **The debrief's veteran lets no minute pass with advice untaken.** That it gets the same advice as
@@ -192,7 +193,7 @@ dropped if that fails. These are only tested:
   counts those it leaves dark. When the button is offered, when a back-out stops, and the proposals
   that it holds back are tested too.
 - A restoration takes nobody's power away, and leaves out no section that could be fed on its own.
-  A remote one is offered where it would help.
+  A remote one is offered where it would help, even while a hand-back needs a crew.
 - A hand-back is offered if one tie and one other switch would do it, and opens no tie that it could
   do without. It opens none once the storm has left it unable to relight the borrowers.
 - No hand order closes onto a known fault unless the trainee was warned. Each step is proved to keep
@@ -237,6 +238,10 @@ the first minute.
   It drops the borrowers until they're relit, and is offered when nothing else is proposed or under
   way. If they'd have to wait for a crew, one has to be free, and the coach doesn't advise it while
   a fault is known.
+- A hand-back holds back the proposals of each circuit where it has yet to work a switch. But while
+  its next step needs a crew, such a circuit gets its remote proposal, unless that would close a tie
+  which the hand-back opened. Other circuits get their proposals as usual.
+- Once the rest of a hand-back would bring back nobody who's dark, it stops and cuts nobody off.
 - The console doesn't move a lender's own customers to a third circuit to make room. A trainee may.
 - A shift ends when the storm has passed, every fault is repaired and everyone has power, or else at
   06:00. Borrowed sections needn't be handed back.

@@ -2,7 +2,7 @@
 import random
 import ./advice { advise }
 import ./benchmark { follow }
-import ./helpers { advice_for, follow_until, shift_with, story, wait_until }
+import ./helpers { advice_for, follow_until, run_written, shift_with, story, wait_until }
 import ./network { Network, Step, close, open }
 import ./proposals { Proposal, expect_nothing_left_out, proposals }
 import ./shift { Shift }
@@ -264,9 +264,29 @@ test "a hand-back that still has someone to bring back goes on after a remote pr
 test "a repaired circuit doesn't stay dark for as long as a hand-back waits for a crew" {
   var shift = coached(2971, 106)
   expect shift.orders.map(it => it.purpose) == [:normalizing]
-  expect steps_on_offer(shift).has([close(:ab), close(:a4)])
+
+  // Harbor has just tripped, and has to be parted from King's Avenue on the way.
+  expect steps_on_offer(shift)[0] == [close(:ab), open(:h4), close(:a4)]
   follow_until(edit shift, 110)
   expect shift.network.feeder(:kings_avenue) == :abbey
+}
+
+test "the tie that a hand-back has opened isn't offered for closing while its crew drives" {
+  var shift = after_switching([open(:m4), open(:q5), close(:t3)])
+  shift.advance()
+  shift.give_order(:normalizing, [open(:t3), close(:q5), close(:m4)])
+  expect steps_left(shift) == [[close(:q5), close(:m4)]] and steps_on_offer(shift) == []
+  shift.cancel(shift.orders[0].id)
+  expect steps_on_offer(shift)[0] == [close(:t3)]
+}
+
+test "a hand-back drops nobody once those whom it was for have been switched on by another order" {
+  var shift = after_switching([open(:m5), open(:q1), close(:t1)])
+  shift.give_order(:normalizing, [open(:t1), close(:q1), close(:m5)])
+  run_written(edit shift, [close(:m5)])
+  wait_until(edit shift, shift.minute() + 30)
+  expect shift.log.last()?.event == :halted(open(:t1), :out_of_date)
+  expect shift.network.feeder(:slate_hill) == :mill and shift.network.customers_out() == 0
 }
 
 test "a hand-back that needs a crew hides no remote restoration but one that would undo it" (

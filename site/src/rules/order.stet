@@ -46,7 +46,9 @@ pub type Objection =
 
 pub fn Order.next_step(self) -> Step? { @steps.get(@done) }
 
-fn Order.is_proposed(self) -> Bool { @purpose is :restoring(_) | :normalizing }
+pub fn Order.is_at_manual_step(self) -> Bool { @next_step()?.switch.needs_crew() == true }
+
+pub fn Order.is_proposed(self) -> Bool { @purpose is :restoring(_) | :normalizing }
 
 // Whether it may cut customers off on purpose, so that the log has to count them when it ends.
 pub fn Order.may_leave_dark(self) -> Bool { @purpose is :written(_) | :backing_out(_) }
@@ -75,6 +77,11 @@ pub fn Order.will_work_on(self, circuit: Circuit) -> Bool {
   @steps[@done..].any(it => it.switch.near.circuit == circuit or it.switch.far.circuit == circuit)
 }
 
+// How the steps that are left would go from these lines.
+fn Order.rest(self, network: Network, suspects: [Section]) -> Check {
+  Check(network, suspects, @steps[@done..])
+}
+
 // Whether some of its next steps, taken safely and in order from these lines, end with power on a
 // section.
 pub spec fn Order.would_light(self, network: Network, section: Section) -> Bool {
@@ -87,6 +94,12 @@ pub spec fn Order.would_light(self, network: Network, section: Section) -> Bool 
 
 // A step that's left which can't be taken, and why.
 pub fn Order.objection(self, network: Network, suspects: [Section]) -> (Step, Objection)? {
+  claim if result is none and @purpose == :normalizing and @next_step()?.to == :open {
+    any section: Section {
+      not has_power(network.closed, section) and @would_light(network, section)
+    }
+  }
+
   next = try @next_step()
   if @purpose is :written(promise) { return @objection_to_written(promise, network, suspects) }
 
@@ -104,7 +117,14 @@ pub fn Order.objection(self, network: Network, suspects: [Section]) -> (Step, Ob
   }
 
   strands_someone = not network.lost_in(end).is_empty()
-  if strands_someone and @is_proposed() { (next, :out_of_date) } else { none }
+  if strands_someone and @is_proposed() { return (next, :out_of_date) }
+  if is_relighting or @purpose != :normalizing { return none }
+
+  // Those whom a hand-back was for may have been brought back some other way.
+  rest = @rest(network, suspects).passed
+  first = rest.restored().first() else return (next, :out_of_date)
+  prove rest.restores(first) and @would_light(network, first)
+  none
 }
 
 fn Order.objection_to_written(
@@ -113,7 +133,7 @@ fn Order.objection_to_written(
   network: Network,
   suspects: [Section],
 ) -> (Step, Objection)? {
-  rest = Check(network, suspects, @steps[@done..])
+  rest = @rest(network, suspects)
 
   // Those whom it has cut off aren't kept waiting because a later step is off.
   if rest.passed.stages.first() is some(next)

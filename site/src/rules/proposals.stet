@@ -1,7 +1,7 @@
 // The sequences that the console offers at a moment in a shift.
 import ./feedable { has_more_to_feed }
 import ./hand_back
-import ./order { Purpose }
+import ./order { Order, Purpose }
 import ./paths { has_power, is_safe }
 import ./planner { Reach }
 import ./sequence { Sequence }
@@ -166,6 +166,7 @@ fn for_circuit(shift: Shift, circuit: Circuit) -> List<Proposal> {
   var found = List<Proposal>()
   for reach in reaches_on_offer(shift, circuit) {
     plan = planner.restore(shift.network, shift.suspects(), circuit, reach)
+    if undoes_hand_back(shift, circuit, plan) { continue }
     steps_before = found.last()?.plan.stages.size else 0
     if plan.stages.size > steps_before { found.push(proposal(shift, :restoring(circuit), plan)) }
   }
@@ -173,20 +174,39 @@ fn for_circuit(shift: Shift, circuit: Circuit) -> List<Proposal> {
   found
 }
 
-// While a circuit's order waits on a crew, a remote plan may open up, as when a repair ends. One
-// that's part of a hand-back gets none, since it would only close the tie again, and so does one
-// that's part of a written order or a back-out.
+// While a restoration or a hand-back waits on a crew, a remote plan may open up, as when a repair
+// ends. A written order or a back-out holds back even that.
 fn reaches_on_offer(shift: Shift, circuit: Circuit) -> List<Reach> {
-  if shift.orders.any(
-    order => order.purpose is :normalizing | :written(_) | :backing_out(_)
-      and order.will_work_on(circuit)
-  ) {
-    return []
-  }
+  claim if needs_proposal(shift, circuit) { result == Reach.all }
 
-  order =
-    shift.orders.first_where(order => order.purpose == :restoring(circuit)) else return Reach.all
-  if order.next_step()?.switch.needs_crew() == true { [:remote_only] } else { [] }
+  ahead = shift.orders.filter(order => is_seeing_to(order, circuit))
+  if ahead.is_empty() { return Reach.all }
+  if ahead.all(order => order.is_proposed() and order.is_at_manual_step()) {
+    [:remote_only]
+  } else {
+    []
+  }
+}
+
+fn is_seeing_to(order: Order, circuit: Circuit) -> Bool {
+  match order.purpose {
+    :by_hand => false
+    :restoring(restored) => restored == circuit
+    :normalizing | :written(_) | :backing_out(_) => order.will_work_on(circuit)
+  }
+}
+
+// Whether a plan closes a tie that was opened by a hand-back which has yet to work this circuit.
+fn undoes_hand_back(shift: Shift, circuit: Circuit, plan: Sequence) -> Bool {
+  claim if needs_proposal(shift, circuit) { not result }
+
+  shift.orders.any(
+    order => order.purpose == :normalizing
+      and order.will_work_on(circuit)
+      and plan.steps().any(
+        step => step.switch.is_tie() and step.to == :closed and order.moved.has(step.opposite())
+      )
+  )
 }
 
 fn proposal(shift: Shift, purpose: Purpose, take plan: Sequence) -> Proposal {
