@@ -3,8 +3,9 @@ import random
 import ./advice { advise }
 import ./benchmark { follow }
 import ./helpers { advice_for, follow_until, run_written, shift_with, story, wait_until }
+import ./left_out { expect_nothing_left_out }
 import ./network { Network, Step, close, open }
-import ./proposals { Proposal, expect_nothing_left_out, proposals }
+import ./proposals { Proposal, proposals }
 import ./shift { Shift }
 import ./storm { Scenario, Storm, Strike }
 import ./town { districts }
