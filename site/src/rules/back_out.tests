@@ -3,6 +3,7 @@ import ./helpers { run_written, shift_with, squall_at_six, story, wait_until }
 import ./network { Step, close, open }
 import ./proposals { proposals }
 import ./shift { Shift }
+import ./storm { Scenario }
 import ./town { Switch }
 
 // Backs out of the oldest order at this minute.
@@ -266,5 +267,40 @@ test "if it's stopped halfway, the log counts those whom it left dark" {
     "8 T3 opened. 290 customers are off.",
     "9 Order stopped. “Close Q5” would energize Market Square, where a crew is working.",
     "9 290 customers whom backing out cut off are still dark.",
+  ]
+}
+
+test "it stops rather than leave dark anyone who had power when the first order began" {
+  var shift = Shift(Scenario.squall.storm(0))
+  shift.advance()
+  run_written(edit shift, [open(:q4), close(:t4), open(:q3)])
+  wait_until(edit shift, 6)
+  closed = copy shift.network.closed
+  back_out_at(edit shift, 6)
+  expect shift.orders.is_empty() and shift.network.closed == closed
+  expect shift.network.customers_out() == 990
+  expect story(shift)[2..] == [
+    "6 Order stopped. “Open T4” would black out School Lane and Market Square, which had power before the first order.",
+  ]
+}
+
+test "it drops those who had power if its later steps will bring them back" {
+  var shift = squall_at_six()
+  run_written(edit shift, [open(:h4), close(:t6), open(:q3)])
+  back_out_at(edit shift, 8)
+  wait_until(edit shift, 20)
+  expect story(shift)[2..]
+    == ["8 T6 opened. 820 customers are off.", "9 H4 closed. 820 customers are back on."]
+}
+
+test "it may leave dark those who were dark when the first order began" {
+  var shift = squall_at_six()
+  run_written(edit shift, [open(:q4), close(:t4), open(:q3)])
+  back_out_at(edit shift, 8)
+  wait_until(edit shift, 20)
+  expect story(shift)[2..] == [
+    "8 T4 opened. 600 customers are off.",
+    "9 Q4 closed.",
+    "9 600 customers whom backing out cut off are still dark.",
   ]
 }
