@@ -13,8 +13,10 @@ pub type Purpose =
   | restoring(Circuit)
   | normalizing
   | written(Promise)
-  // It undoes an order that brought back these sections.
-  | backing_out(may_cut_off: List<Section>)
+  | backing_out(FirstOrder)
+
+// What a back-out knows of the order that it undoes.
+pub data FirstOrder { had_power: List<Section>, brought_back: List<Section> }
 
 // `done` is how many of the steps have been taken. Trying a suspect section to see whether it holds
 // is the trainee's right, so `warned_of` has the ones that were named as the order was given.
@@ -23,6 +25,8 @@ pub data Order {
   purpose: Purpose,
   steps: List<Step>,
   warned_of: List<Section>,
+  // The sections that had power as it was given.
+  had_power: List<Section>,
   done: Size = 0,
   // Whether its next step is due, and another remote switch has had this minute's turn.
   is_waiting_turn: Bool = false,
@@ -157,9 +161,9 @@ pub fn Order.take_step(self, before: Network, step: Step, suspects: [Section]) -
     }
   }
 
-  claim if succeeds and @purpose is :backing_out(may_cut_off) {
+  claim if succeeds and @purpose is :backing_out(first) {
     every section: Section {
-      may_cut_off.has(section)
+      first.brought_back.has(section)
         or has_power(result.closed, section)
         or not has_power(before.closed, section)
     }
@@ -172,8 +176,8 @@ pub fn Order.take_step(self, before: Network, step: Step, suspects: [Section]) -
     }
   }
 
-  if @purpose is :backing_out(may_cut_off) {
-    others = before.lost_in(after).filter(section => not may_cut_off.has(section))
+  if @purpose is :backing_out(first) {
+    others = before.lost_in(after).filter(section => not first.brought_back.has(section))
     if not others.is_empty() { fail Objection.cuts_off_more(others) }
   }
 

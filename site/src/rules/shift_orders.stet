@@ -13,7 +13,8 @@ pub fn Shift.give_order(edit self, purpose: Purpose, steps: [Step]) {
 
   warned_of = if purpose == :by_hand { steps.flat_map(step => @tried_by(step)) } else { [] }
   @orders_given += 1
-  @orders.push(Order { id: @orders_given, purpose, steps, warned_of })
+  had_power = @network.live_sections()
+  @orders.push(Order { id: @orders_given, purpose, steps, warned_of, had_power })
   @work_order(@orders_given)
 }
 
@@ -35,16 +36,21 @@ pub fn Shift.cancel(edit self, id: Int) {
 
 // Cancels an order, and gives a new one that puts back the switches that it moved.
 pub fn Shift.back_out(edit self, id: Int) {
-  // The new order undoes just what the first one moved, and may cut off just whom it brought back.
+  // The new order undoes just what the first one moved, and goes by that order's own record.
   claim before Shift.give_order(_, purpose, steps) {
     any first in old @orders {
-      first.id == id and first.is_undone_by(steps) and purpose == :backing_out(first.brought_back)
+      first.id == id
+        and first.is_undone_by(steps)
+        and purpose is :backing_out(known)
+        and known.had_power == first.had_power
+        and known.brought_back == first.brought_back
     }
   }
 
   order = copy @orders.first_where(order => order.id == id and order.can_back_out()) else return
   @cancel(id)
-  @give_order(:backing_out(order.brought_back), order.undoing())
+  known = FirstOrder { had_power: order.had_power, brought_back: order.brought_back }
+  @give_order(:backing_out(known), order.undoing())
 }
 
 // The order that has yet to work this switch, if any.
@@ -126,11 +132,19 @@ fn Shift.operate(edit self, step: Step, order: Order) {
     }
   }
 
-  // A back-out's step takes power from nobody but those whom it may cut off.
+  // A back-out takes power from nobody who had it when the first order began, unless the steps that
+  // it has left would bring them back.
+  proved require if order.purpose is :backing_out(first) {
+    every section in first.had_power {
+      not @network.would_cut_off(step, section) or order.would_light(@network, section)
+    }
+  }
+
+  // A back-out's step takes power from nobody but those whom the first order brought back.
   claim before Damage.trip_breakers(_, switched, _, _) {
-    if order.purpose is :backing_out(may_cut_off) {
+    if order.purpose is :backing_out(first) {
       every section: Section {
-        may_cut_off.has(section)
+        first.brought_back.has(section)
           or has_power(switched.closed, section)
           or not has_power(old @network.closed, section)
       }

@@ -1,14 +1,15 @@
 // Random written orders in random storms, compared with what their checks said, and backed out of.
-import random
+import random { Rng }
 import ./audit { lit }
 import ./check { Check }
 import ./event { Event }
 import ./helpers { checked, run_written, wait_until }
-import ./network { Step, close }
+import ./network { Step, close, open }
+import ./sequence { Sequence }
 import ./shift { Shift }
 import ./storm { Scenario }
 import ./timing
-import ./town { Section, Switch, customers_in }
+import ./town { Circuit, Section, Switch, customers_in }
 import ./trainee { make, random_steps, reckless_move }
 
 fn only_in(some_sections: [Section], others: [Section]) -> List<Section> {
@@ -271,3 +272,74 @@ test "left alone, backing out ends with every switch where it was" (seed: u16) {
 }
 
 test "plenty of those are left alone too" { expect [1, 2, 3].sum(runs_put_back) >= 10 }
+
+// Runs a proposal or a random order, lets the storm and the trainee change the town, and then backs
+// out with nothing else going on. It says if the back-out stopped.
+fn stops_to_spare(take shift: Shift, edit rng: Rng) -> Bool {
+  for id in shift.orders.map(order => order.id) { shift.cancel(id) }
+  had_power = lit(shift.network.closed)
+  if rng.chance(0.2) {
+    make(edit shift, :run(u8(rng.below(256))), _ => {})
+  } else {
+    steps = transfers(edit rng, shift)
+    if not steps.is_empty() { run_written(edit shift, steps) }
+  }
+
+  first = shift.orders.first()?.id else return false
+  for _ in 0..rng.below(12) {
+    breaker = Circuit.all[rng.below(4)].breaker
+    if rng.chance(0.2) { shift.give_order(:by_hand, [open(breaker)]) }
+    shift.advance()
+  }
+
+  for order in shift.orders.filter(order => order.id != first) { shift.cancel(order.id) }
+  if not shift.orders.any(order => order.can_back_out()) { return false }
+  for index in 0..shift.crews.size {
+    if shift.crews[index].section() is not none { shift.call_off(index) }
+  }
+
+  before = copy shift
+  shift.back_out(first)
+  while not shift.orders.is_empty() { shift.advance() }
+  events = shift.log[before.log.size..].map(entry => entry.event)
+  if events.any(event => event is :tripped(_, _, _)) { return false }
+
+  left_dark = only_in(lit(before.network.closed), lit(shift.network.closed))
+  expect left_dark.filter(section => had_power.has(section)) == []
+  events.any(event => event is :halted(_, _))
+}
+
+// Steps that move sections from one supply to another, some of them at once, and then need a crew.
+fn transfers(edit rng: Rng, shift: Shift) -> List<Step> {
+  var plan = Sequence(shift.network, shift.suspects())
+  remote = Switch.all.filter(switch => not switch.needs_crew())
+  for _ in 0..rng.between(1, 4) {
+    for _ in 0..rng.between(1, 3) { _ = plan.add(open(remote[rng.below(remote.size)])) }
+    for switch in rng.sample(remote, remote.size) {
+      is_edge = plan.end().is_live(switch.near) != plan.end().is_live(switch.far)
+      if is_edge and not plan.steps().has(open(switch)) { _ = plan.add(close(switch)) }
+    }
+  }
+
+  _ = plan.add(open(:q3))
+  plan.steps()
+}
+
+fn back_outs_stopped(seed: Int) -> Int {
+  var shift = Shift(Scenario.unforecast.storm(seed)), rng = random.new(seed), count = 0
+  while shift.minute() < 60 {
+    make(edit shift, reckless_move(edit rng, shift), _ => {})
+    if rng.chance(0.2) and stops_to_spare(copy shift, edit rng) { count += 1 }
+  }
+
+  count
+}
+
+test "whatever has changed, backing out leaves nobody dark who had power before the order" (
+  seed: u16,
+) {
+  set_time_limit(2m)
+  _ = back_outs_stopped(seed)
+}
+
+test "some of those back-outs have to stop" { expect [1, 2, 3].sum(back_outs_stopped) >= 3 }
