@@ -103,6 +103,10 @@ new one, "Backing out".
   that's already in position. It can be canceled, but has no Back out of its own.
 - It may cut off those whom a step of the first order brought back, and nobody else. So if others
   have since been fed through a switch that it would open, it stops and names them.
+- Of those, it may leave dark only the ones who were dark when the first order was given. It drops
+  the others only if its later steps will bring them back. Otherwise it stops before that cut, and
+  names the step and their sections. It stops at once, unless the steps before the cut would bring
+  back someone who's dark.
 - It also stops, with the step and the reason, once what's left would be locked out or would
   energize a suspect. It doesn't stop for a later step while its next is a safe closing that brings
   someone back.
@@ -132,6 +136,9 @@ These are proved:
 - **A back-out is planned as the opposite of each of the first order's moves, last first, and no
   other step.** Its switching cuts off only those whom the first order brought back. Recording which
   switches that order moved, and whom it brought back, is only tested.
+- **A back-out opens no switch on anyone who had power when the first order began, unless the steps
+  that it has left would bring them back,** as the town stands at that moment. Recording who had
+  power is only tested.
 - **The steps that pass a draft's check are safe, and energize no suspect.** A marked step would
   really do what's said, and a suspect is named only if the interlock has no reason of its own. Any
   number that a step is said to bring back or cut off is right, and so are the line that it names

@@ -1,6 +1,6 @@
 // The Back out button.
 import test_tabs { BrowserTab, css }
-import ./playing { begin, figure, log_lines, paused_at_six, step_minutes, write }
+import ./playing { begin, figure, log_lines, paused_at_six, step_minutes, wait_minutes, write }
 
 with test_tabs
 
@@ -86,6 +86,17 @@ test "a hand-back is backed out of too" {
   tab.click("Back out: Hand back borrowed lines")
   step_minutes(tab, 1)
   expect log_lines(tab)[0] == "T6 closed. 630 customers are back on."
+}
+
+test "a back-out that would black out those who had power says so, and moves nothing" {
+  tab = begin("First squall")
+  wait_minutes(1)
+  tab.click("Pause")
+  run_written(tab, ["Open Q4", "Close T4", "Open Q3"])
+  step_minutes(tab, 5)
+  tab.click("Back out: Open Q4, Close T4 and Open Q3")
+  expect tab.has_text(css(".toast"), "“Open T4” would black out School Lane and Market Square,")
+  expect headers(tab) == [] and figure(tab, "customers-out") == "990"
 }
 
 test "backing out leaves the draft alone" {

@@ -100,6 +100,7 @@ pub fn objection(reason: Objection) -> Text {
     :out_of_date => "no longer do what it was proposed for"
     :cuts_off_more(lost) => "now cut off {sections(lost)} too"
     :fails_to_relight(stranded) => "no longer bring back {sections(stranded)}"
+    :blacks_out(lost) => "black out {sections(lost)}, which had power before the first order"
   }
 }
 

@@ -65,7 +65,7 @@ pub view Help() {
         <h3>"Back out of an order"</h3>
         <p>
           "Once an order has moved a switch, “Back out” cancels it and puts its switches back, last first. That takes turns and crews like any order, and the tally stands. "
-          "It may cut off those whom the order brought back. It stops if what's left is locked out, would energize a suspect or would cut off anyone else."
+          "It may cut off those whom the order brought back, but won't leave them dark if they had power when that order began. It stops if what's left would do that, is locked out, would energize a suspect or would cut off anyone else."
         </p>
       </section>
       <section>

@@ -270,6 +270,8 @@ test "if it's stopped halfway, the log counts those whom it left dark" {
   ]
 }
 
+const stopped_for_school_lane = "Order stopped. “Open T4” would black out School Lane and Market Square, which had power before the first order."
+
 test "it stops rather than leave dark anyone who had power when the first order began" {
   var shift = Shift(Scenario.squall.storm(0))
   shift.advance()
@@ -279,9 +281,7 @@ test "it stops rather than leave dark anyone who had power when the first order 
   back_out_at(edit shift, 6)
   expect shift.orders.is_empty() and shift.network.closed == closed
   expect shift.network.customers_out() == 990
-  expect story(shift)[2..] == [
-    "6 Order stopped. “Open T4” would black out School Lane and Market Square, which had power before the first order.",
-  ]
+  expect story(shift)[2..] == ["6 {stopped_for_school_lane}"]
 }
 
 test "it drops those who had power if its later steps will bring them back" {
@@ -303,4 +303,38 @@ test "it may leave dark those who were dark when the first order began" {
     "9 Q4 closed.",
     "9 600 customers whom backing out cut off are still dark.",
   ]
+}
+
+// The order has taken these steps and is waiting for a crew, and Quarry has tripped since it began.
+fn after_quarry_trips(steps: [Step]) -> Shift {
+  var shift = shift_with([(steps.size, :chapel_street)])
+  run_written(edit shift, steps + [open(:h1)])
+  wait_until(edit shift, steps.size)
+  expect shift.orders[0].moved == steps
+  shift
+}
+
+test "it drops nobody whom it could only bring back after a cut that it mustn't make" {
+  var shift = after_quarry_trips([open(:h4), open(:q4), close(:t4), close(:t6)])
+  back_out_at(edit shift, 4)
+  expect story(shift)[4..] == ["4 {stopped_for_school_lane}"] and shift.orders.is_empty()
+}
+
+test "it brings back those that it can before it stops for a later cut" {
+  var shift = after_quarry_trips([open(:q4), close(:t4), open(:m5), open(:h2), open(:h4)])
+  back_out_at(edit shift, 5)
+  wait_until(edit shift, 20)
+  expect story(shift)[5..] == [
+    "5 1,540 customers whom your written order cut off are still dark.",
+    "5 H4 closed.",
+    "6 H2 closed. 1,340 customers are back on.",
+    "7 M5 closed. 200 customers are back on.",
+    "8 {stopped_for_school_lane}",
+  ]
+}
+
+test "it names the cut that would last, and not one that a later step makes good" {
+  var shift = after_quarry_trips([open(:q4), close(:t4), open(:h4), close(:t6)])
+  back_out_at(edit shift, 4)
+  expect story(shift)[4..] == ["4 {stopped_for_school_lane}"]
 }

@@ -30,6 +30,9 @@ pub fn Check.new(network: Network, suspects: [Section], steps: [Step]) -> Check 
       and is_true_mark(reason, step, result.passed)
   }
 
+  // An opening is never marked.
+  claim if result.mark is not none { steps.get(result.passed.stages.size)?.to == :closed }
+
   var passed = Sequence(network, suspects)
   for at, step in steps {
     invariant passed.steps() == steps[..at]

@@ -83,12 +83,6 @@ pub spec fn Network.would_cause(self, step: Step, danger: Hazard) -> Bool {
   }
 }
 
-pub spec fn Network.would_cut_off(self, step: Step, section: Section) -> Bool {
-  has_power(@closed, section) and any closed: Set<Switch> {
-    step.leads_to(@closed, closed) and not has_power(closed, section)
-  }
-}
-
 // Whether this is `before` with one step taken, and nothing else changed.
 pub spec fn Network.follows(self, before: Network, step: Step) -> Bool {
   identical(@tagged, before.tagged) and step.leads_to(before.closed, @closed)

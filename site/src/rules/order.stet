@@ -3,7 +3,8 @@
 import ./check { Check }
 import ./hazard { Hazard }
 import ./network { Network, Step }
-import ./paths { has_power }
+import ./opening
+import ./paths { depends_on, has_power }
 import ./promise { Promise }
 import ./sequence { Sequence }
 import ./town { Circuit, Section }
@@ -47,6 +48,8 @@ pub type Objection =
   // may.
   | cuts_off_more(List<Section>)
   | fails_to_relight(List<Section>)
+  // A back-out's step would leave these dark, and they had power when the first order began.
+  | blacks_out(List<Section>)
 
 pub fn Order.next_step(self) -> Step? { @steps.get(@done) }
 
@@ -86,13 +89,13 @@ fn Order.rest(self, network: Network, suspects: [Section]) -> Check {
   Check(network, suspects, @steps[@done..])
 }
 
-// Whether some of its next steps, taken safely and in order from these lines, end with power on a
-// section.
+// Whether the steps that are left, taken safely and in order from these lines, would reach one
+// after which a section has power.
 pub spec fn Order.would_light(self, network: Network, section: Section) -> Bool {
   any plan: Sequence {
     identical(plan.start, network)
       and (every at, stage in plan.stages { @steps.get(@done + at) == stage.step })
-      and has_power(plan.end().closed, section)
+      and any stage in plan.stages { has_power(stage.network.closed, section) }
   }
 }
 
@@ -101,6 +104,15 @@ pub fn Order.objection(self, network: Network, suspects: [Section]) -> (Step, Ob
   claim if result is none and @purpose == :normalizing and @next_step()?.to == :open {
     any section: Section {
       not has_power(network.closed, section) and @would_light(network, section)
+    }
+  }
+
+  claim if result is none
+      and @purpose is :backing_out(first)
+      and @next_step() is some(step)
+      and step.to == :open {
+    every section in first.had_power {
+      if depends_on(network.closed, section, step.switch) { @would_light(network, section) }
     }
   }
 
@@ -122,13 +134,62 @@ pub fn Order.objection(self, network: Network, suspects: [Section]) -> (Step, Ob
 
   strands_someone = not network.lost_in(end).is_empty()
   if strands_someone and @is_proposed() { return (next, :out_of_date) }
-  if is_relighting or @purpose != :normalizing { return none }
+  if is_relighting { return none }
 
-  // Those whom a hand-back was for may have been brought back some other way.
-  rest = @rest(network, suspects).passed
-  first = rest.restored().first() else return (next, :out_of_date)
-  prove rest.restores(first) and @would_light(network, first)
-  none
+  match @purpose {
+    // Those whom a hand-back was for may have been brought back some other way.
+    :normalizing => {
+      rest = @rest(network, suspects).passed
+      gained = rest.restored().first() else return (next, :out_of_date)
+      prove rest.restores(gained) and @would_light(network, gained)
+      none
+    }
+    :backing_out(first) => {
+      rest = @rest(network, suspects).passed
+      proof if next.to == :open {
+        opening.darkens_what_is_beyond(network.closed, next.switch, rest.stages[0].network.closed)
+      }
+
+      first.blackout(rest)
+    }
+    else => none
+  }
+}
+
+// The first step of a back-out that cuts off for good anyone who had power, if it should stop now.
+fn FirstOrder.blackout(self, rest: Sequence) -> (Step, Objection)? {
+  claim if result is none and not rest.stages.is_empty() {
+    every section in @had_power {
+      if rest.cuts_off(0, section) {
+        any stage in rest.stages { has_power(stage.network.closed, section) }
+      }
+    }
+  }
+
+  var dropped = List<Section>()
+  for index, stage in rest.stages {
+    invariant every section in @had_power {
+      if index > 0 and rest.cuts_off(0, section) and not dropped.has(section) {
+        any relit in rest.stages { has_power(relit.network.closed, section) }
+      }
+    }
+
+    dropped += rest.cut_off_by(index).filter(section => @had_power.has(section))
+    dropped.retain(section => not stage.network.is_live(section))
+    prove every section in @had_power {
+      if rest.cuts_off(0, section) and not dropped.has(section) {
+        any relit in rest.stages { has_power(relit.network.closed, section) }
+      }
+    }
+
+    // Those whom it can bring back first aren't kept waiting because a later cut is off.
+    if dropped.is_empty() and not stage.network.lost_in(rest.start).is_empty() { return none }
+  }
+
+  // The cut that lasts comes just after the last time that a section has power.
+  longest = try dropped.first()
+  cut = (rest.stages.find_last_where(stage => stage.network.is_live(longest)) else -1) + 1
+  (rest.stages[cut].step, :blacks_out(rest.cut_off_by(cut).filter(it => dropped.has(it))))
 }
 
 fn Order.objection_to_written(

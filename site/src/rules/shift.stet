@@ -5,7 +5,7 @@ import ./event { Entry, Event }
 import ./fault { Fault }
 import ./network { Network, Step, without_power }
 import ./order { FirstOrder, Order, Purpose }
-import ./paths { has_power }
+import ./paths { depends_on, has_power }
 import ./storm { Storm, Strike }
 import ./streets
 import ./town { Section, Switch, customers_in }

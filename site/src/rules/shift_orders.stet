@@ -134,9 +134,9 @@ fn Shift.operate(edit self, step: Step, order: Order) {
 
   // A back-out takes power from nobody who had it when the first order began, unless the steps that
   // it has left would bring them back.
-  proved require if order.purpose is :backing_out(first) {
+  proved require if order.purpose is :backing_out(first) and step.to == :open {
     every section in first.had_power {
-      not @network.would_cut_off(step, section) or order.would_light(@network, section)
+      if depends_on(@network.closed, section, step.switch) { order.would_light(@network, section) }
     }
   }
 

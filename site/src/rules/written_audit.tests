@@ -274,7 +274,7 @@ test "left alone, backing out ends with every switch where it was" (seed: u16) {
 test "plenty of those are left alone too" { expect [1, 2, 3].sum(runs_put_back) >= 10 }
 
 // Runs a proposal or a random order, lets the storm and the trainee change the town, and then backs
-// out with nothing else going on. It says if the back-out stopped.
+// out with nothing else going on. It says if that stopped rather than black someone out.
 fn stops_to_spare(take shift: Shift, edit rng: Rng) -> Bool {
   for id in shift.orders.map(order => order.id) { shift.cancel(id) }
   had_power = lit(shift.network.closed)
@@ -306,7 +306,7 @@ fn stops_to_spare(take shift: Shift, edit rng: Rng) -> Bool {
 
   left_dark = only_in(lit(before.network.closed), lit(shift.network.closed))
   expect left_dark.filter(section => had_power.has(section)) == []
-  events.any(event => event is :halted(_, _))
+  events.any(event => event is :halted(_, :blacks_out(_)))
 }
 
 // Steps that move sections from one supply to another, some of them at once, and then need a crew.
@@ -342,4 +342,6 @@ test "whatever has changed, backing out leaves nobody dark who had power before 
   _ = back_outs_stopped(seed)
 }
 
-test "some of those back-outs have to stop" { expect [1, 2, 3].sum(back_outs_stopped) >= 3 }
+test "some of those back-outs have to stop" {
+  expect List.filled_by(20, back_outs_stopped).sum() >= 3
+}
