@@ -1,7 +1,10 @@
-import ./benchmark { follow }
+import random
+import ./benchmark { follow, play }
 import ./helpers { advice_for, follow_until, shift_with, story, wait_until }
-import ./network { close, open }
+import ./network { Step, close, open }
+import ./proposals { proposals }
 import ./storm { Scenario }
+import ./trainee { make, reckless_move }
 
 test "a crew works a switch that's beside it before it drives off to another fault" {
   var shift = shift_with([(1, :bridge_street), (20, :cliff_walk)], crews: 1)
@@ -58,4 +61,74 @@ test "nobody is called off unless the trainee chooses it" {
   shift.advance()
   expect story(shift).last()
     == "12 Order stopped. “Close T6” would energize King's Avenue, where a crew is working."
+}
+
+// Calls `visit` with each piece of advice in a storm. The trainee takes it or not at random, so
+// that the coach has to deal with crews and orders that it never asked for.
+fn in_a_half_coached_shift(seed: Int, visit: fn(Shift, Advice)) {
+  var shift = Shift(Scenario.unforecast.storm(seed)), rng = random.new(seed)
+  while shift.minute() < 100 {
+    next = advice_for(shift)
+    visit(shift, next)
+    if next.is_action() and rng.chance(0.5) {
+      follow(edit shift, next)
+    } else {
+      move = if rng.chance(0.05) {
+        :write(u8(rng.below(256)))
+      } else {
+        reckless_move(edit rng, shift)
+      }
+
+      make(edit shift, move, _ => {})
+    }
+  }
+}
+
+// The sections that any of these steps would turn on.
+fn relit_by(steps: [Step], shift: Shift) -> List<Section> {
+  var network = copy shift.network, relit = List<Section>()
+  for step in steps {
+    was_dark = network.dark_sections()
+    network = network.after(step) catch _ { break }
+    turned_on = was_dark.filter(section => network.is_live(section))
+    if turned_on.any(section => shift.suspects().has(section)) { break }
+    relit += turned_on
+  }
+
+  relit
+}
+
+// The crews that are driving to a section which a proposal, offered or running, would relight.
+fn crews_in_the_way(shift: Shift) -> List<Text> {
+  running = shift.orders.filter(
+    order => order.purpose is :restoring(_) | :normalizing
+      and order.objection(shift.network, shift.suspects()) is none
+  )
+
+  plans =
+    proposals(shift).map(it => it.plan.steps()) + running.map(it => it.steps[it.done..].list())
+  relit = plans.flat_map(steps => relit_by(steps, shift))
+  shift.crews.filter(it => it.job is some(:heading_to(to)) and relit.has(to)).map(it => it.name)
+}
+
+test "the coach's first move is to call off a crew exactly if it's in a proposal's way" (
+  seed: u16,
+) {
+  set_time_limit(2m)
+  in_a_half_coached_shift(seed, (shift, next) => {
+    var after = copy shift
+    follow(edit after, next)
+    stopped = after.log[shift.log.size..].filter_map(entry => match entry.event {
+      :called_off(index, _) => some(shift.crews[index].name)
+      else => none
+    })
+
+    expect stopped == crews_in_the_way(shift).first_items(1)
+  })
+}
+
+test "no order that the coach advises is stopped by a crew that the coach sent" (seed: u16) {
+  set_time_limit(2m)
+  ended = play(Scenario.unforecast.storm(seed), :veteran)
+  expect not ended.log.any(entry => entry.event is :halted(_, :unsafe(:endangers_crew(_))))
 }
