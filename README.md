@@ -27,6 +27,14 @@ only been tried in Chromium.
 The debrief charts your night beside a veteran who takes all the advice, and who can be beaten. `P`
 pauses, `1`, `2` and `3` set the speed, and `?` shows the help.
 
+## The coach
+
+The coach only advises. No crew is called off or held back unless you choose it.
+
+- Before anything else, it advises calling off any crew that's driving to a section which a
+  proposal, offered or running, would relight. A hand-back counts, and so do the borrowers that it
+  drops and relights. The crew would tag the section as it arrived, and stop the order.
+
 ## Remote switching takes time
 
 - **The console works at most one remote switch in any minute, in the whole town.** A breaker counts
@@ -213,6 +221,7 @@ dropped if that fails. These are only tested:
 - Each minute's turn goes to the oldest order that's due, and no step waits while the turn is free.
   Shifts with long queues are checked a move at a time, against the switches' real positions.
 - The times that crews and orders take, and the step and reason that a stopped order names.
+- The coach advises calling off a crew exactly if one is in a proposal's way.
 - After random moves by a trainee, taking the advice still ends the storm.
 - The town's own tables, and a few helpers such as which sections a switch touches and whether a
   fault is repaired. The claims share those with the code, so the audit works them out separately.

@@ -79,6 +79,7 @@ fn pass_minute() {
   announce(logged)
   if not @next_move.is_new_action(earlier) { return }
   if @hint is some(:run(offer)) { @pointed_at = offer.purpose }
+  if @hint is some(:call_off(_, _, purpose)) { @pointed_at = purpose }
   @is_waiting = @options.waits
 }
 

@@ -47,11 +47,22 @@ pub fn figure(tab: BrowserTab, id: Str) -> Text { tab.texts(css("#{id}")).join("
 // The log's sentences, with the latest first.
 pub fn log_lines(tab: BrowserTab) -> List<Text> { tab.texts(css(".log li > span")) }
 
+// Follows the coach until the clock shows this time, whose own advice is left untaken.
+pub fn follow_until(tab: BrowserTab, time: Str) {
+  while tab.texts(role(:timer)) != [time] {
+    if tab.count(css(".coach.waiting")) > 0 {
+      tab.press_in(css(".primary"), "enter")
+    } else {
+      wait_minutes(1)
+    }
+  }
+}
+
 // Plays to the end at top speed, pressing whichever button the coach points to.
 pub fn follow_the_coach(tab: BrowserTab) {
   while tab.count(css(".debrief")) == 0 {
     if tab.count(css(".coach.waiting")) > 0 {
-      tab.press_in(css(".work .primary"), "enter")
+      tab.press_in(css(".primary"), "enter")
     } else {
       if tab.is_visible("Hurry on") { tab.click("Hurry on") }
       wait(800ms)

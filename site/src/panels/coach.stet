@@ -13,7 +13,7 @@ pub view Coach() {
     restart on desk.hint
 
     await next_draw()
-    document.query_selector(".work .primary")?.scroll_into_view(block: :nearest)
+    document.query_selector(":is(.work, .crews) .primary")?.scroll_into_view(block: :nearest)
   }
 
   <section class="coach" class.waiting={desk.is_waiting} aria-label="Coach">
@@ -37,7 +37,7 @@ fn heading() -> Str {
   if desk.is_paused { return "Paused" }
   if desk.is_waiting { return "The clock is waiting for you" }
   match desk.next_move {
-    :run(_) | :send_crew(_, _) => "Your move, against the clock"
+    :call_off(_, _, _) | :run(_) | :send_crew(_, _) => "Your move, against the clock"
     :await_readings => "Readings are coming in"
     :await_work => "Work is under way"
     :stand_by => "All quiet"
@@ -46,6 +46,7 @@ fn heading() -> Str {
 
 fn explain(hint: Advice) -> Text {
   match hint {
+    :call_off(index, section, purpose) => "Call {desk.shift.crews[index].name} off {section.label}. “{words.purpose(purpose)}” would relight it, and can't while a crew is working there."
     :run(offer) => explain_offer(offer)
     :send_crew(index, section) if desk.shift.faults()[index].location() is none =>
       "{words.fault_name(index)} isn't pinned down yet. Send a crew to patrol {section.label}."

@@ -1,5 +1,5 @@
 import test_tabs { css, open_tab, role, wait }
-import ../playing { begin, figure, wait_minutes }
+import ../playing { begin, figure, follow_until, log_lines, wait_minutes }
 
 with test_tabs
 
@@ -58,4 +58,33 @@ test "an order that has become unsafe stops, and says why" {
     "Order stopped. “Close T2” would energize North Gate, where a crew is working.",
   )
   expect tab.count(css(".order")) == 0 and figure(tab, "customers-out") == "520"
+}
+
+test "the coach says why a crew should be called off, and points to its button" {
+  tab = begin("The great storm", waits: true)
+  follow_until(tab, "18:11")
+  for (crew, section) in [("Crew 1", "King's Avenue"), ("Crew 2", "Castle Green")] {
+    expect tab.is_visible("The clock is waiting for you")
+    expect tab.texts(css(".coach p")) == [
+      "Call {crew} off {section}. “Restore Abbey” would relight it, and can't while a crew is working there.",
+    ]
+    expect tab.name_of(css(".primary")) == "Call off {crew}"
+    tab.click(css(".primary"))
+  }
+
+  expect tab.name_of(css(".primary")) == "Restore Abbey remotely"
+  tab.click(css(".primary"))
+  wait_minutes(1)
+  expect log_lines(tab).has("T6 closed. 630 customers are back on.")
+}
+
+test "on a phone, the button that calls a crew off is brought into view with its reason" {
+  tab = begin("The great storm", waits: true)
+  tab.resize(390, 700)
+  follow_until(tab, "18:11")
+  bar = tab.bounding_box(css(".console > header"))
+  for target in [".crews .primary", ".coach p"] {
+    box = tab.bounding_box(css(target))
+    expect box.y >= bar.y + bar.height and box.y + box.height <= 700.0
+  }
 }

@@ -1,6 +1,7 @@
 // What an experienced operator would do next, knowing only what the console shows.
 import ./crew { nearest_free }
 import ./fault { Fault }
+import ./order { Purpose }
 import ./proposals { Proposal }
 import ./shift { Shift }
 import ./streets
@@ -10,15 +11,19 @@ import ./town { Section }
 const quick_job_minutes = 6
 
 pub type Advice =
+  // This crew is driving to a section that the proposal for this purpose would relight.
+  | call_off(crew_index: Int, Section, Purpose)
   | run(Proposal)
   | send_crew(fault_index: Int, Section)
   | await_readings
   | await_work
   | stand_by
 
-// Remote switching and quick manual jobs come first, and then each fault needs a crew. Any crews
-// that are left over can work more distant switches, or else help to search.
+// Once no crew is in a proposal's way, remote switching and quick manual jobs come first, and then
+// each fault needs a crew. Any crews that are left over can work more distant switches, or else
+// help to search.
 pub fn advise(shift: Shift, offered: [Proposal]) -> Advice {
+  if crew_in_the_way(shift, offered) is some(advice) { return advice }
   if shift.is_polling() { return :await_readings }
   if offered.first_where(it => it.reach == :remote_only) is some(remote) { return :run(remote) }
   worthwhile = offered.filter(it => beats_the_repair(shift, it) and not may_cost_more(shift, it))
@@ -28,6 +33,31 @@ pub fn advise(shift: Shift, offered: [Proposal]) -> Advice {
   if worthwhile.max_by(it => it.customers()) is some(best) { return :run(best) }
   if patrol(shift, is_first_crew: false) is some(advice) { return advice }
   if shift.network.customers_out() > 0 { :await_work } else { :stand_by }
+}
+
+// A crew tags a dark section as it arrives, and that would lock out the step that was to relight
+// it.
+fn crew_in_the_way(shift: Shift, offered: [Proposal]) -> Advice? {
+  for index, crew in shift.crews {
+    some(:heading_to(section)) = crew.job else continue
+    if relighting(shift, offered, section) is some(purpose) {
+      return :call_off(index, section, purpose)
+    }
+  }
+
+  none
+}
+
+// The purpose of a proposal that would relight a section. A running one that's about to stop won't.
+fn relighting(shift: Shift, offered: [Proposal], section: Section) -> Purpose? {
+  suspects = shift.suspects()
+  running = shift.orders.first_where(
+    order => order.is_proposed()
+      and order.rest(shift.network, suspects).passed.relights(section)
+      and order.objection(shift.network, suspects) is none
+  )
+
+  running?.purpose else offered.first_where(offer => offer.plan.relights(section))?.purpose
 }
 
 // A section for a free crew to patrol. The first crew goes to a fault that has none yet.
@@ -68,7 +98,7 @@ fn may_cost_more(shift: Shift, proposal: Proposal) -> Bool {
   proposal.plan.dropped_for_crews() > 0 and not shift.suspects().is_empty()
 }
 
-pub fn Advice.is_action(self) -> Bool { self is :run(_) | :send_crew(_, _) }
+pub fn Advice.is_action(self) -> Bool { self is :call_off(_, _, _) | :run(_) | :send_crew(_, _) }
 
 // Whether this calls for something that the earlier advice didn't.
 pub fn Advice.is_new_action(self, earlier: Advice) -> Bool {

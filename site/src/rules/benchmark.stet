@@ -31,6 +31,7 @@ fn next_move(shift: Shift, operator: Operator) -> Advice {
 
 pub fn follow(edit shift: Shift, advice: Advice) {
   match advice {
+    :call_off(index, _, _) => shift.call_off(index)
     :run(proposal) => shift.give_order(proposal.purpose, proposal.plan.steps())
     :send_crew(_, section) => shift.send_crew(section) catch _ {
       panic("advice only names a crew that can go")

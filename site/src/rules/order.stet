@@ -85,7 +85,7 @@ pub fn Order.will_work_on(self, circuit: Circuit) -> Bool {
 }
 
 // How the steps that are left would go from these lines.
-fn Order.rest(self, network: Network, suspects: [Section]) -> Check {
+pub fn Order.rest(self, network: Network, suspects: [Section]) -> Check {
   Check(network, suspects, @steps[@done..])
 }
 

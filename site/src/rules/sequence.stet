@@ -68,6 +68,15 @@ pub fn Sequence.brought_back_by(self, index: Int) -> List<Section> {
   @stages[index].network.lost_in(@before(index))
 }
 
+// Whether any step brings a section back, even one that an earlier step cut off.
+pub fn Sequence.relights(self, section: Section) -> Bool {
+  for index, stage in @stages {
+    if stage.network.is_live(section) and not @before(index).is_live(section) { return true }
+  }
+
+  false
+}
+
 // Whether a step finds its switch already in position.
 pub fn Sequence.passes_over(self, index: Int) -> Bool {
   step = @stages[index].step
