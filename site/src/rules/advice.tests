@@ -1,5 +1,6 @@
 import random
 import ./benchmark { follow, play }
+import ./event { Event }
 import ./helpers { advice_for, follow_until, shift_with, story, wait_until }
 import ./network { Step, close, open }
 import ./proposals { proposals }
@@ -131,4 +132,35 @@ test "no order that the coach advises is stopped by a crew that the coach sent" 
   set_time_limit(2m)
   ended = play(Scenario.unforecast.storm(seed), :veteran)
   expect not ended.log.any(entry => entry.event is :halted(_, :unsafe(:endangers_crew(_))))
+}
+
+// Gale warning at 18:06, just after the trainee has run "730 back in 12 min".
+fn gale_with_an_order() -> Shift {
+  var shift = Shift(Scenario.gale.storm(0))
+  wait_until(edit shift, 6)
+  offer = copy proposals(shift).first_where(it => (it.customers(), it.minutes) == (730, 12))
+    else panic("Harbor has that proposal")
+  shift.give_order(offer.purpose, offer.plan.steps())
+  shift
+}
+
+fn crews_sent(shift: Shift) -> List<(Int, Event)> {
+  sent = shift.log.filter(entry => entry.event is :dispatched(_, _) | :sent_to_switch(_, _))
+  sent.map(entry => (entry.minute, entry.event))
+}
+
+test "the coach leaves a crew free for an order that's about to need it" {
+  var shift = gale_with_an_order()
+  follow_until(edit shift, 18)
+  expect crews_sent(shift)[..2] == [(6, :dispatched(0, :rope_walk)), (8, :sent_to_switch(1, :h5))]
+  expect story(shift).last() == "18 T3 closed. 390 customers are back on."
+}
+
+test "the trainee may still send that crew, and then the order waits" {
+  var shift = gale_with_an_order()
+  follow(edit shift, advice_for(shift))
+  shift.send_crew(:the_strand)
+  expect crews_sent(shift).last() == (6, :dispatched(1, :the_strand))
+  wait_until(edit shift, 26)
+  expect story(shift).last() == "26 T3 closed. 390 customers are back on."
 }
