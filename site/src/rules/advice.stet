@@ -1,7 +1,7 @@
 // What an experienced operator would do next, knowing only what the console shows.
 import ./crew { nearest_free }
 import ./fault { Fault }
-import ./order { Purpose }
+import ./order { Order, Purpose }
 import ./proposals { Proposal }
 import ./shift { Shift }
 import ./streets
@@ -19,10 +19,25 @@ pub type Advice =
   | await_work
   | stand_by
 
+// Whether an order has no crew on it, and has yet to move a manual switch.
+spec fn is_owed_crew(shift: Shift, order: Order) -> Bool {
+  (every crew in shift.crews { not (crew.job is some(:switching(id, _)) and id == order.id) })
+    and any at, step in order.steps {
+      at >= order.done
+        and step.switch.control == :manual
+        and shift.network.closed.has(step.switch) == (step.to == :open)
+    }
+}
+
 // Once no crew is in a proposal's way, remote switching and quick manual jobs come first, and then
 // each fault needs a crew. Any crews that are left over can work more distant switches, or else
 // help to search.
 pub fn advise(shift: Shift, offered: [Proposal]) -> Advice {
+  // Advice that takes a crew leaves one free for each order that will need one.
+  claim if result is :send_crew(_, _) or (result is :run(offer) and offer.reach == :with_crews) {
+    shift.crews.count(crew => crew.job is none) > shift.orders.count(it => is_owed_crew(shift, it))
+  }
+
   if crew_in_the_way(shift, offered) is some(advice) { return advice }
   if shift.is_polling() { return :await_readings }
   if offered.first_where(it => it.reach == :remote_only) is some(remote) { return :run(remote) }

@@ -164,3 +164,32 @@ test "the trainee may still send that crew, and then the order waits" {
   wait_until(edit shift, 26)
   expect story(shift).last() == "26 T3 closed. 390 customers are back on."
 }
+
+// The orders that were at the same manual step a minute ago, and still have no crew for it.
+fn stuck_orders(before: Shift, now: Shift) -> List<Int> {
+  waiting = now.orders.filter(
+    order => order.next_step()?.switch.needs_crew() == true
+      and now.crew_for_order(order.id) is none
+      and before.orders.any(it => (it.id, it.done) == (order.id, order.done))
+  )
+
+  waiting.map(order => order.id)
+}
+
+test "no order waits for a free crew if it had one to begin with, and the coach has the rest" (
+  seed: u16,
+) {
+  set_time_limit(2m)
+  var shift = Shift(Scenario.unforecast.storm(seed)), rng = random.new(seed)
+  while shift.minute() < 150 {
+    // Now and then it's the trainee who runs something, with nothing else under way.
+    if shift.orders.is_empty() and shift.has_free_crew() and rng.chance(0.1) {
+      pick = u8(rng.below(256))
+      make(edit shift, if rng.chance(0.5) { :write(pick) } else { :run(pick) }, _ => {})
+    }
+
+    before = copy shift
+    follow_until(edit shift, shift.minute() + 1)
+    expect stuck_orders(before, shift) == []
+  }
+}
