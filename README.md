@@ -34,6 +34,9 @@ The coach only advises. No crew is called off or held back unless you choose it.
 - Before anything else, it advises calling off any crew that's driving to a section which a
   proposal, offered or running, would relight. A hand-back counts, and so do the borrowers that it
   drops and relights. The crew would tag the section as it arrived, and stop the order.
+- It leaves one crew free for each running order that has a manual step to come and no crew on it,
+  and advises no patrol or other order that would take that crew. A step whose switch is already in
+  position needs none.
 
 ## Remote switching takes time
 
@@ -176,6 +179,8 @@ These are proved:
   steps that it has left would bring back someone who's dark.
 - **The count on a proposal's Run button** is the customers who are dark now and have power after
   the last step. A proposal is said to need a crew exactly if one of its steps does.
+- **The coach advises a patrol, or an order that needs a crew, only if that leaves a crew free for
+  each running order that will need one.** That it does advise them then is only tested.
 - **The debrief's veteran lets no minute pass with advice untaken.** That it gets the same advice as
   the trainee is only tested.
 

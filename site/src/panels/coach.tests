@@ -88,3 +88,15 @@ test "on a phone, the button that calls a crew off is brought into view with its
     expect box.y >= bar.y + bar.height and box.y + box.height <= 700.0
   }
 }
+
+test "the coach asks for no crew that a running order will need, though it can still be sent" {
+  tab = begin("Gale warning", waits: true)
+  wait_minutes(6)
+  tab.click("Restore Harbor with a crew")
+  expect tab.name_of(css(".primary")) == "Send a crew to Rope Walk"
+  tab.click(css(".primary"))
+  expect tab.is_visible("Work is under way") and tab.count(css(".primary")) == 0
+  expect tab.texts(css(".crews span"))[1] == "Crew 2 is free"
+  tab.click("Send a crew to The Strand")
+  expect log_lines(tab)[0] == "Crew 2 sent to The Strand."
+}

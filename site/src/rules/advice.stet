@@ -41,13 +41,32 @@ pub fn advise(shift: Shift, offered: [Proposal]) -> Advice {
   if crew_in_the_way(shift, offered) is some(advice) { return advice }
   if shift.is_polling() { return :await_readings }
   if offered.first_where(it => it.reach == :remote_only) is some(remote) { return :run(remote) }
+  if has_crew_to_spare(shift) and job_for_crew(shift, offered) is some(advice) { return advice }
+  if shift.network.customers_out() > 0 { :await_work } else { :stand_by }
+}
+
+// Whether a crew would be left over once each order that will need one had been given one.
+fn has_crew_to_spare(shift: Shift) -> Bool {
+  claim result
+    == (shift.crews.count(crew => crew.job is none)
+      > shift.orders.count(it => is_owed_crew(shift, it)))
+
+  shift.crews.count(crew => crew.is_free()) > shift.orders.count(order => awaits_crew(shift, order))
+}
+
+fn awaits_crew(shift: Shift, order: Order) -> Bool {
+  claim result == is_owed_crew(shift, order)
+
+  shift.crew_for_order(order.id) is none and order.will_need_crew(shift.network)
+}
+
+fn job_for_crew(shift: Shift, offered: [Proposal]) -> Advice? {
   worthwhile = offered.filter(it => beats_the_repair(shift, it) and not may_cost_more(shift, it))
   quick = worthwhile.filter(it => it.minutes is some(minutes) and minutes <= quick_job_minutes)
   if quick.max_by(it => it.customers()) is some(best) { return :run(best) }
   if patrol(shift, is_first_crew: true) is some(advice) { return advice }
   if worthwhile.max_by(it => it.customers()) is some(best) { return :run(best) }
-  if patrol(shift, is_first_crew: false) is some(advice) { return advice }
-  if shift.network.customers_out() > 0 { :await_work } else { :stand_by }
+  patrol(shift, is_first_crew: false)
 }
 
 // A crew tags a dark section as it arrives, and that would lock out the step that was to relight
@@ -66,7 +85,7 @@ fn crew_in_the_way(shift: Shift, offered: [Proposal]) -> Advice? {
 // The purpose of a proposal that would relight a section. A running one that's about to stop won't.
 fn relighting(shift: Shift, offered: [Proposal], section: Section) -> Purpose? {
   suspects = shift.suspects()
-  running = shift.orders.first_where(
+  running: read Order? = shift.orders.first_where(
     order => order.is_proposed()
       and order.rest(shift.network, suspects).passed.relights(section)
       and order.objection(shift.network, suspects) is none
@@ -81,7 +100,7 @@ fn patrol(shift: Shift, is_first_crew: Bool) -> Advice? {
     if fault.is_repaired() or (is_first_crew and is_attended(shift, fault)) { continue }
     open = fault.suspects.filter(section => shift.crew_on(section) is none)
     section = open.min_by(section => drive_to(shift, section) else 0) else continue
-    if shift.has_free_crew() { return :send_crew(index, section) }
+    return :send_crew(index, section)
   }
 
   none

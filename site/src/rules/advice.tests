@@ -1,7 +1,7 @@
 import random
 import ./benchmark { follow, play }
 import ./event { Event }
-import ./helpers { advice_for, follow_until, shift_with, story, wait_until }
+import ./helpers { advice_for, follow_until, run_written, shift_with, story, wait_until }
 import ./network { Step, close, open }
 import ./proposals { proposals }
 import ./storm { Scenario }
@@ -192,4 +192,15 @@ test "no order waits for a free crew if it had one to begin with, and the coach 
     follow_until(edit shift, shift.minute() + 1)
     expect stuck_orders(before, shift) == []
   }
+}
+
+test "a crew is kept for each order that will need one, and none for a step that won't" {
+  var shift = shift_with([(1, :chapel_street)], crews: 2)
+  wait_until(edit shift, 4)
+  follow(edit shift, advice_for(shift))
+  run_written(edit shift, [open(:a4), close(:a1)])
+  run_written(edit shift, [open(:m5), open(:m4)])
+  expect advice_for(shift) == :send_crew(0, :chapel_street)
+  run_written(edit shift, [open(:h4), open(:h1), open(:h5)])
+  expect advice_for(shift) == :await_work and shift.crews.all(crew => crew.is_free())
 }

@@ -84,6 +84,11 @@ pub fn Order.will_work_on(self, circuit: Circuit) -> Bool {
   @steps[@done..].any(it => it.switch.near.circuit == circuit or it.switch.far.circuit == circuit)
 }
 
+// Whether a step that's left will need a crew. One whose switch is in position is passed over.
+pub fn Order.will_need_crew(self, network: Network) -> Bool {
+  @steps[@done..].any(it => it.switch.needs_crew() and network.position(it.switch) != it.to)
+}
+
 // How the steps that are left would go from these lines.
 pub fn Order.rest(self, network: Network, suspects: [Section]) -> Check {
   Check(network, suspects, @steps[@done..])
