@@ -1,6 +1,6 @@
 // These run in Chromium, since the simulated browser will click what no pointer could reach.
 import test_tabs { BrowserTab, css, open_tab, wait }
-import ../playing { begin, wait_minutes }
+import ../playing { begin, wait_minutes, write }
 import ../words
 import ./geometry { Point, housing, label_point }
 
@@ -49,6 +49,40 @@ test "a pointer can pick every section and switch on a phone" {
   tab = open_tab("/")
   tab.resize(390, 800)
   expect_every_target_picked(tab)
+}
+
+// The great storm at 18:06, with a proposal and a draft of two steps.
+fn drafting_at(width: Int, height: Int) -> BrowserTab {
+  tab = begin("The great storm")
+  tab.resize(width, height)
+  wait_minutes(6)
+  tab.click("Pause")
+  write(tab, ["Open Q4", "Close T4"])
+  tab
+}
+
+fn switch_size(tab: BrowserTab) -> F64 { tab.bounding_box(css(".switch[data-name=q4]")).width }
+
+test "a large phone on its side has as big a map as a small one, and all of the desk" {
+  set_time_limit(2m)
+  tab = drafting_at(844, 390)
+  on_small_phone = switch_size(tab)
+  tab.resize(915, 412)
+  expect switch_size(tab) >= on_small_phone and not tab.overflows_horizontally(css("html"))
+  for switch in Switch.all {
+    tab.click(css(".switch[data-name={switch.name}]"))
+    expect selected(tab).starts_with("{words.switch_name(switch)} is ")
+  }
+
+  for target in ["#run-draft", ".proposal .choice:first-child button", ".log li:first-child"] {
+    tab.hover(css(target))
+    box = tab.bounding_box(css(target))
+    expect box.y >= 0.0 and box.y + box.height <= 412.0
+  }
+
+  tab.resize(1280, 800)
+  (map, desk) = (tab.bounding_box(css(".map")), tab.bounding_box(css("aside")))
+  expect desk.x >= map.x + map.width and desk.y == map.y
 }
 
 test "a section is picked by its name, each block of its wires, and its houses" {
