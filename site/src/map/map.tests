@@ -85,6 +85,28 @@ test "a large phone on its side has as big a map as a small one, and all of the 
   expect desk.x >= map.x + map.width and desk.y == map.y
 }
 
+test "no window squeezes the map or the desk, or scrolls away as a step is added" {
+  set_time_limit(3m)
+  tab = drafting_at(390, 800)
+  on_upright_phone = switch_size(tab)
+  tab.resize(844, 390)
+  on_its_side = switch_size(tab)
+  for width in [899, 900, 1239, 1240, 1920] {
+    for height in [320, 430, 540, 541, 800] {
+      tab.resize(width, height)
+      expect switch_size(tab) >= if height <= 540 { on_its_side } else { on_upright_phone }
+      expect tab.bounding_box(css(".work")).height >= 250.0
+      expect not tab.overflows_horizontally(css("html"))
+
+      tab.hover("Add Open T4 to the draft")
+      top = tab.bounding_box(css(".map")).y
+      tab.click("Add Open T4 to the draft")
+      expect tab.bounding_box(css(".map")).y == top
+      tab.press_in("Remove step 3", "enter")
+    }
+  }
+}
+
 test "a section is picked by its name, each block of its wires, and its houses" {
   set_time_limit(5m)
   tab = open_tab("/")
