@@ -231,7 +231,8 @@ dropped if that fails. These are only tested:
 - The town's own tables, and a few helpers such as which sections a switch touches and whether a
   fault is repaired. The claims share those with the code, so the audit works them out separately.
 - All that the page draws and says, which the page tests read back. In Chromium, a pointer picks
-  every section and switch, in a desktop's window and a phone's.
+  every section and switch, in a desktop's window and a phone's. The map and the desk are measured
+  in windows of many shapes.
 
 It's checked as a storm is made that it strikes no section twice, no substation, and nothing before
 the first minute.
@@ -266,8 +267,11 @@ the first minute.
 - The console doesn't move a lender's own customers to a third circuit to make room. A trainee may.
 - A shift ends when the storm has passed, every fault is repaired and everyone has power, or else at
   06:00. Borrowed sections needn't be handed back.
-- Best tallies are saved in the browser, and those from before remote switching took time stay as
-  they are. A shift doesn't survive a reload, so the browser asks first, though a phone's may not.
+- In a window that's under 900 px wide, or at most 540 px high, the desk goes under the map and the
+  page scrolls. In any other they're side by side.
+- Best tallies are saved in the browser, and those from before a change to the rules or the advice
+  stay as they are. A shift doesn't survive a reload, so the browser asks first, though a phone's
+  may not.
 
 ## The code
 

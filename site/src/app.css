@@ -34,11 +34,12 @@ aside > :global(.log) { flex: 0 0 clamp(6rem, 40vh - 11rem, 22rem) }
   .under-map > :global(:is(.crews, .inspector, .legend)) { flex: none }
 }
 
-/* On a narrow screen the desk goes under the map, and the page scrolls. */
-@media (width < 900px) {
+/* On a narrow or short screen the desk goes under the map, and the page scrolls. draft.stet has the
+   same query. */
+@media (width < 900px) or (height <= 540px) {
   .console { display: block; height: auto }
   .console > :global(header) { position: sticky; top: 0; z-index: 2 }
-  main { grid-template-rows: 70vw auto }
+  main { grid-template-rows: min(70vw, 630px) auto }
   aside { border: 0; border-top: 1px solid var(--rule) }
   aside > :global(.log) { flex-basis: 16rem }
 }

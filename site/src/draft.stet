@@ -69,8 +69,10 @@ fn add_row(step: Step) {
 pub fn add(step: Step) {
   add_row(step)
 
-  // On a narrow screen, this would scroll the page away from the map.
-  if Window.matches_media("(width >= 900px)") { Window.scroll_into_view("run-draft") }
+  // Where app.css puts the desk under the map, this would scroll the page away from the map.
+  if not Window.matches_media("(width < 900px) or (height <= 540px)") {
+    Window.scroll_into_view("run-draft")
+  }
 }
 
 pub fn remove(id: Int) { @rows.retain(row => row.id != id) }
