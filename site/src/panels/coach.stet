@@ -46,7 +46,7 @@ fn heading() -> Str {
 
 fn explain(hint: Advice) -> Text {
   match hint {
-    :call_off(index, section, purpose) => "Call {desk.shift.crews[index].name} off {section.label}. “{words.purpose(purpose)}” would relight it, and can't while a crew is working there."
+    :call_off(index, section, purpose) => "Call {desk.shift.crews[index].name} off {section.label}. “{words.purpose(purpose)}” can't relight it with a crew there."
     :run(offer) => explain_offer(offer)
     :send_crew(index, section) if desk.shift.faults()[index].location() is none =>
       "{words.fault_name(index)} isn't pinned down yet. Send a crew to patrol {section.label}."

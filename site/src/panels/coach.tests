@@ -65,9 +65,8 @@ test "the coach says why a crew should be called off, and points to its button" 
   follow_until(tab, "18:11")
   for (crew, section) in [("Crew 1", "King's Avenue"), ("Crew 2", "Castle Green")] {
     expect tab.is_visible("The clock is waiting for you")
-    expect tab.texts(css(".coach p")) == [
-      "Call {crew} off {section}. “Restore Abbey” would relight it, and can't while a crew is working there.",
-    ]
+    expect tab.texts(css(".coach p"))
+      == ["Call {crew} off {section}. “Restore Abbey” can't relight it with a crew there."]
     expect tab.name_of(css(".primary")) == "Call off {crew}"
     tab.click(css(".primary"))
   }
