@@ -114,10 +114,10 @@ new one, "Backing out".
   that's already in position. It can be canceled, but has no Back out of its own.
 - It may cut off those whom a step of the first order brought back, and nobody else. So if others
   have since been fed through a switch that it would open, it stops and names them.
-- Of those, it may leave dark only the ones who were dark when the first order was given. It drops
-  the others only if its later steps will bring them back. Otherwise it stops before that cut, and
-  names the step and their sections. It stops at once, unless the steps before the cut would bring
-  back someone who's dark.
+- It drops someone who had power when the first order was given only if its later steps will bring
+  them back. Otherwise it stops before that cut, and names the step and their sections. It stops at
+  once, unless the steps before the cut would bring back someone who's dark. Those who were dark
+  when that order was given, and whom it brought back, may be left dark.
 - It also stops, with the step and the reason, once what's left would be locked out or would
   energize a suspect. It doesn't stop for a later step while its next is a safe closing that brings
   someone back.
@@ -149,7 +149,7 @@ These are proved:
   switches that order moved, and whom it brought back, is only tested.
 - **A back-out opens no switch on anyone who had power when the first order began, unless the steps
   that it has left would bring them back,** as the town stands at that moment. Recording who had
-  power is only tested.
+  power, and going on to take those steps, are only tested.
 - **The steps that pass a draft's check are safe, and energize no suspect.** A marked step would
   really do what's said, and a suspect is named only if the interlock has no reason of its own. Any
   number that a step is said to bring back or cut off is right, and so are the line that it names
@@ -212,6 +212,8 @@ dropped if that fails. These are only tested:
   it was. Even among other orders, it moves only the first order's switches, in reverse, and the log
   counts those it leaves dark. When the button is offered, when a back-out stops, and the proposals
   that it holds back are tested too.
+- Whatever changed before it began, a back-out that's left alone ends with power for everyone who
+  had it both then and when the first order began.
 - A restoration takes nobody's power away, and leaves out no section that could be fed on its own.
   A remote one is offered where it would help, even while a hand-back needs a crew.
 - A hand-back is offered if one tie and one other switch would do it, and opens no tie that it could
@@ -226,7 +228,8 @@ dropped if that fails. These are only tested:
 - Each minute's turn goes to the oldest order that's due, and no step waits while the turn is free.
   Shifts with long queues are checked a move at a time, against the switches' real positions.
 - The times that crews and orders take, and the step and reason that a stopped order names.
-- The coach advises calling off a crew exactly if one is in a proposal's way.
+- The coach advises calling off a crew exactly if one is in a proposal's way. If all its advice is
+  taken, no order is stopped by a crew, or waits for a free one.
 - After random moves by a trainee, taking the advice still ends the storm.
 - The town's own tables, and a few helpers such as which sections a switch touches and whether a
   fault is repaired. The claims share those with the code, so the audit works them out separately.
@@ -264,6 +267,11 @@ the first minute.
   its next step needs a crew, such a circuit gets its remote proposal, unless that would close a tie
   which the hand-back opened. Other circuits get their proposals as usual.
 - Once the rest of a hand-back would bring back nobody who's dark, it stops and cuts nobody off.
+- A back-out stops rather than cut off others who have since been fed through its switches.
+- A back-out stops for a later step that's locked out, unless its next step safely brings someone
+  back.
+- A back-out's closing can meet a hidden fault, as any closing can.
+- A written order or a back-out holds back a circuit's proposals, even while it waits on a crew.
 - The console doesn't move a lender's own customers to a third circuit to make room. A trainee may.
 - A shift ends when the storm has passed, every fault is repaired and everyone has power, or else at
   06:00. Borrowed sections needn't be handed back.

@@ -40,6 +40,17 @@ test "a circuit that it has yet to work on gets no proposal until it's canceled"
   expect proposals(shift).any(it => it.purpose == :restoring(:harbor))
 }
 
+test "it holds a circuit's proposals back even while it waits on a crew, as a back-out does" {
+  var shift = squall_at_six()
+  run_written(edit shift, [open(:q5), open(:q3)])
+  expect proposals(shift).is_empty()
+  wait_until(edit shift, 12)
+  shift.back_out(shift.orders[0].id)
+  expect shift.orders[0].steps == [close(:q5)] and proposals(shift).is_empty()
+  shift.cancel(shift.orders[0].id)
+  expect not proposals(shift).is_empty()
+}
+
 test "it stops as soon as a later step would be marked" {
   var shift = squall_at_six()
   shift.send_crew(:market_square)
