@@ -3,7 +3,6 @@
 import ./check { Check }
 import ./hazard { Hazard }
 import ./network { Network, Step }
-import ./opening
 import ./paths { depends_on, has_power }
 import ./promise { Promise }
 import ./sequence { Sequence }
@@ -149,14 +148,7 @@ pub fn Order.objection(self, network: Network, suspects: [Section]) -> (Step, Ob
       prove rest.restores(gained) and @would_light(network, gained)
       none
     }
-    :backing_out(first) => {
-      rest = @rest(network, suspects).passed
-      proof if next.to == :open {
-        opening.darkens_what_is_beyond(network.closed, next.switch, rest.stages[0].network.closed)
-      }
-
-      first.blackout(rest)
-    }
+    :backing_out(first) => first.blackout(@rest(network, suspects).passed)
     else => none
   }
 }
@@ -191,7 +183,7 @@ fn FirstOrder.blackout(self, rest: Sequence) -> (Step, Objection)? {
     if dropped.is_empty() and not stage.network.lost_in(rest.start).is_empty() { return none }
   }
 
-  // The cut that lasts comes just after the last time that a section has power.
+  // The cut to name comes just after the last stage with power for whoever is dark longest.
   longest = try dropped.first()
   cut = (rest.stages.find_last_where(stage => stage.network.is_live(longest)) else -1) + 1
   (rest.stages[cut].step, :blacks_out(rest.cut_off_by(cut).filter(it => dropped.has(it))))
