@@ -1,6 +1,6 @@
 // The Back out button.
-import test_tabs { BrowserTab, css }
-import ./playing { begin, figure, log_lines, paused_at_six, step_minutes, wait_minutes, write }
+import test_tabs { BrowserTab, css, role }
+import ./playing { figure, log_lines, paused_at, step_minutes, write }
 
 with test_tabs
 
@@ -16,7 +16,7 @@ fn steps(tab: BrowserTab) -> List<Text> { tab.texts(css(".order li b")) }
 
 test "a proposal is backed out of by pointer, by keyboard or on a phone" {
   set_time_limit(2m)
-  tab = paused_at_six()
+  tab = paused_at(6)
   tab.click("Restore Quarry remotely")
   step_minutes(tab, 1)
   expect headers(tab) == ["Restore Quarry", "Back out", "Cancel"]
@@ -47,7 +47,7 @@ test "a proposal is backed out of by pointer, by keyboard or on a phone" {
 }
 
 test "a written order has Back out only once a switch has moved" {
-  tab = paused_at_six()
+  tab = paused_at(6)
   run_written(tab, ["Open Q5", "Open Q3"])
   step_minutes(tab, 5)
   expect headers(tab) == ["Your written order", "Cancel"]
@@ -59,7 +59,7 @@ test "a written order has Back out only once a switch has moved" {
 }
 
 test "backing out can be canceled, but not backed out of" {
-  tab = paused_at_six()
+  tab = paused_at(6)
   tab.click("Restore Quarry with a crew")
   step_minutes(tab, 3)
   tab.click("Back out: Restore Quarry")
@@ -71,14 +71,22 @@ test "backing out can be canceled, but not backed out of" {
   expect log_lines(tab)[0] == "600 customers whom backing out cut off are still dark."
 }
 
-test "a hand-back is backed out of too" {
+test "a hand-back says whom it drops and what it saves, and is backed out of too" {
   set_time_limit(2m)
-  tab = paused_at_six()
+  tab = paused_at(6)
 
   // Mill and Harbor lend so much that neither can feed Market Square.
   write(tab, ["Open Q2", "Close QB", "Open Q3", "Close T2", "Open Q5", "Open Q4", "Close T4"])
   run_written(tab, ["Open Q1", "Close T1", "Open H3", "Close T7", "Open A4", "Close T6"])
   while headers(tab) != [] { step_minutes(tab, 1) }
+  expect tab.texts(role(:timer)) == ["19:04"]
+  expect tab.texts(css(".proposal h3")) == ["Hand back borrowed lines"]
+  expect tab.texts(css(".proposal li")) == [
+    "Open T6 drops 630 for now",
+    "Close A4 brings back 630",
+    "Close T3 borrows from Harbor for 290",
+  ]
+  expect tab.texts(css(".choices button span, .saving b")) == ["290 back in 3 min", "Saves 15,900"]
   step_minutes(tab, 1)
   tab.click("Hand back borrowed lines remotely")
   expect headers(tab) == ["Hand back borrowed lines", "Back out", "Cancel"]
@@ -89,9 +97,7 @@ test "a hand-back is backed out of too" {
 }
 
 test "a back-out that would black out those who had power says so, and moves nothing" {
-  tab = begin("First squall")
-  wait_minutes(1)
-  tab.click("Pause")
+  tab = paused_at(1)
   run_written(tab, ["Open Q4", "Close T4", "Open Q3"])
   step_minutes(tab, 5)
   tab.click("Back out: Open Q4, Close T4 and Open Q3")
@@ -100,7 +106,7 @@ test "a back-out that would black out those who had power says so, and moves not
 }
 
 test "backing out leaves the draft alone" {
-  tab = paused_at_six()
+  tab = paused_at(6)
   run_written(tab, ["Open H4", "Close T6"])
   write(tab, ["Open Q4"])
   tab.click("Back out: Open H4 and Close T6")
@@ -110,7 +116,20 @@ test "backing out leaves the draft alone" {
 }
 
 test "the help explains backing out" {
-  tab = paused_at_six()
+  tab = paused_at(6)
   tab.press("?")
   expect tab.is_visible("Back out of an order")
+}
+
+test "a back-out's closing can meet a hidden fault, and trip those whom the order never touched" {
+  tab = paused_at(1)
+  run_written(tab, ["Open Q2", "Open Q3"])
+  step_minutes(tab, 3)
+  tab.click("Back out: Open Q2 and Open Q3")
+  expect log_lines(tab)[..3].reversed() == [
+    "1,120 customers whom your written order cut off are still dark.",
+    "Q2 closed onto a new fault, which was hidden while its line was dead.",
+    "Quarry breaker tripped on Fault 1. 470 customers are off.",
+  ]
+  expect headers(tab) == [] and figure(tab, "customers-out") == "1,590"
 }

@@ -1,7 +1,7 @@
 // Writing, checking and running an order on the page.
 import test_tabs { BrowserTab, css, wait }
 import ./playing {
-  figure, follow_the_coach, log_lines, paused_at_six, send_crew, step_minutes, wait_minutes, write,
+  figure, follow_the_coach, log_lines, paused_at, send_crew, step_minutes, wait_minutes, write,
 }
 
 with test_tabs
@@ -14,7 +14,7 @@ fn totals(tab: BrowserTab) -> List<Text> { tab.texts(css("#run-draft span, .draf
 fn press_run(tab: BrowserTab) { tab.click(css("#run-draft")) }
 
 test "a draft is checked as it's written, and then runs as it said" {
-  tab = paused_at_six()
+  tab = paused_at(6)
   tab.click("Write an order")
   expect tab.is_disabled(css("#run-draft")) and totals(tab) == ["once it has a step"]
   write(tab, ["Open Q4", "Close T4", "Open Q2", "Close QB"])
@@ -34,7 +34,7 @@ test "a draft is checked as it's written, and then runs as it said" {
 }
 
 test "a locked-out step can be added, and stops the draft from running until it's removed" {
-  tab = paused_at_six()
+  tab = paused_at(6)
   write(tab, ["Open Q4", "Close T4", "Close T3", "Open Q5", "Open Q5", "Close T3"])
   expect steps(tab)[2..4]
     == ["Close T3 would join two live sources, Harbor and Mill", "Open Q5 unchecked"]
@@ -50,7 +50,7 @@ test "a locked-out step can be added, and stops the draft from running until it'
 }
 
 test "a loss is shown as a cost, and a canceled order says whom it left dark" {
-  tab = paused_at_six()
+  tab = paused_at(6)
   write(tab, ["Open H4"])
   expect totals(tab) == ["0 back and 820 left off at once", "Costs 49,200"]
   write(tab, ["Close T6"])
@@ -63,7 +63,7 @@ test "a loss is shown as a cost, and a canceled order says whom it left dark" {
 }
 
 test "the check follows the town, and the clock doesn't stop for a draft" {
-  tab = paused_at_six()
+  tab = paused_at(6)
   send_crew(tab, "Market Square")
   tab.click("Resume")
   write(tab, ["Open Q4", "Open Q5", "Close T3"])
@@ -79,7 +79,7 @@ test "the check follows the town, and the clock doesn't stop for a draft" {
 }
 
 test "with no crew free, a draft has no time or saving, and can still be run" {
-  tab = paused_at_six()
+  tab = paused_at(6)
   send_crew(tab, "North Gate")
   send_crew(tab, "Slate Hill")
   write(tab, ["Open H5"])
@@ -89,7 +89,7 @@ test "with no crew free, a draft has no time or saving, and can still be run" {
 }
 
 test "a draft says that its first step will wait its turn, unless that's passed over" {
-  tab = paused_at_six()
+  tab = paused_at(6)
   tab.click("Restore Quarry remotely")
   write(tab, ["Open Q2", "Open M5"])
   expect tab.count(css(".draft .turn")) == 0
@@ -116,7 +116,7 @@ test "a draft is gone once it's discarded, or the shift is left or finished" {
 
 test "steps are reordered by the keys, by dragging, or by tapping on a phone" {
   set_time_limit(2m)
-  tab = paused_at_six()
+  tab = paused_at(6)
   write(tab, ["Open Q4", "Close T4", "Close T3", "Open H5"])
   third = css(".draft li:nth-child(3)")
   match each("keys", "drag", "tap") {
@@ -137,7 +137,7 @@ test "steps are reordered by the keys, by dragging, or by tapping on a phone" {
 }
 
 test "a proposal is copied, marked while a step is out of place, and passes once it's back" {
-  tab = paused_at_six()
+  tab = paused_at(6)
   tab.click("Copy to draft: Restore Quarry with a crew")
   expect tab.is_focused(css("#draft"))
   expect totals(tab) == ["1,250 back and 0 left off in 13 min", "Saves 70,390"]
@@ -149,7 +149,7 @@ test "a proposal is copied, marked while a step is out of place, and passes once
 }
 
 test "a copy asks before it overwrites a draft, and the clock goes on meanwhile" {
-  tab = paused_at_six()
+  tab = paused_at(6)
   write(tab, ["Open H4"])
   tab.click("Resume")
   tab.click("Copy to draft: Restore Quarry remotely")
@@ -163,7 +163,7 @@ test "a copy asks before it overwrites a draft, and the clock goes on meanwhile"
 
 test "the question goes if the shift ends while it's open" {
   set_time_limit(2m)
-  tab = paused_at_six()
+  tab = paused_at(6)
   write(tab, ["Open H4"])
   tab.click("16×")
   tab.click("Copy to draft: Restore Quarry remotely")
@@ -173,7 +173,7 @@ test "the question goes if the shift ends while it's open" {
 }
 
 test "O and C add the selected switch's steps, but only to a draft that's been begun" {
-  tab = paused_at_six()
+  tab = paused_at(6)
   tab.press_in("Switch H4, closed", "enter")
   tab.press("c")
   tab.press_in("Write an order", "enter")
@@ -183,8 +183,17 @@ test "O and C add the selected switch's steps, but only to a draft that's been b
 }
 
 test "the help explains written orders" {
-  tab = paused_at_six()
+  tab = paused_at(6)
   tab.press("?")
   expect tab.is_visible("Write your own order")
     and tab.is_visible("Draft the selected switch's Open")
+}
+
+test "a step that would make a live loop is marked" {
+  tab = paused_at(1)
+  write(tab, ["Open MB", "Open M2", "Close T1", "Open M5"])
+  write(tab, ["Open M4", "Open Q5", "Close T4", "Close M2"])
+  expect steps(tab)[6..]
+    == ["Close T4 brings back 550, with QB at 430 of 450 A", "Close M2 would make a live loop"]
+  expect totals(tab) == ["once step 8 is put right"]
 }

@@ -13,10 +13,10 @@ pub fn begin(scenario: Str, waits: Bool = false) -> BrowserTab {
 // Lets this many of the storm's minutes pass, at the steady pace.
 pub fn wait_minutes(count: Int) { wait(800ms * count) }
 
-// First squall, paused at 18:06 with nothing done yet.
-pub fn paused_at_six() -> BrowserTab {
+// First squall, paused this many minutes after 18:00 with nothing done yet.
+pub fn paused_at(minute: Int) -> BrowserTab {
   tab = begin("First squall")
-  wait_minutes(6)
+  wait_minutes(minute)
   tab.click("Pause")
   tab
 }

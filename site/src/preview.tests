@@ -1,6 +1,6 @@
 // The map's preview of the town after one of the draft's steps.
 import test_tabs { BrowserTab, css }
-import ./playing { figure, paused_at_six, send_crew, step_minutes, write }
+import ./playing { figure, paused_at, send_crew, step_minutes, write }
 
 with test_tabs
 
@@ -13,7 +13,7 @@ fn is_drawn(tab: BrowserTab, section: Str, feeder: Str) -> Bool {
 }
 
 fn previewing_step_two() -> BrowserTab {
-  tab = paused_at_six()
+  tab = paused_at(6)
   write(tab, ["Open Q4", "Close T4", "Open Q2", "Close QB"])
   pick(tab, 2)
   tab
@@ -59,7 +59,7 @@ test "a preview follows the town, and ends for good once its step is marked" {
 }
 
 test "on a phone, picking a step brings the map into view" {
-  tab = paused_at_six()
+  tab = paused_at(6)
   tab.resize(390, 700)
   tab.click("Copy to draft: Restore Quarry with a crew")
   tab.tap(css(".draft li:nth-child(6) .pick"))

@@ -1,6 +1,6 @@
 // What the page says and does when remote switches have to take turns.
 import test_tabs { BrowserTab, css, role, wait }
-import ./playing { begin, figure, follow_the_coach, log_lines, paused_at_six, step_minutes }
+import ./playing { begin, figure, follow_the_coach, log_lines, paused_at, step_minutes }
 
 with test_tabs
 
@@ -18,7 +18,7 @@ fn warning_for(tab: BrowserTab, switch: Str) -> List<Text> {
 fn current_steps(tab: BrowserTab) -> List<Text> { tab.texts(css(".order .current")) }
 
 test "a switch is said to wait only if it's remote, can be ordered, and the turn is gone" {
-  tab = paused_at_six()
+  tab = paused_at(6)
   expect warning_for(tab, "Switch Q4, closed") == []
   work(tab, "Switch Q2, closed")
   expect warning_for(tab, "Switch Q4, closed") == ["Will wait its turn"]
@@ -30,7 +30,7 @@ test "a switch is said to wait only if it's remote, can be ordered, and the turn
 }
 
 test "however long a pause lasts, only one remote switch moves in it" {
-  tab = paused_at_six()
+  tab = paused_at(6)
   work(tab, "Switch Q2, closed")
   work(tab, "Breaker QB, open")
   work(tab, "Switch Q4, closed")
@@ -45,7 +45,7 @@ test "however long a pause lasts, only one remote switch moves in it" {
 }
 
 test "a trip that's put right during a pause still goes on the tally" {
-  tab = paused_at_six()
+  tab = paused_at(6)
   work(tab, "Switch Q2, closed")
   step_minutes(tab, 1)
   work(tab, "Switch Q4, closed")
@@ -60,7 +60,7 @@ test "a trip that's put right during a pause still goes on the tally" {
 }
 
 test "a waiting order can be canceled by itself" {
-  tab = paused_at_six()
+  tab = paused_at(6)
   work(tab, "Switch Q2, closed")
   work(tab, "Breaker QB, open")
   work(tab, "Switch Q4, closed")
@@ -72,7 +72,7 @@ test "a waiting order can be canceled by itself" {
 }
 
 test "a proposal says that it will wait, and its buttons count the wait" {
-  tab = paused_at_six()
+  tab = paused_at(6)
   expect tab.count(css(".turn")) == 0
   tab.click("Restore Quarry remotely")
   expect current_steps(tab) == ["Close QB next"]
@@ -90,7 +90,7 @@ test "a proposal says that it will wait, and its buttons count the wait" {
 }
 
 test "a waiting step that has become unsafe stops, and the log says why" {
-  tab = paused_at_six()
+  tab = paused_at(6)
   work(tab, "Switch Q4, closed")
   work(tab, "Tie T4, open")
   work(tab, "Tie T3, open")
@@ -110,7 +110,7 @@ test "nothing is said to wait once the shift is over, though its last minute had
 }
 
 test "the help gives the rule" {
-  tab = paused_at_six()
+  tab = paused_at(6)
   tab.press("?")
   expect tab.has_text(role(:dialog), "at most one remote switch or breaker in any minute")
 }

@@ -99,3 +99,70 @@ test "the coach asks for no crew that a running order will need, though it can s
   tab.click("Send a crew to The Strand")
   expect log_lines(tab)[0] == "Crew 2 sent to The Strand."
 }
+
+test "README.md's example runs as shown" {
+  tab = begin("First squall", waits: true)
+  for (time, advice, button) in [
+    (
+      "18:06",
+      "Run “Restore Quarry”. Remote switches alone can bring back 1,070 customers.",
+      "Run steps 1–4 1,070 back in 3 min",
+    ),
+    (
+      "18:06",
+      "Fault 1 is in Chapel Street. Send a crew to repair it.",
+      "Send a crew to Chapel Street 5 min",
+    ),
+    (
+      "18:09",
+      "Run “Restore Quarry”. It needs a crew, and brings back 180 customers.",
+      "Run steps 1–2 180 back in 9 min",
+    ),
+    (
+      "19:14",
+      "Run “Restore Quarry”. Remote switches alone can bring back 340 customers.",
+      "Run step 1 340 back at once",
+    ),
+  ] {
+    wait(2m)
+    expect tab.texts(role(:timer)) == [time] and tab.texts(css(".coach p")) == [advice]
+    expect tab.texts(css(".work .primary")) == [button]
+    tab.click(css(".work .primary"))
+  }
+
+  expect tab.has_text(css(".debrief p"), "Everyone had power by 19:14.")
+  expect tab.texts(css(".debrief dd")) == ["32,320", "32,320", "112,890"]
+}
+
+test "the coach waits for the readings, and asks for a patrol if they leave a doubt" {
+  tab = begin("Gale warning")
+  expect tab.texts(css(".coach h2")) == ["All quiet"]
+  wait_minutes(3)
+  expect tab.texts(css(".coach h2")) == ["Readings are coming in"]
+  wait_minutes(3)
+  expect log_lines(tab).has("No answer from H4. A crew that drives past can take the reading.")
+  tab.click("Restore Harbor remotely")
+  expect tab.texts(css(".coach p"))
+    == ["Fault 1 isn't pinned down yet. Send a crew to patrol Rope Walk."]
+  tab.click("Send a crew to Rope Walk")
+  wait_minutes(15)
+  expect log_lines(tab)[0] == "Crew 1 patrolled Rope Walk and found nothing."
+  expect tab.texts(css(".fault h3")) == ["In one of 2 sections"]
+  expect tab.texts(css(".evidence li")).has("Rope Walk patrolled")
+}
+
+test "a call-off is advised before the readings are in, and a crew that drives on stands down" {
+  tab = begin("First squall")
+  wait_minutes(3)
+  tab.click("Send a crew to Quarry Road")
+  wait_minutes(1)
+  expect not log_lines(tab).has("All readings are in for Fault 1.")
+  expect tab.texts(css(".coach p"))
+    == ["Call Crew 1 off Quarry Road. “Restore Quarry” can't relight it with a crew there."]
+  wait_minutes(2)
+  tab.click("Restore Quarry remotely")
+  wait_minutes(1)
+  expect log_lines(tab)[0] == "QB closed. 470 customers are back on."
+  wait_minutes(4)
+  expect log_lines(tab)[0] == "Crew 1 found Quarry Road live, and stood down."
+}

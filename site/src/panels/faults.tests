@@ -1,5 +1,5 @@
 import test_tabs { css, wait }
-import ../playing { begin, log_lines, wait_minutes }
+import ../playing { begin, log_lines, paused_at, send_crew, wait_minutes }
 
 with test_tabs
 
@@ -48,4 +48,12 @@ test "a crew drives to a fault, patrols and repairs it, and can be called off" {
   tab.click("Call off Crew 1")
   expect log_lines(tab)[0] == "Crew 1 called off Chapel Street."
   expect tab.count(css(".section.tagged")) == 0 and tab.texts(css(".drive")) == ["0 min"]
+}
+
+test "with every crew out, a fault's button is disabled and says why" {
+  tab = paused_at(6)
+  send_crew(tab, "North Gate")
+  send_crew(tab, "Slate Hill")
+  expect tab.is_disabled("Send a crew to Chapel Street")
+    and tab.texts(css(".drive")) == ["none free"]
 }

@@ -1,5 +1,5 @@
 import test_tabs { BrowserTab, css, open_tab }
-import ../playing { begin, figure, log_lines, paused_at_six, step_minutes, wait_minutes }
+import ../playing { begin, figure, log_lines, paused_at, step_minutes, wait_minutes }
 
 with test_tabs
 
@@ -53,7 +53,7 @@ test "a section is locked out while a crew works on it" {
 }
 
 test "of two sections with crews, a lockout names the one that would be energized" {
-  tab = paused_at_six()
+  tab = paused_at(6)
   tab.click("Switch Q4, closed")
   tab.click("Open Q4")
   tab.click("Send a crew to Chapel Street")
@@ -100,4 +100,10 @@ test "a double click works a switch once" {
   tab.click("Switch A4, closed")
   tab.double_click("Open A4")
   expect tab.is_visible("Switch A4 is open")
+}
+
+test "a substation says what it's supplying" {
+  tab = paused_at(6)
+  tab.press_in("Abbey substation", "enter")
+  expect tab.texts(css(".facts")) == ["Supplying 270 of 450 A"]
 }

@@ -1,5 +1,5 @@
 import test_tabs { css }
-import ../playing { begin, figure, log_lines, paused_at_six, send_crew, wait_minutes }
+import ../playing { begin, figure, log_lines, paused_at, send_crew, wait_minutes }
 
 with test_tabs
 
@@ -69,11 +69,23 @@ test "of two proposals, the map shows the one that's pointed at" {
 }
 
 test "each Run button has its saving, unless it needs a crew and none is free" {
-  tab = paused_at_six()
+  tab = paused_at(6)
   expect tab.texts(css(".saving"))
     == ["Saves 61,930 customer minutes over 60 min", "Saves 70,390 customer minutes over 60 min"]
   send_crew(tab, "North Gate")
   send_crew(tab, "Slate Hill")
   expect tab.has_text("Restore Quarry with a crew", "1,250 back once a crew is free")
   expect tab.texts(css(".saving b")) == ["Saves 61,930"]
+}
+
+test "an opening is said to split off a healthy section, and to isolate a suspect" {
+  tab = begin("The great storm")
+  wait_minutes(18)
+  expect tab.texts(css(".proposal h3")) == ["Restore Abbey", "Restore Mill"]
+  expect tab.texts(css(".proposal:last-of-type li")) == [
+    "Open M2 splits off Tannery Yard",
+    "Close MB brings back 620",
+    "Open M3 isolates Station Road",
+    "Close M2 brings back 390",
+  ]
 }

@@ -65,3 +65,9 @@ test "the veteran takes advice that comes in a minute when nothing is logged" {
   expect play(storm, :veteran).customer_minutes()
     == taking_all_advice(Shift(storm)).customer_minutes()
 }
+
+test "the other two forecast storms keep their tallies" {
+  (scenario, tallies) =
+    each((Scenario.gale, [221_820, 402_990]), (Scenario.great_storm, [444_370, 743_310]))
+  expect Operator.all.map(it => play(scenario.storm(0), it).customer_minutes()) == tallies
+}
