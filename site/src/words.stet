@@ -41,7 +41,7 @@ pub fn purpose(aim: Purpose) -> Text {
   match aim {
     :by_hand => "Your own switching"
     :restoring(circuit) => "Restore {circuit.label}"
-    :normalizing => "Hand back borrowed lines"
+    :handing_back => "Hand back borrowed lines"
     :written(_) => "Your written order"
     :backing_out(_) => "Backing out"
   }

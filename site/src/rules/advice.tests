@@ -102,7 +102,7 @@ fn relit_by(steps: [Step], shift: Shift) -> List<Section> {
 // The crews that are driving to a section which a proposal, offered or running, would relight.
 fn crews_in_the_way(shift: Shift) -> List<Text> {
   running = shift.orders.filter(
-    order => order.purpose is :restoring(_) | :normalizing
+    order => order.purpose is :restoring(_) | :handing_back
       and order.objection(shift.network, shift.suspects()) is none
   )
 

@@ -150,7 +150,7 @@ test "nothing happens for an order that has moved nothing, is backing out, or ha
   wait_until(edit shift, 9)
   shift.back_out(shift.orders[1].id)
   shift.advance()
-  expect shift.orders.map(order => order.moved.size) == [0, 1]
+  expect shift.orders.map(order => order.history.moved.size) == [0, 1]
   before = copy shift
   for id in before.orders.map(order => order.id) + [ended] { shift.back_out(id) }
   expect shift.orders == before.orders and shift.log == before.log
@@ -310,7 +310,7 @@ fn after_quarry_trips(steps: [Step]) -> Shift {
   var shift = shift_with([(steps.size, :chapel_street)])
   run_written(edit shift, steps + [open(:h1)])
   wait_until(edit shift, steps.size)
-  expect shift.orders[0].moved == steps
+  expect shift.orders[0].history.moved == steps
   shift
 }
 

@@ -23,7 +23,7 @@ fn with_mill_full(strikes: [(Int, Section)], crews: Int = 2) -> Shift {
 
 test "a tie isn't opened once the circuit that was to take its customers back has tripped" {
   var shift = with_mill_full([(71, :north_gate)])
-  shift.give_order(:normalizing, [open(:t1), close(:q1), close(:m4)])
+  shift.give_order(:handing_back, [open(:t1), close(:q1), close(:m4)])
   wait_until(edit shift, 100)
   expect shift.network.is_live(:slate_hill) and shift.orders.is_empty()
   expect shift.log.any(entry => entry.event == :halted(close(:q1), :out_of_date))
@@ -31,7 +31,7 @@ test "a tie isn't opened once the circuit that was to take its customers back ha
 
 test "those who have been dropped get their power back, even if the rest of the order is off" {
   var shift = with_mill_full([(71, :ferry_road)])
-  shift.give_order(:normalizing, [open(:t4), close(:q4), close(:m4)])
+  shift.give_order(:handing_back, [open(:t4), close(:q4), close(:m4)])
   wait_until(edit shift, 72)
   expect shift.network.feeder(:school_lane) == :quarry
 }
@@ -41,7 +41,7 @@ fn advise_a_minute(edit shift: Shift) -> Proposal? {
   var offered: Proposal? = none
   loop {
     offers = proposals(shift)
-    offered = offers.first_where(it => it.purpose == :normalizing) else offered
+    offered = offers.first_where(it => it.purpose == :handing_back) else offered
     next = advise(shift, offers)
     if not next.is_action() { break }
     follow(edit shift, next)
@@ -88,7 +88,7 @@ test "wherever the storm strikes, a hand-back cuts off only those whom it can br
 
       // If anything has happened since the step, the lines are no longer as it left them.
       if gain >= 0 or entry != shift.log.last() { continue }
-      order = shift.orders.first_where(it => it.purpose == :normalizing)
+      order = shift.orders.first_where(it => it.purpose == :handing_back)
         else panic("only a hand-back cuts anyone off, and never as its last step")
       ended = after_all(shift.network, order.steps[order.done..])
       expect shift.network.after(close(step.switch)).live_sections().all(it => ended.is_live(it))
@@ -224,7 +224,7 @@ test "nobody is dropped to wait for a crew while none is free" {
 
 test "a circuit that trips during a hand-back elsewhere gets its proposals" {
   var shift = with_mill_full([(71, :priory_fields)])
-  shift.give_order(:normalizing, [open(:t1), close(:q1), close(:m4)])
+  shift.give_order(:handing_back, [open(:t1), close(:q1), close(:m4)])
   wait_until(edit shift, 75)
   expect shift.orders.size == 1
   expect steps_on_offer(shift).first() == [open(:a2), close(:ab), open(:a4), close(:t6)]
@@ -264,7 +264,7 @@ test "a hand-back that still has someone to bring back goes on after a remote pr
 
 test "a repaired circuit doesn't stay dark for as long as a hand-back waits for a crew" {
   var shift = coached(2971, 106)
-  expect shift.orders.map(it => it.purpose) == [:normalizing]
+  expect shift.orders.map(it => it.purpose) == [:handing_back]
 
   // Harbor has just tripped, and has to be parted from King's Avenue on the way.
   expect steps_on_offer(shift)[0] == [close(:ab), open(:h4), close(:a4)]
@@ -275,7 +275,7 @@ test "a repaired circuit doesn't stay dark for as long as a hand-back waits for 
 test "the tie that a hand-back has opened isn't offered for closing while its crew drives" {
   var shift = after_switching([open(:m4), open(:q5), close(:t3)])
   shift.advance()
-  shift.give_order(:normalizing, [open(:t3), close(:q5), close(:m4)])
+  shift.give_order(:handing_back, [open(:t3), close(:q5), close(:m4)])
   expect steps_left(shift) == [[close(:q5), close(:m4)]] and steps_on_offer(shift) == []
   shift.cancel(shift.orders[0].id)
   expect steps_on_offer(shift)[0] == [close(:t3)]
@@ -283,7 +283,7 @@ test "the tie that a hand-back has opened isn't offered for closing while its cr
 
 test "a hand-back drops nobody once those whom it was for have been switched on by another order" {
   var shift = after_switching([open(:m5), open(:q1), close(:t1)])
-  shift.give_order(:normalizing, [open(:t1), close(:q1), close(:m5)])
+  shift.give_order(:handing_back, [open(:t1), close(:q1), close(:m5)])
   run_written(edit shift, [close(:m5)])
   wait_until(edit shift, shift.minute() + 30)
   expect shift.log.last()?.event == :halted(open(:t1), :out_of_date)

@@ -32,10 +32,12 @@ fn has_yet_to_work(order: Order, circuit: Circuit) -> Bool {
 fn reaches_owed(shift: Shift, circuit: Circuit) -> List<Reach> {
   working = shift.orders.filter(order => has_yet_to_work(order, circuit))
   if working.any(order => order.purpose is :written(_) | :backing_out(_)) { return [] }
-  handing = working.first_where(order => order.purpose == :normalizing) else return Reach.all
+  handing = working.first_where(order => order.purpose == :handing_back) else return Reach.all
   remote = planner.restore(shift.network, shift.suspects(), circuit, :remote_only)
   undoes = remote.steps().any(
-    step => step.switch.is_tie() and step.to == :closed and handing.moved.has(open(step.switch))
+    step => step.switch.is_tie()
+      and step.to == :closed
+      and handing.history.moved.has(open(step.switch))
   )
 
   if handing.steps[handing.done].switch.needs_crew() and not undoes { [:remote_only] } else { [] }

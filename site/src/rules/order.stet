@@ -11,12 +11,20 @@ import ./town { Circuit, Section }
 pub type Purpose =
   | by_hand
   | restoring(Circuit)
-  | normalizing
+  | handing_back
   | written(Promise)
-  | backing_out(FirstOrder)
+  // `first` is the history of the order that it undoes.
+  | backing_out(first: History)
 
-// What a back-out knows of the order that it undoes.
-pub data FirstOrder { had_power: List<Section>, brought_back: List<Section> }
+// What an order found, and what it has really done so far.
+pub data History {
+  // The sections that had power as it was given.
+  had_power: List<Section>,
+  // The steps that it has taken, less those that it passed over.
+  moved: List<Step> = [],
+  // The sections that any of those steps brought back.
+  brought_back: List<Section> = [],
+}
 
 // `done` is how many of the steps have been taken. Trying a suspect section to see whether it holds
 // is the trainee's right, so `warned_of` has the ones that were named as the order was given.
@@ -25,17 +33,12 @@ pub data Order {
   purpose: Purpose,
   steps: List<Step>,
   warned_of: List<Section>,
-  // The sections that had power as it was given.
-  had_power: List<Section>,
+  history: History,
   done: Size = 0,
   // Whether its next step is due, and another remote switch has had this minute's turn.
   is_waiting_turn: Bool = false,
   // If it `may_leave_dark`, the sections that it has cut off, and that have been dark ever since.
-  cut_off: List<Section> = [],
-  // The steps that it has taken, less those that it passed over.
-  moved: List<Step> = [],
-  // The sections that any of those steps brought back.
-  brought_back: List<Section> = [],
+  left_dark: List<Section> = [],
 } where purpose == :by_hand or warned_of.is_empty()
 
 pub type Objection =
@@ -54,17 +57,17 @@ pub fn Order.next_step(self) -> Step? { @steps.get(@done) }
 
 pub fn Order.is_at_manual_step(self) -> Bool { @next_step()?.switch.needs_crew() == true }
 
-pub fn Order.is_proposed(self) -> Bool { @purpose is :restoring(_) | :normalizing }
+pub fn Order.is_proposed(self) -> Bool { @purpose is :restoring(_) | :handing_back }
 
 // Whether it may cut customers off on purpose, so that the log has to count them when it ends.
 pub fn Order.may_leave_dark(self) -> Bool { @purpose is :written(_) | :backing_out(_) }
 
 pub fn Order.can_back_out(self) -> Bool {
-  not @moved.is_empty() and @purpose is not :backing_out(_)
+  not @history.moved.is_empty() and @purpose is not :backing_out(_)
 }
 
 // Whether these steps are the opposite of each that moved a switch, last first, and no others.
-pub spec fn Order.is_undone_by(self, steps: [Step]) -> Bool {
+pub spec fn History.is_undone_by(self, steps: [Step]) -> Bool {
   steps.size == @moved.size and every at, step in steps {
     step.switch == @moved[@moved.size - 1 - at].switch
       and step.to != @moved[@moved.size - 1 - at].to
@@ -72,7 +75,7 @@ pub spec fn Order.is_undone_by(self, steps: [Step]) -> Bool {
 }
 
 // The steps that would put back the switches that it has moved.
-pub fn Order.undoing(self) -> List<Step> {
+pub fn History.undoing(self) -> List<Step> {
   claim @is_undone_by(result)
 
   @moved.reversed().map(step => step.opposite())
@@ -105,7 +108,7 @@ pub spec fn Order.would_light(self, network: Network, section: Section) -> Bool 
 
 // A step that's left which can't be taken, and why.
 pub fn Order.objection(self, network: Network, suspects: [Section]) -> (Step, Objection)? {
-  claim if result is none and @purpose == :normalizing and @next_step()?.to == :open {
+  claim if result is none and @purpose == :handing_back and @next_step()?.to == :open {
     any section: Section {
       not has_power(network.closed, section) and @would_light(network, section)
     }
@@ -126,7 +129,7 @@ pub fn Order.objection(self, network: Network, suspects: [Section]) -> (Step, Ob
   // Those whom a hand-back has dropped, or whom a back-out is about to bring back, aren't kept
   // waiting because a later step is off.
   is_relighting = next.to == :closed and match @purpose {
-    :normalizing => true
+    :handing_back => true
     :backing_out(_) => network.is_live(next.switch.near) != network.is_live(next.switch.far)
     else => false
   }
@@ -142,7 +145,7 @@ pub fn Order.objection(self, network: Network, suspects: [Section]) -> (Step, Ob
 
   match @purpose {
     // Those whom a hand-back was for may have been brought back some other way.
-    :normalizing => {
+    :handing_back => {
       rest = @rest(network, suspects).passed
       gained = rest.restored().first() else return (next, :out_of_date)
       prove rest.restores(gained) and @would_light(network, gained)
@@ -154,7 +157,7 @@ pub fn Order.objection(self, network: Network, suspects: [Section]) -> (Step, Ob
 }
 
 // The first step of a back-out that cuts off for good anyone who had power, if it should stop now.
-fn FirstOrder.blackout(self, rest: Sequence) -> (Step, Objection)? {
+fn History.blackout(self, rest: Sequence) -> (Step, Objection)? {
   claim if result is none and not rest.stages.is_empty() {
     every section in @had_power {
       if rest.cuts_off(0, section) {
@@ -199,7 +202,7 @@ fn Order.objection_to_written(
 
   // Those whom it has cut off aren't kept waiting because a later step is off.
   if rest.passed.stages.first() is some(next)
-      and @cut_off.any(section => next.network.is_live(section)) {
+      and @left_dark.any(section => next.network.is_live(section)) {
     return none
   }
 
@@ -242,7 +245,7 @@ pub fn Order.take_step(self, before: Network, step: Step, suspects: [Section]) -
   // Each closing that was proposed brings someone back, and a restoration opens only dead lines.
   if not @is_proposed() or before.position(step.switch) == step.to { return after }
   gain = before.customers_out() - after.customers_out()
-  is_useful = if step.to == :closed { gain > 0 } else { gain == 0 or @purpose == :normalizing }
+  is_useful = if step.to == :closed { gain > 0 } else { gain == 0 or @purpose == :handing_back }
   if not is_useful { fail Objection.out_of_date }
   after
 }

@@ -6,19 +6,20 @@ import ./sequence { Sequence }
 import ./town { Section }
 
 pub type Promise {
-  // The sections that any step cuts off.
-  cut_off: List<Section>,
-  // For each step, the sections that it brings back.
-  brought_back: List<List<Section>>,
-  lit_at_end: List<Section>,
+  // The sections that any step was to cut off.
+  may_cut_off: List<Section>,
+  // For each step, the sections that it was to bring back.
+  to_bring_back: List<List<Section>>,
+  // The sections that were to have power after the last step.
+  to_end_lit: List<Section>,
 }
 
 pub fn Promise.new(plan: Sequence) -> Promise {
   cuts = List.filled_by(plan.stages.size, index => plan.cut_off_by(index))
   Promise {
-    cut_off: Section.all.filter(section => cuts.any(cut => cut.has(section))),
-    brought_back: List.filled_by(plan.stages.size, index => plan.brought_back_by(index)),
-    lit_at_end: plan.end().live_sections(),
+    may_cut_off: Section.all.filter(section => cuts.any(cut => cut.has(section))),
+    to_bring_back: List.filled_by(plan.stages.size, index => plan.brought_back_by(index)),
+    to_end_lit: plan.end().live_sections(),
   }
 }
 
@@ -30,8 +31,8 @@ pub fn Promise.breach(self, done: Size, rest: Sequence) -> (Step, Objection)? {
     every index in 0..rest.stages.size {
       every section: Section {
         if rest.cuts_off(index, section) {
-          @cut_off.has(section)
-            and (has_power(rest.end().closed, section) or not @lit_at_end.has(section))
+          @may_cut_off.has(section)
+            and (has_power(rest.end().closed, section) or not @to_end_lit.has(section))
         }
       }
     }
@@ -41,22 +42,22 @@ pub fn Promise.breach(self, done: Size, rest: Sequence) -> (Step, Objection)? {
   for index, stage in rest.stages {
     invariant every earlier in 0..index {
       every section: Section {
-        if rest.cuts_off(earlier, section) { @cut_off.has(section) }
+        if rest.cuts_off(earlier, section) { @may_cut_off.has(section) }
       }
     }
 
     lost = rest.cut_off_by(index)
-    unplanned = lost.filter(section => not @cut_off.has(section))
+    unplanned = lost.filter(section => not @may_cut_off.has(section))
     if not unplanned.is_empty() { return (stage.step, :cuts_off_more(unplanned)) }
 
     cut += lost
-    due_back = @brought_back[done + index].filter(section => cut.has(section))
+    due_back = @to_bring_back[done + index].filter(section => cut.has(section))
     stranded = due_back.filter(section => not stage.network.is_live(section))
     if not stranded.is_empty() { return (stage.step, :fails_to_relight(stranded)) }
   }
 
   // A section may also be cut off afresh, after the last step that was to bring it back.
-  left_off = @lit_at_end.filter(section => not rest.end().is_live(section))
+  left_off = @to_end_lit.filter(section => not rest.end().is_live(section))
   for index, stage in reverse rest.stages {
     invariant every later in index..rest.stages.size {
       every section in left_off { not rest.cuts_off(later, section) }

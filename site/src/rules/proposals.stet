@@ -55,7 +55,7 @@ proof fn fits_keeps_suspects_dead(plan: Sequence, shift: Shift) {
 pub spec fn needs_proposal(shift: Shift, circuit: Circuit) -> Bool {
   has_more_to_feed(shift.network, shift.suspects(), circuit) and every order in shift.orders {
     order.purpose != :restoring(circuit) and every at, step in order.steps {
-      order.purpose is not (:normalizing | :written(_) | :backing_out(_))
+      order.purpose is not (:handing_back | :written(_) | :backing_out(_))
         or at < order.done
         or (step.switch.near.circuit != circuit and step.switch.far.circuit != circuit)
     }
@@ -102,7 +102,7 @@ pub fn proposals(shift: Shift) -> List<Proposal> {
 
   // A hand-back ends with power for everyone who has it now, and for someone who hasn't.
   claim every offer in result {
-    if offer.purpose == :normalizing { hand_back.is_gain(offer.plan) }
+    if offer.purpose == :handing_back { hand_back.is_gain(offer.plan) }
   }
 
   // A circuit that needs a proposal has one.
@@ -128,7 +128,7 @@ fn hand_backs(shift: Shift) -> List<Proposal> {
 
   // With no crew free, there's no telling how long those whom it dropped would wait for one.
   if plan.dropped_for_crews() > 0 and not shift.has_free_crew() { return [] }
-  [proposal(shift, :normalizing, plan)]
+  [proposal(shift, :handing_back, plan)]
 }
 
 fn restorations(shift: Shift) -> List<Proposal> {
@@ -192,7 +192,7 @@ fn is_seeing_to(order: Order, circuit: Circuit) -> Bool {
   match order.purpose {
     :by_hand => false
     :restoring(restored) => restored == circuit
-    :normalizing | :written(_) | :backing_out(_) => order.will_work_on(circuit)
+    :handing_back | :written(_) | :backing_out(_) => order.will_work_on(circuit)
   }
 }
 
@@ -201,10 +201,12 @@ fn undoes_hand_back(shift: Shift, circuit: Circuit, plan: Sequence) -> Bool {
   claim if needs_proposal(shift, circuit) { not result }
 
   shift.orders.any(
-    order => order.purpose == :normalizing
+    order => order.purpose == :handing_back
       and order.will_work_on(circuit)
       and plan.steps().any(
-        step => step.switch.is_tie() and step.to == :closed and order.moved.has(step.opposite())
+        step => step.switch.is_tie()
+          and step.to == :closed
+          and order.history.moved.has(step.opposite())
       )
   )
 }

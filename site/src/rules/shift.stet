@@ -4,7 +4,7 @@ import ./damage { Damage, Signal }
 import ./event { Entry, Event }
 import ./fault { Fault }
 import ./network { Network, Step, without_power }
-import ./order { FirstOrder, Order, Purpose }
+import ./order { History, Order, Purpose }
 import ./paths { depends_on, has_power }
 import ./storm { Storm, Strike }
 import ./streets

@@ -6,15 +6,15 @@ part of shift
 // same circuit.
 pub fn Shift.give_order(edit self, purpose: Purpose, steps: [Step]) {
   if purpose == :by_hand and steps.any(step => @order_for(step.switch) is not none) { return }
-  if purpose is :restoring(_) | :normalizing
+  if purpose is :restoring(_) | :handing_back
       and @orders.first_where(order => order.purpose == purpose)?.id is some(id) {
-    @cancel(id)
+    @end_order(id)
   }
 
   warned_of = if purpose == :by_hand { steps.flat_map(step => @tried_by(step)) } else { [] }
   @orders_given += 1
-  had_power = @network.live_sections()
-  @orders.push(Order { id: @orders_given, purpose, steps, warned_of, had_power })
+  history = History { had_power: @network.live_sections() }
+  @orders.push(Order { id: @orders_given, purpose, steps, warned_of, history })
   @work_order(@orders_given)
 }
 
@@ -24,11 +24,16 @@ pub fn Shift.tried_by(self, step: Step) -> List<Section> {
   @suspects().filter(section => after.is_live(section))
 }
 
-// Drops the steps of an order that haven't been taken, and frees its crew. Every order ends here.
-pub fn Shift.cancel(edit self, id: Int) {
+// The trainee's Cancel, which leaves the switches as they are.
+pub fn Shift.cancel(edit self, id: Int) { @end_order(id) }
+
+// Every order ends here, whether it has finished, stopped, or been canceled or replaced. That drops
+// any steps that it has left, frees its crew, and logs whom it has left dark.
+fn Shift.end_order(edit self, id: Int) {
   if @crew_for_order(id) is some(index) { @crews[index].assign(none) }
-  if @orders.first_where(order => order.id == id) is some(order) and not order.cut_off.is_empty() {
-    @record(:left_dark(customers_in(order.cut_off), order.purpose is :backing_out(_)))
+  if @orders.first_where(order => order.id == id) is some(order)
+      and not order.left_dark.is_empty() {
+    @record(:left_dark(customers_in(order.left_dark), order.purpose is :backing_out(_)))
   }
 
   @orders.retain(order => order.id != id)
@@ -36,21 +41,18 @@ pub fn Shift.cancel(edit self, id: Int) {
 
 // Cancels an order, and gives a new one that puts back the switches that it moved.
 pub fn Shift.back_out(edit self, id: Int) {
-  // The new order undoes just what the first one moved, and goes by that order's own record.
+  // The new order undoes just what the first one moved, and goes by that order's own history.
   claim before Shift.give_order(_, purpose, steps) {
     any first in old @orders {
       first.id == id
-        and first.is_undone_by(steps)
-        and purpose is :backing_out(known)
-        and known.had_power == first.had_power
-        and known.brought_back == first.brought_back
+        and first.history.is_undone_by(steps)
+        and purpose == :backing_out(first.history)
     }
   }
 
   order = copy @orders.first_where(order => order.id == id and order.can_back_out()) else return
   @cancel(id)
-  known = FirstOrder { had_power: order.had_power, brought_back: order.brought_back }
-  @give_order(:backing_out(known), order.undoing())
+  @give_order(:backing_out(order.history), order.history.undoing())
 }
 
 // The order that has yet to work this switch, if any.
@@ -79,18 +81,18 @@ fn Shift.work_orders(edit self) {
 
   // The day shift is told whom a written order or a back-out has left dark.
   if @minute() < longest_shift { return }
-  for order in @orders.filter(order => order.may_leave_dark()) { @cancel(order.id) }
+  for order in @orders.filter(order => order.may_leave_dark()) { @end_order(order.id) }
 }
 
 fn Shift.work_order(edit self, id: Int) {
   order = copy @orders.first_where(order => order.id == id) else return
   if order.objection(@network, @suspects()) is some((step, objection)) {
     @record(:halted(step, objection))
-    @cancel(id)
+    @end_order(id)
     return
   }
 
-  step = order.next_step() else return @cancel(id)
+  step = order.next_step() else return @end_order(id)
   is_needed = @network.position(step.switch) != step.to
   if is_needed and step.switch.needs_crew() and not @has_crew_ready(id, step.switch) { return }
   is_waiting = is_needed and @must_wait_turn(step.switch)
@@ -98,7 +100,7 @@ fn Shift.work_order(edit self, id: Int) {
   if is_waiting { return }
   @tick_off(id)
   if is_needed { @operate(step, order) }
-  if order.done + 1 == order.steps.size { @cancel(id) }
+  if order.done + 1 == order.steps.size { @end_order(id) }
 }
 
 // Sends a crew to the switch if none has been sent, and says whether it has finished there.
@@ -126,7 +128,7 @@ fn Shift.operate(edit self, step: Step, order: Order) {
     and @network.closed.has(step.switch) == (step.to == :open)
 
   // A hand-back opens a switch only on the way to bringing back someone who's dark.
-  proved require if order.purpose == :normalizing and step.to == :open {
+  proved require if order.purpose == :handing_back and step.to == :open {
     any section: Section {
       not has_power(@network.closed, section) and order.would_light(@network, section)
     }
@@ -182,11 +184,11 @@ fn Shift.operate(edit self, step: Step, order: Order) {
 fn Shift.note_move(edit self, id: Int, step: Step, lost: [Section], gained: [Section]) {
   for edit order in @orders {
     if order.id == id {
-      order.moved.push(step)
-      order.brought_back.extend(gained)
-      if order.may_leave_dark() { order.cut_off.extend(lost) }
+      order.history.moved.push(step)
+      order.history.brought_back.extend(gained)
+      if order.may_leave_dark() { order.left_dark.extend(lost) }
     }
 
-    order.cut_off.retain(section => not @network.is_live(section))
+    order.left_dark.retain(section => not @network.is_live(section))
   }
 }

@@ -135,7 +135,7 @@ test "a hand-back waits its turn too, and then keeps it until the dropped are re
   shift.give_order(:by_hand, [open(:q5), open(:m2), close(:t4), open(:a4), close(:t6)])
   while not shift.orders.is_empty() { shift.advance() }
   (now, offer) = (shift.minute(), copy proposals(shift)[0])
-  expect offer.purpose == :normalizing and offer.minutes == 3
+  expect offer.purpose == :handing_back and offer.minutes == 3
   shift.give_order(offer.purpose, offer.plan.steps())
   by_hand(edit shift, [open(:m5)])
   wait_until(edit shift, now + 4)
