@@ -44,14 +44,14 @@ pub var shows_help = false
 // Whether the clock has stopped for a decision that the trainee hasn't yet made or passed over.
 pub var is_waiting = false
 
-// The proposal that was last advised or pointed at, which is the one that the map shows.
+// The proposal that was last advised or pointed at, which is the one that's highlighted.
 var pointed_at: Purpose? = none
 
 pub live suspects = @shift.suspects()
 pub live offers = if @phase == :on_duty { proposals.proposals(@shift) } else { [] }
 pub live next_move = advise(@shift, @offers)
 pub live hint: Advice? = if @options.coaches and @phase == :on_duty { @next_move } else { none }
-pub live previewed = longest_offer(@pointed_at) else @offers.last()
+pub live highlighted = longest_offer(@pointed_at) else @offers.last()
 pub live is_stopped = @is_paused or @is_waiting
 live is_distracted = @shows_help or abandon.running or not tab.visible
 pub live is_running = @phase == :on_duty and not @is_stopped and not @is_distracted

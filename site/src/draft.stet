@@ -11,25 +11,30 @@ pub data Row { key id: Int, step: Step }
 pub var is_open = false
 pub var rows: List<Row> = []
 var rows_made = 0
-var picked_id: Int? = none
+var previewed_id: Int? = none
 
 pub live checked = Check(desk.shift.network, desk.suspects, @rows.map(row => row.step))
 
 // The index of the step that's being previewed.
-pub live picked = @rows[..@checked.passed.stages.size].find_where(row => row.id == @picked_id)
+pub live previewed_step =
+  @rows[..@checked.passed.stages.size].find_where(row => row.id == @previewed_id)
 
 // The lines that the map draws.
-pub live mapped = if @picked is some(index) {
+pub live mapped = if @previewed_step is some(index) {
   @checked.passed.stages[index].network
 } else {
   desk.shift.network
 }
 
-// A preview whose step has stopped passing doesn't come back unasked.
-task forget_pick {
-  run while @picked_id is not none and @picked is none
+// The proposal that the map draws on those lines. It starts from the real town, so a preview hides
+// it.
+pub live mapped_proposal = if @previewed_step is none { desk.highlighted } else { none }
 
-  @picked_id = none
+// A preview whose step has stopped passing doesn't come back unasked.
+task forget_preview {
+  run while @previewed_id is not none and @previewed_step is none
+
+  @previewed_id = none
 }
 
 // Begins a draft with these steps, asking first if that would lose any.
@@ -79,14 +84,14 @@ pub fn remove(id: Int) { @rows.retain(row => row.id != id) }
 
 pub fn reorder(move: sortable.Move<Int>) { move.apply(edit @rows, row => row.id) }
 
-// Previews the town after a step, or goes back to the real one if that step is already picked.
-pub fn pick(id: Int) {
-  if @picked_id == id { return end_preview() }
-  @picked_id = id
+// Previews the town after a step, or goes back to the real one if that step is previewed already.
+pub fn toggle_preview(id: Int) {
+  if @previewed_id == id { return end_preview() }
+  @previewed_id = id
   Window.scroll_into_view("map")
 }
 
-pub fn end_preview() { @picked_id = none }
+pub fn end_preview() { @previewed_id = none }
 
 // The clock may have moved since the check was drawn, and the order is held to what was shown.
 pub fn run(shown: Check) {

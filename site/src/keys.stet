@@ -24,7 +24,7 @@ pub fn run(shortcut: Shortcut) {
     :add_step(to) => if draft.is_open and desk.selection is some(:switch(switch)) {
       draft.add(Step { switch, to })
     }
-    :deselect => if draft.picked is none { desk.deselect() } else { draft.end_preview() }
+    :deselect => if draft.previewed_step is none { desk.deselect() } else { draft.end_preview() }
     :help => desk.show_help(true)
   }
 }

@@ -26,8 +26,8 @@ pub view Houses(section: Section) {
 // the color of the one that's proposed.
 pub view Wires(section: Section) {
   live feeder = draft.mapped.feeder(section)
-  live promised = if @feeder is none and draft.picked is none {
-    desk.previewed?.plan.end().feeder(section)
+  live promised = if @feeder is none {
+    draft.mapped_proposal?.plan.end().feeder(section)
   } else {
     none
   }

@@ -28,7 +28,7 @@ pub view TownMap() {
       </svg>
     </Zoomable>
     <Weather/>
-    if draft.picked is some(index) { <PreviewFrame index={index}/> }
+    if draft.previewed_step is some(index) { <PreviewFrame index={index}/> }
   </div>
 }
 

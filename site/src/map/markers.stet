@@ -29,8 +29,6 @@ pub view LowerMarkers() {
 }
 
 pub view UpperMarkers() {
-  live proposed = if draft.picked is none { desk.previewed } else { none }
-
   <g class="markers" aria-hidden="true">
     for pole in indicators { <Indicator pole={pole}/> }
     for index, fault in desk.shift.faults() key index {
@@ -39,7 +37,7 @@ pub view UpperMarkers() {
       }
     }
     for index, crew in desk.shift.crews { <Truck crew={crew} index={index}/> }
-    for i, step in @proposed?.plan.steps() else [] key i {
+    for i, step in draft.mapped_proposal?.plan.steps() else [] key i {
       <g
         class="step-number"
         data-name={step.switch.name}

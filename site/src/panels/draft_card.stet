@@ -53,9 +53,9 @@ view DraftStep(item: Row) {
   >
     <button
       class="plain pick"
-      aria-pressed={draft.picked == index}
+      aria-pressed={draft.previewed_step == index}
       disabled={not has_passed}
-      on.click={if is_first_click(event) { draft.pick(item.id) }}
+      on.click={if is_first_click(event) { draft.toggle_preview(item.id) }}
     >
       <span class="place">"{index + 1}"</span>
       <span class="says">

@@ -28,7 +28,7 @@ view Selected(selection: desk.Selection) {
 
 // While the map is a preview, this says that the details aren't.
 view NowTag() {
-  if draft.picked is not none { <small class="now">"Now"</small> }
+  if draft.previewed_step is not none { <small class="now">"Now"</small> }
 }
 
 view SwitchDetails(switch: Switch) {

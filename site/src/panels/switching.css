@@ -2,7 +2,7 @@
 .write { position: absolute; top: -6px; right: 0; min-height: 28px }
 
 .proposal { border-left: 3px solid var(--rule) }
-.previewed { border-left-color: white }
+.highlighted { border-left-color: white }
 .order { border-left: 3px solid var(--crew) }
 .order > header { gap: 16px }
 .order h3 { flex: 1 }
@@ -25,7 +25,7 @@ li::before {
   text-align: center;
 }
 
-.previewed li::before { background: white; color: var(--land) }
+.highlighted li::before { background: white; color: var(--land) }
 .current::before { background: var(--crew); color: var(--land) }
 .done::before { content: "✓"; color: var(--good) }
 .done b { color: var(--dim) }

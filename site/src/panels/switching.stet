@@ -43,7 +43,7 @@ view ProposalCard(purpose: Purpose) {
 
   <article
     class="slip proposal"
-    class.previewed={desk.previewed?.purpose == purpose}
+    class.highlighted={desk.highlighted?.purpose == purpose}
     on.pointerenter={desk.point_at(purpose)}
     on.focusin={desk.point_at(purpose)}
   >

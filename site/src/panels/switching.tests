@@ -61,10 +61,10 @@ test "of two proposals, the map shows the one that's pointed at" {
   wait_minutes(31)
   expect tab.texts(css(".proposal h3")) == ["Restore Mill", "Restore Harbor"]
   tab.focus("Restore Harbor remotely")
-  expect tab.texts(css(".previewed h3")) == ["Restore Harbor"]
+  expect tab.texts(css(".highlighted h3")) == ["Restore Harbor"]
     and tab.texts(css(".step-number[data-name=h2]")) == ["1"]
   tab.focus("Restore Mill remotely")
-  expect tab.texts(css(".previewed h3")) == ["Restore Mill"]
+  expect tab.texts(css(".highlighted h3")) == ["Restore Mill"]
     and tab.count(css(".step-number[data-name=h2]")) == 0
 }
 
