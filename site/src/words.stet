@@ -55,10 +55,6 @@ pub fn when(minutes: Int?) -> Text {
   }
 }
 
-pub fn turn_wait(switch: Switch) -> Text {
-  "One remote switch a minute: {switch.label()} will wait its turn."
-}
-
 // What a plan's step is for.
 pub fn effect(plan: Sequence, index: Int) -> Text {
   (before, gain) = (plan.before(index), plan.gain(index))

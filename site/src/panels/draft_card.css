@@ -34,4 +34,3 @@
 .run { display: grid; gap: 0; height: auto; padding: 5px 8px; line-height: 1.25; white-space: normal }
 #run-draft { scroll-margin-bottom: 64px }
 .run span { font-size: 0.84rem; font-weight: 400 }
-.turn { color: var(--lamp); font-size: 0.84rem }

@@ -11,6 +11,7 @@ import ../rules/town { customers_in }
 import ../words
 import ./clicks { is_first_click }
 import ./saving { Saving }
+import ./turn_note { TurnNote }
 
 pub view DraftCard() {
   <article id="draft" class="slip draft" aria-label="Your draft" tabindex="-1">
@@ -106,11 +107,8 @@ view RunDraft(shown: Check) {
     </span>
   </button>
   if shown.can_run() {
-    first = shown.passed.stages[0].step.switch
     <Saving plan={shown.passed}/>
-    if desk.shift.must_wait_turn(first) and not shown.passed.passes_over(0) {
-      <p class="turn">{words.turn_wait(first)}</p>
-    }
+    <TurnNote plan={shown.passed}/>
   }
 }
 

@@ -36,4 +36,3 @@ li::before {
 .choices span { font-size: 0.84rem; font-weight: 400 }
 .copies { display: flex; justify-content: space-around; margin-top: -6px }
 .copies button { min-height: 26px; font-size: 0.9rem }
-.turn { color: var(--lamp); font-size: 0.84rem }

@@ -9,6 +9,7 @@ import ../words
 import ./clicks { is_first_click }
 import ./draft_card { DraftCard }
 import ./saving { Saving }
+import ./turn_note { TurnNote }
 
 pub view Switching() {
   live purposes = Set.of(desk.offers.map(offer => offer.purpose)).keys()
@@ -69,9 +70,7 @@ view ProposalCard(purpose: Purpose) {
         </button>
       }
     </div>
-    if plan.stages.first() is some(first) and desk.shift.must_wait_turn(first.step.switch) {
-      <p class="turn">{words.turn_wait(first.step.switch)}</p>
-    }
+    <TurnNote plan={plan}/>
   </article>
 }
 

@@ -1,0 +1,1 @@
+.turn { color: var(--lamp); font-size: 0.84rem }
