@@ -2,9 +2,10 @@
 import ./rules/crew { Crew, patrol_minutes }
 import ./rules/hazard { Hazard }
 import ./rules/network { Step }
-import ./rules/order { Objection, Purpose }
+import ./rules/order { Purpose }
 import ./rules/sequence { Sequence }
 import ./rules/shift { Shift }
+import ./rules/stops { Objection }
 import ./rules/town { Section, Switch }
 
 // A shift starts at six in the evening.

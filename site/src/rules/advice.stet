@@ -4,6 +4,7 @@ import ./fault { Fault }
 import ./order { Order, Purpose }
 import ./proposals { Proposal }
 import ./shift { Shift }
+import ./stops
 import ./streets
 import ./town { Section }
 
@@ -88,7 +89,7 @@ fn relighting(shift: Shift, offered: [Proposal], section: Section) -> Purpose? {
   running: read Order? = shift.orders.first_where(
     order => order.is_proposed()
       and order.rest(shift.network, suspects).passed.relights(section)
-      and order.objection(shift.network, suspects) is none
+      and stops.objection(order, shift.network, suspects) is none
   )
 
   running?.purpose else offered.first_where(offer => offer.plan.relights(section))?.purpose

@@ -103,7 +103,7 @@ fn relit_by(steps: [Step], shift: Shift) -> List<Section> {
 fn crews_in_the_way(shift: Shift) -> List<Text> {
   running = shift.orders.filter(
     order => order.purpose is :restoring(_) | :handing_back
-      and order.objection(shift.network, shift.suspects()) is none
+      and stops.objection(order, shift.network, shift.suspects()) is none
   )
 
   plans =

@@ -1,9 +1,9 @@
 // What the console makes of a switching order that the trainee has written. It's given the lines
 // and the suspects, so it knows nothing of other orders, or of where the faults really are.
 import ./network { Network, Step, without_power }
-import ./order { Objection }
 import ./paths { has_power, is_safe, load_on }
 import ./sequence { Sequence }
+import ./stops { Objection }
 import ./town { Section, Switch }
 
 // What's said of one step.

@@ -1,7 +1,7 @@
 // What the console's log records. Faults and crews are known by their indexes in the shift.
 import ./network { Step }
-import ./order { Objection }
 import ./reports { Remark }
+import ./stops { Objection }
 import ./town { Circuit, Section, Switch }
 
 pub type Event =

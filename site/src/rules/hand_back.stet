@@ -67,7 +67,7 @@ fn gaining(start: Sequence, ties: [Switch]) -> Sequence? {
   if gains(plan) { plan } else { none }
 }
 
-fn gains(plan: Sequence) -> Bool {
+pub fn gains(plan: Sequence) -> Bool {
   claim if result { is_gain(plan) }
 
   first = plan.restored().first() else return false

@@ -1,8 +1,8 @@
 // What a written order's check said that it would do to the customers. The order is held to that.
 import ./network { Step }
-import ./order { Objection }
 import ./paths { has_power }
 import ./sequence { Sequence }
+import ./stops { Objection }
 import ./town { Section }
 
 pub type Promise {

@@ -3,9 +3,11 @@ import ./crew { Crew, nearest_free, patrol_minutes, switching_minutes }
 import ./damage { Damage, Signal }
 import ./event { Entry, Event }
 import ./fault { Fault }
+import ./history { History }
 import ./network { Network, Step, without_power }
-import ./order { History, Order, Purpose }
+import ./order { Order, Purpose }
 import ./paths { depends_on, has_power }
+import ./stops
 import ./storm { Storm, Strike }
 import ./streets
 import ./town { Section, Switch, customers_in }

@@ -86,7 +86,7 @@ fn Shift.work_orders(edit self) {
 
 fn Shift.work_order(edit self, id: Int) {
   order = copy @orders.first_where(order => order.id == id) else return
-  if order.objection(@network, @suspects()) is some((step, objection)) {
+  if stops.objection(order, @network, @suspects()) is some((step, objection)) {
     @record(:halted(step, objection))
     @end_order(id)
     return
@@ -164,9 +164,7 @@ fn Shift.operate(edit self, step: Step, order: Order) {
 
   (minute, known) = (@minute(), @faults().size)
   (was_dark, were_out) = (@network.dark_sections(), @network.customers_out())
-  @network = order.take_step(@network, step, @suspects()) catch _ {
-    panic("an order is checked before each step")
-  }
+  @network = @network.after(step) catch _ { panic("an order is checked before each step") }
 
   gain = were_out - @network.customers_out()
   lost = @network.dark_sections().filter(section => not was_dark.has(section))
