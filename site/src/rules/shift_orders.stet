@@ -30,7 +30,7 @@ pub fn Shift.cancel(edit self, id: Int) { @end_order(id) }
 // Every order ends here, whether it has finished, stopped, or been canceled or replaced. That drops
 // any steps that it has left, frees its crew, and logs whom it has left dark.
 fn Shift.end_order(edit self, id: Int) {
-  if @crew_for_order(id) is some(index) { @crews[index].assign(none) }
+  @free_crew(id)
   if @orders.first_where(order => order.id == id) is some(order)
       and not order.left_dark.is_empty() {
     @record(:left_dark(customers_in(order.left_dark), order.purpose is :backing_out(_)))
@@ -84,23 +84,35 @@ fn Shift.work_orders(edit self) {
   for order in @orders.filter(order => order.may_leave_dark()) { @end_order(order.id) }
 }
 
+// An order's work for one minute. Nothing but its own end moves it in the list.
 fn Shift.work_order(edit self, id: Int) {
-  order = copy @orders.first_where(order => order.id == id) else return
-  if stops.objection(order, @network, @suspects()) is some((step, objection)) {
+  at = @orders.find_where(order => order.id == id) else return
+  if stops.objection(@orders[at], @network, @suspects()) is some((step, objection)) {
     @record(:halted(step, objection))
-    @end_order(id)
-    return
+    return @end_order(id)
   }
 
-  step = order.next_step() else return @end_order(id)
-  is_needed = @network.position(step.switch) != step.to
-  if is_needed and step.switch.needs_crew() and not @has_crew_ready(id, step.switch) { return }
-  is_waiting = is_needed and @must_wait_turn(step.switch)
-  if edit @orders.first_where(it => it.id == id) is some(it) { it.is_waiting_turn = is_waiting }
-  if is_waiting { return }
-  @tick_off(id)
-  if is_needed { @operate(step, order) }
-  if order.done + 1 == order.steps.size { @end_order(id) }
+  if @orders[at].next_step() is some(step) { @try_step(at, step) }
+  if @orders[at].next_step() is none { @end_order(id) }
+}
+
+// Takes an order's next step unless that has to wait. A switch that's in position is passed over.
+fn Shift.try_step(edit self, at: Int, step: Step) {
+  if @network.position(step.switch) != step.to {
+    if not @get_ready(at, step.switch) { return }
+    @operate(at, step)
+  }
+
+  @free_crew(@orders[at].id)
+  @orders[at].done += 1
+  @orders[at].is_waiting_turn = false
+}
+
+// Has an order ask for what a switch needs, a crew or the turn, and says whether it can go ahead.
+fn Shift.get_ready(edit self, at: Int, switch: Switch) -> Bool {
+  if switch.needs_crew() { return @has_crew_ready(@orders[at].id, switch) }
+  @orders[at].is_waiting_turn = @must_wait_turn(switch)
+  not @orders[at].is_waiting_turn
 }
 
 // Sends a crew to the switch if none has been sent, and says whether it has finished there.
@@ -115,12 +127,13 @@ fn Shift.has_crew_ready(edit self, id: Int, switch: Switch) -> Bool {
   false
 }
 
-fn Shift.tick_off(edit self, id: Int) {
+fn Shift.free_crew(edit self, id: Int) {
   if @crew_for_order(id) is some(index) { @crews[index].assign(none) }
-  if edit @orders.first_where(order => order.id == id) is some(order) { order.done += 1 }
 }
 
-fn Shift.operate(edit self, step: Step, order: Order) {
+// Moves the switch of an order's next step, and logs what came of it.
+fn Shift.operate(edit self, at: Int, step: Step) {
+  spec order = old @orders[at]
   proved require step.switch.control == :manual or @is_turn_free()
 
   // An order works only its next step, and only if that really moves the switch.
@@ -175,18 +188,16 @@ fn Shift.operate(edit self, step: Step, order: Order) {
   })
 
   @record_all(trips)
-  @note_move(order.id, step, lost, was_dark.filter(section => @network.is_live(section)))
+  @note_move(at, step, lost, was_dark.filter(section => @network.is_live(section)))
 }
 
 // Notes what an order's step has done, and has every order forget those who have power again.
-fn Shift.note_move(edit self, id: Int, step: Step, lost: [Section], gained: [Section]) {
+fn Shift.note_move(edit self, at: Int, step: Step, lost: [Section], gained: [Section]) {
+  edit mover = @orders[at]
+  mover.history.moved.push(step)
+  mover.history.brought_back.extend(gained)
+  if mover.may_leave_dark() { mover.left_dark.extend(lost) }
   for edit order in @orders {
-    if order.id == id {
-      order.history.moved.push(step)
-      order.history.brought_back.extend(gained)
-      if order.may_leave_dark() { order.left_dark.extend(lost) }
-    }
-
     order.left_dark.retain(section => not @network.is_live(section))
   }
 }
