@@ -1,7 +1,8 @@
 // The sequences that the console offers at a moment in a shift.
 import ./feedable { has_more_to_feed }
 import ./hand_back
-import ./order { Order, Purpose }
+import ./network { Step }
+import ./order { Purpose }
 import ./paths { has_power, is_safe }
 import ./planner { Reach }
 import ./sequence { Sequence }
@@ -91,14 +92,7 @@ pub fn proposals(shift: Shift) -> List<Proposal> {
   }
 
   // Nor on any section where the clues say that one may be.
-  claim every offer in result {
-    every stage in offer.plan.stages {
-      every fault in shift.faults() {
-        fault.is_repaired()
-          or every section in fault.suspects { not has_power(stage.network.closed, section) }
-      }
-    }
-  }
+  claim every offer in result { keeps_suspects_dead(offer.plan, shift) }
 
   // A hand-back ends with power for everyone who has it now, and for someone who hasn't.
   claim every offer in result {
@@ -163,10 +157,11 @@ fn for_circuit(shift: Shift, circuit: Circuit) -> List<Proposal> {
 
   claim if needs_proposal(shift, circuit) { not result.is_empty() }
 
+  allowed = allowance(shift, circuit)
   var found = List<Proposal>()
-  for reach in reaches_on_offer(shift, circuit) {
+  for reach in allowed.reaches {
     plan = planner.restore(shift.network, shift.suspects(), circuit, reach)
-    if undoes_hand_back(shift, circuit, plan) { continue }
+    if plan.stages.any(stage => allowed.barred.has(stage.step)) { continue }
     steps_before = found.last()?.plan.stages.size else 0
     if plan.stages.size > steps_before { found.push(proposal(shift, :restoring(circuit), plan)) }
   }
@@ -174,41 +169,36 @@ fn for_circuit(shift: Shift, circuit: Circuit) -> List<Proposal> {
   found
 }
 
-// While a restoration or a hand-back waits on a crew, a remote plan may open up, as when a repair
-// ends. A written order or a back-out holds back even that.
-fn reaches_on_offer(shift: Shift, circuit: Circuit) -> List<Reach> {
-  claim if needs_proposal(shift, circuit) { result == Reach.all }
+// The kinds of plan that a circuit may be offered. One that has a `barred` step isn't offered.
+data Allowance { reaches: List<Reach>, barred: List<Step> = [] }
 
-  ahead = shift.orders.filter(order => is_seeing_to(order, circuit))
-  if ahead.is_empty() { return Reach.all }
-  if ahead.all(order => order.is_proposed() and order.is_at_manual_step()) {
-    [:remote_only]
-  } else {
-    []
+// All that the orders under way hold back of a circuit's proposals.
+fn allowance(shift: Shift, circuit: Circuit) -> Allowance {
+  claim if needs_proposal(shift, circuit) {
+    result.reaches == Reach.all and result.barred.is_empty()
   }
-}
 
-fn is_seeing_to(order: Order, circuit: Circuit) -> Bool {
-  match order.purpose {
-    :by_hand => false
-    :restoring(restored) => restored == circuit
-    :handing_back | :written(_) | :backing_out(_) => order.will_work_on(circuit)
+  var allowed = Allowance { reaches: Reach.all }
+  for order in shift.orders {
+    match order.purpose {
+      :written(_) | :backing_out(_) if order.will_work_on(circuit) => return Allowance {
+        reaches: [],
+      }
+      :restoring(restored) if restored == circuit => {}
+
+      // No plan may undo a hand-back by closing a tie that it has opened.
+      :handing_back if order.will_work_on(circuit) => allowed.barred += order.history.undoing()
+        .filter(it => it.switch.is_tie() and it.to == :closed)
+      else => continue
+    }
+
+    // While a restoration or a hand-back waits on a crew, a remote plan may open up, as when a
+    // repair ends.
+    if not order.is_at_manual_step() { return Allowance { reaches: [] } }
+    allowed.reaches = [:remote_only]
   }
-}
 
-// Whether a plan closes a tie that was opened by a hand-back which has yet to work this circuit.
-fn undoes_hand_back(shift: Shift, circuit: Circuit, plan: Sequence) -> Bool {
-  claim if needs_proposal(shift, circuit) { not result }
-
-  shift.orders.any(
-    order => order.purpose == :handing_back
-      and order.will_work_on(circuit)
-      and plan.steps().any(
-        step => step.switch.is_tie()
-          and step.to == :closed
-          and order.history.moved.has(step.opposite())
-      )
-  )
+  allowed
 }
 
 fn proposal(shift: Shift, purpose: Purpose, take plan: Sequence) -> Proposal {
