@@ -33,7 +33,18 @@ pub fn History.undoing(self) -> List<Step> {
 // The first step of a back-out that would cut off anyone whom the order didn't bring back. `rest`
 // has the steps that the back-out has left, as they would go now.
 pub fn History.extra_cut(self, rest: Sequence) -> (Step, Objection)? {
+  claim result is not some((_, :unsafe(_)))
+  claim if result is none and not rest.stages.is_empty() {
+    every section: Section {
+      if rest.cuts_off(0, section) { @brought_back.has(section) }
+    }
+  }
+
   for index, stage in rest.stages {
+    invariant every section: Section {
+      if index > 0 and rest.cuts_off(0, section) { @brought_back.has(section) }
+    }
+
     others = rest.cut_off_by(index).filter(section => not @brought_back.has(section))
     if not others.is_empty() { return (stage.step, :cuts_off_more(others)) }
   }
@@ -44,6 +55,7 @@ pub fn History.extra_cut(self, rest: Sequence) -> (Step, Objection)? {
 // The step of a back-out that would cut off for good anyone who had power. It's none for now if the
 // steps before that cut would bring back someone who's dark, and relight all whom they drop.
 pub fn History.blackout(self, rest: Sequence) -> (Step, Objection)? {
+  claim result is not some((_, :unsafe(_)))
   claim if result is none and not rest.stages.is_empty() {
     every section in @had_power {
       if rest.cuts_off(0, section) {

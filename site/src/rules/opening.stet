@@ -57,6 +57,39 @@ pub proof fn darkens_what_is_beyond(before: Set<Switch>, switch: Switch, after: 
   keeps_paths(before, switch, after)
 }
 
+proof fn outlasts_closing(
+  fewer: Set<Switch>,
+  more: Set<Switch>,
+  start: Section,
+  path: [Switch],
+  end: Section,
+) {
+  require every switch in fewer { more.has(switch) }
+  claim if leads(fewer, start, path, end) { leads(more, start, path, end) }
+
+  if path.last() is some(last) {
+    outlasts_closing(fewer, more, start, path[..path.size - 1], last.across(end))
+  }
+}
+
+// Nobody loses power unless a switch is opened.
+pub proof fn is_needed_to_darken(before: Set<Switch>, after: Set<Switch>) {
+  require every switch in before { after.has(switch) }
+  claim every section: Section {
+    if has_power(before, section) { has_power(after, section) }
+  }
+
+  prove every start: Section {
+    every path: List<Switch> {
+      every end: Section {
+        if leads(before, start, path, end) { leads(after, start, path, end) }
+      }
+    }
+  } by {
+    outlasts_closing(before, after, start, path, end)
+  }
+}
+
 // A section that's still live gets its power the way that it did.
 proof fn keeps_route(
   before: Set<Switch>,

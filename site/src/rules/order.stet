@@ -59,12 +59,17 @@ pub fn Order.rest(self, network: Network, suspects: [Section]) -> Check {
   Check(network, suspects, @steps[@done..])
 }
 
+// Whether a plan starts from these lines, and has the first few of the steps that are left.
+pub spec fn Order.would_take(self, network: Network, plan: Sequence) -> Bool {
+  identical(plan.start, network)
+    and every at, stage in plan.stages { @steps.get(@done + at) == stage.step }
+}
+
 // Whether the steps that are left, taken safely and in order from these lines, would reach one
 // after which a section has power.
 pub spec fn Order.would_light(self, network: Network, section: Section) -> Bool {
   any plan: Sequence {
-    identical(plan.start, network)
-      and (every at, stage in plan.stages { @steps.get(@done + at) == stage.step })
+    @would_take(network, plan)
       and any stage in plan.stages { has_power(stage.network.closed, section) }
   }
 }

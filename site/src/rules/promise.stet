@@ -26,6 +26,8 @@ pub fn Promise.new(plan: Sequence) -> Promise {
 // A step that would break the promise, and how. `rest` has what's left after `done` steps, as it
 // would go now.
 pub fn Promise.breach(self, done: Size, rest: Sequence) -> (Step, Objection)? {
+  claim result is not some((_, :unsafe(_)))
+
   // If it may go on, each section that it will cut off was to be, and ends up lit if it was to.
   claim if result is none {
     every index in 0..rest.stages.size {

@@ -7,6 +7,7 @@ import ./history { History }
 import ./network { Network, Step, without_power }
 import ./order { Order, Purpose }
 import ./paths { depends_on, has_power }
+import ./permitted { is_permitted }
 import ./stops
 import ./storm { Storm, Strike }
 import ./streets

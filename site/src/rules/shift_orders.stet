@@ -98,6 +98,9 @@ fn Shift.work_order(edit self, id: Int) {
 
 // Takes an order's next step unless that has to wait. A switch that's in position is passed over.
 fn Shift.try_step(edit self, at: Int, step: Step) {
+  proved require @orders.get(at)?.next_step() == step
+    and is_permitted(step, @orders[at], @network, @suspects())
+
   if @network.position(step.switch) != step.to {
     if not @get_ready(at, step.switch) { return }
     @operate(at, step)
@@ -139,6 +142,7 @@ fn Shift.operate(edit self, at: Int, step: Step) {
   // An order works only its next step, and only if that really moves the switch.
   proved require order.steps.get(order.done) == step
     and @network.closed.has(step.switch) == (step.to == :open)
+  proved require is_permitted(step, order, @network, @suspects())
 
   // A hand-back opens a switch only on the way to bringing back someone who's dark.
   proved require if order.purpose == :handing_back and step.to == :open {
@@ -177,7 +181,9 @@ fn Shift.operate(edit self, at: Int, step: Step) {
 
   (minute, known) = (@minute(), @faults().size)
   (was_dark, were_out) = (@network.dark_sections(), @network.customers_out())
-  @network = @network.after(step) catch _ { panic("an order is checked before each step") }
+  after = @network.after(step) catch _ { panic("an order is checked before each step") }
+  proof permitted.is_harmless(step, order, @network, after, @suspects())
+  @network = after
 
   gain = were_out - @network.customers_out()
   lost = @network.dark_sections().filter(section => not was_dark.has(section))

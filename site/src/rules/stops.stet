@@ -4,8 +4,9 @@ import ./check { Check }
 import ./hand_back
 import ./hazard { Hazard }
 import ./network { Network, Step }
+import ./opening
 import ./order { Order }
-import ./paths { depends_on, has_power }
+import ./permitted { is_permitted, spares }
 import ./sequence { Sequence }
 import ./town { Section }
 
@@ -23,18 +24,16 @@ pub type Objection =
 
 // The step that stops an order now, and why.
 pub fn objection(order: Order, network: Network, suspects: [Section]) -> (Step, Objection)? {
-  claim if result is none and order.purpose == :handing_back and order.next_step()?.to == :open {
-    any section: Section {
-      not has_power(network.closed, section) and order.would_light(network, section)
-    }
+  claim if result is none and order.next_step() is some(step) {
+    is_permitted(step, order, network, suspects)
   }
 
-  claim if result is none
-      and order.purpose is :backing_out(first)
-      and order.next_step() is some(step)
-      and step.to == :open {
-    every section in first.had_power {
-      if depends_on(network.closed, section, step.switch) { order.would_light(network, section) }
+  // A lockout names a danger that the step would really cause, once those before it were taken.
+  claim if result is some((step, :unsafe(danger))) {
+    any plan: Sequence {
+      order.would_take(network, plan)
+        and order.steps.get(order.done + plan.stages.size) == step
+        and plan.end().would_cause(step, danger)
     }
   }
 
@@ -45,6 +44,9 @@ pub fn objection(order: Order, network: Network, suspects: [Section]) -> (Step, 
   // suspect which the trainee wasn't warned of. `rest` has the steps before that one.
   check = order.rest(network, suspects.filter(section => not order.warned_of.has(section)))
   (rest, marked) = (check.passed, marked_step(order, check))
+  proof if next.to == :open {
+    opening.darkens_what_is_beyond(network.closed, next.switch, rest.stages[0].network.closed)
+  }
 
   // Where a kind has several reasons, the first that applies is the one that's given.
   match order.purpose {
@@ -92,6 +94,8 @@ fn relights_first(order: Order, next: Step, network: Network, suspects: [Section
 
 // The sections that a closing would bring back. There are none if it would be marked.
 fn relit_by(closing: Step, network: Network, suspects: [Section]) -> List<Section> {
+  claim result.is_empty() or spares(suspects, closing, network)
+
   if network.is_live(closing.switch.near) == network.is_live(closing.switch.far) { return [] }
   Check(network, suspects, [closing]).passed.restored()
 }
@@ -104,6 +108,8 @@ fn marked_step(order: Order, check: Check) -> (Step, Objection)? {
 // The first step of a proposal that would move its switch, and not for the gain in customers that
 // `is_as_proposed` asks for.
 fn stale_step(rest: Sequence, is_as_proposed: fn(Step, Int) -> Bool) -> (Step, Objection)? {
+  claim result is not some((_, :unsafe(_)))
+
   for index, stage in rest.stages {
     if rest.passes_over(index) or is_as_proposed(stage.step, rest.gain(index)) { continue }
     return (stage.step, :out_of_date)
