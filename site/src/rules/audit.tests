@@ -8,21 +8,11 @@ import ./fault { Witness }
 import ./helpers { shift_with, wait_until }
 import ./network { Step, close, open }
 import ./reports { indicators }
+import ./search { lit, past }
 import ./shift { Shift }
 import ./storm { Scenario, Strike }
 import ./town { Circuit, Section, Switch, customers_in, districts }
-import ./trainee { make, reached_from, reckless_move }
-
-pub fn lit(closed: Set<Switch>) -> List<Section> {
-  reached = Circuit.all.flat_map(circuit => reached_from(circuit.source, closed))
-  districts.filter(section => reached.has(section))
-}
-
-// What would go dark if this switch were opened.
-fn past(switch: Switch, closed: Set<Switch>) -> List<Section> {
-  still_lit = lit(Set.of(closed.keys().filter(other => other != switch)))
-  lit(closed).filter(section => not still_lit.has(section))
-}
+import ./trainee { make, reckless_move }
 
 fn within_earshot(from: Section) -> List<Section> {
   districts.filter(

@@ -1,6 +1,7 @@
+import ./search { reached_from }
 import ./storm { Scenario }
 import ./town { Circuit }
-import ./trainee { Move, make, reached_from }
+import ./trainee { Move, make }
 
 test "the first squall's tallies are what they come to by hand" {
   storm = Scenario.squall.storm(0)

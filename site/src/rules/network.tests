@@ -1,6 +1,6 @@
 import random
 import ./helpers { after_steps, after_trying }
-import ./trainee { reached_from }
+import ./search { is_fed, past, reached_from, without }
 
 test "normally everyone has power, and each breaker carries its own circuit" {
   network = Network.normal()
@@ -63,20 +63,9 @@ fn is_real(danger: Hazard, closed: Set<Switch>, tagged: Set<Section>) -> Bool {
     :makes_loop(switch) => closed.has(switch)
       and is_fed(switch.near, closed)
       and reached_from(switch.near, without(switch, closed)).has(switch.far)
-    :overloads(switch, amps) => {
-      rest = without(switch, closed)
-      beyond = Section.all.filter(it => is_fed(it, closed) and not is_fed(it, rest))
-      amps == beyond.sum(it => Int(it.amps)) and amps > switch.rating
-    }
+    :overloads(switch, amps) =>
+      amps == past(switch, closed).sum(it => Int(it.amps)) and amps > switch.rating
   }
-}
-
-fn is_fed(section: Section, closed: Set<Switch>) -> Bool {
-  reached_from(section, closed).any(it => it.is_source())
-}
-
-fn without(switch: Switch, closed: Set<Switch>) -> Set<Switch> {
-  Set.of(closed.keys().filter(other => other != switch))
 }
 
 // Switches and tags at random, checks the reason for each lockout, and returns those reasons.

@@ -74,18 +74,3 @@ pub fn reckless_move(edit rng: Rng, shift: Shift) -> Move {
     else => :wait(1)
   }
 }
-
-// A second opinion on where power can get to, which shares no code with the network's.
-pub fn reached_from(section: Section, closed: Set<Switch>) -> List<Section> {
-  var reached: List<Section> = [section], at = 0
-  while at < reached.size {
-    for switch in closed {
-      if switch.near == reached[at] and not reached.has(switch.far) { reached.push(switch.far) }
-      if switch.far == reached[at] and not reached.has(switch.near) { reached.push(switch.near) }
-    }
-
-    at += 1
-  }
-
-  reached
-}

@@ -1,20 +1,16 @@
 // Random written orders in random storms, compared with what their checks said, and backed out of.
 import random { Rng }
-import ./audit { lit }
 import ./check { Check }
 import ./event { Event }
 import ./helpers { checked, run_written, wait_until }
 import ./network { Step, close, open }
+import ./search { lit, only_in }
 import ./sequence { Sequence }
 import ./shift { Shift }
 import ./storm { Scenario }
 import ./timing
 import ./town { Circuit, Section, Switch, customers_in }
 import ./trainee { make, random_steps, reckless_move }
-
-fn only_in(some_sections: [Section], others: [Section]) -> List<Section> {
-  some_sections.filter(section => not others.has(section))
-}
 
 // What the log should say of the steps, going by their verdicts.
 fn foretold(check: Check) -> List<Event> {
