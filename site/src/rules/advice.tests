@@ -1,7 +1,9 @@
 import random
 import ./benchmark { follow, play }
 import ./event { Event }
-import ./helpers { advice_for, follow_until, run_written, shift_with, story, wait_until }
+import ./helpers {
+  advice_for, events_since, follow_until, run_offer, run_written, shift_with, story, wait_until,
+}
 import ./network { Step, close, open }
 import ./proposals { proposals }
 import ./storm { Scenario }
@@ -119,7 +121,7 @@ test "the coach's first move is to call off a crew exactly if it's in a proposal
   in_a_half_coached_shift(seed, (shift, next) => {
     var after = copy shift
     follow(edit after, next)
-    stopped = after.log[shift.log.size..].filter_map(entry => match entry.event {
+    stopped = events_since(shift, after).filter_map(event => match event {
       :called_off(index, _) => some(shift.crews[index].name)
       else => none
     })
@@ -140,7 +142,7 @@ fn gale_with_an_order() -> Shift {
   wait_until(edit shift, 6)
   offer = copy proposals(shift).first_where(it => (it.customers(), it.minutes) == (730, 12))
     else panic("Harbor has that proposal")
-  shift.give_order(offer.purpose, offer.plan.steps())
+  run_offer(edit shift, offer)
   shift
 }
 

@@ -1,5 +1,5 @@
 // Backing out of an order that's under way.
-import ./helpers { run_written, shift_with, squall_at_six, story, wait_until }
+import ./helpers { run_proposal, run_written, shift_with, squall_at_six, story, wait_until }
 import ./network { Step, close, open }
 import ./proposals { proposals }
 import ./shift { Shift }
@@ -11,11 +11,6 @@ fn back_out_at(edit shift: Shift, minute: Int) {
   wait_until(edit shift, minute)
   expect shift.orders[0].can_back_out()
   shift.back_out(shift.orders[0].id)
-}
-
-fn run_proposal(edit shift: Shift, index: Int) {
-  offer = copy proposals(shift)[index]
-  shift.give_order(offer.purpose, offer.plan.steps())
 }
 
 fn listed_steps(shift: Shift) -> List<List<Step>> { shift.orders.map(order => order.steps) }

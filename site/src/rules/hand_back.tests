@@ -2,7 +2,10 @@
 import random
 import ./advice { advise }
 import ./benchmark { follow }
-import ./helpers { advice_for, follow_until, run_written, shift_with, story, wait_until }
+import ./helpers {
+  advice_for, after_steps, after_trying, finish_orders, follow_until, run_written, shift_with,
+  story, wait_until,
+}
 import ./left_out { expect_nothing_left_out }
 import ./network { Network, Step, close, open }
 import ./proposals { Proposal, proposals }
@@ -65,11 +68,6 @@ fn a_hand_back(seed: Int) -> (Storm, Int, Proposal) {
   panic("some storms call for a hand-back")
 }
 
-fn after_all(take network: Network, steps: [Step]) -> Network {
-  for step in steps { network = network.after(step) }
-  network
-}
-
 test "wherever the storm strikes, a hand-back cuts off only those whom it can bring back" (
   seed: u16,
 ) {
@@ -90,7 +88,7 @@ test "wherever the storm strikes, a hand-back cuts off only those whom it can br
       if gain >= 0 or entry != shift.log.last() { continue }
       order = shift.orders.first_where(it => it.purpose == :handing_back)
         else panic("only a hand-back cuts anyone off, and never as its last step")
-      ended = after_all(shift.network, order.steps[order.done..])
+      ended = after_steps(order.steps[order.done..], from: shift.network)
       expect shift.network.after(close(step.switch)).live_sections().all(it => ended.is_live(it))
     }
   }
@@ -100,7 +98,7 @@ test "wherever the storm strikes, a hand-back cuts off only those whom it can br
 fn after_switching(steps: [Step]) -> Shift {
   var shift = shift_with([])
   shift.give_order(:by_hand, steps)
-  while not shift.orders.is_empty() { shift.advance() }
+  finish_orders(edit shift)
   shift
 }
 
@@ -135,15 +133,11 @@ test "a hand-back drops nobody that it needn't, nor for longer than it must" (se
   steps = plan.steps()
   expect is_better(plan.start, plan.end())
   for at, step in steps {
-    before = after_all(plan.start, steps[..at])
+    before = after_steps(steps[..at], from: plan.start)
 
     // With any one of its ties left as it was, the rest would be no gain.
     if step.to == :open and before.load(step.switch) > 0 {
-      var without = copy plan.start
-      for other in steps.filter(it => it != step) {
-        without = without.after(other) catch _ { continue }
-      }
-
+      without = after_trying(steps.filter(it => it != step), from: plan.start)
       expect not is_better(plan.start, without)
     }
 
@@ -178,7 +172,7 @@ fn could_gain_by_one_tie(shift: Shift) -> Bool {
   for tie in Switch.all.filter(it => it.is_tie() and now.closed.has(it)) {
     for home in Switch.all.filter(it => not it.is_tie() and not now.closed.has(it)) {
       if home.needs_crew() and not shift.has_free_crew() { continue }
-      swapped = after_all(now, [open(tie)])
+      swapped = now.after(open(tie))
       if not swapped.is_live(home.near) { continue }
       after = swapped.after(close(home)) catch _ { continue }
       if suspects.any(it => after.is_live(it)) { continue }

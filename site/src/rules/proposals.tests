@@ -1,6 +1,8 @@
 import random
 import ./event { Event }
-import ./helpers { shift_with, wait_until }
+import ./helpers {
+  cancel_orders, events_since, finish_orders, run_offer, run_proposal, shift_with, wait_until,
+}
 import ./left_out { expect_nothing_left_out }
 import ./network { Step, close, open }
 import ./storm { Scenario }
@@ -36,8 +38,8 @@ test "every proposal brings back the customers that it says, in the time that it
     wait_until(edit waiting, 30)
     for offer in proposals(waiting) {
       var shift = copy waiting
-      shift.give_order(offer.purpose, offer.plan.steps())
-      while not shift.orders.is_empty() { shift.advance() }
+      run_offer(edit shift, offer)
+      finish_orders(edit shift)
       expect shift.minute() - 30 == offer.minutes
       expect waiting.network.customers_out() - shift.network.customers_out() == offer.customers()
     }
@@ -48,8 +50,7 @@ test "a repair opens up a remote plan, which replaces an order that's stuck wait
   var shift = shift_with([(1, :chapel_street)], crews: 1)
   wait_until(edit shift, 4)
   shift.send_crew(:chapel_street)
-  offer = proposals(shift)[1]
-  shift.give_order(offer.purpose, offer.plan.steps())
+  run_proposal(edit shift, 1)
   wait_until(edit shift, 46)
   expect summaries(shift) == []
   wait_until(edit shift, 47)
@@ -90,12 +91,12 @@ fn is_compared(before: Shift, offer: Proposal) -> Bool {
   }
 
   var shift = copy before
-  shift.give_order(offer.purpose, offer.plan.steps())
+  run_offer(edit shift, offer)
   while not shift.orders.is_empty() and shift.minute() - before.minute() <= minutes {
     shift.advance()
   }
 
-  if shift.log[before.log.size..].any(entry => interferes(entry.event)) { return false }
+  if events_since(before, shift).any(interferes) { return false }
 
   expect shift.minute() - before.minute() == minutes
   expect before.network.customers_out() - shift.network.customers_out() == offer.customers() > 0
@@ -111,7 +112,10 @@ fn compared_offers(seed: Int) -> List<(Proposal, Shift)> {
     if now.minute() % 4 != 0 { return }
     for purpose in Set.of(proposals(now).map(offer => offer.purpose)) {
       var shift = copy now
-      for order in now.orders.filter(order => order.purpose != purpose) { shift.cancel(order.id) }
+      cancel_orders(
+        edit shift,
+        except: now.orders.filter(it => it.purpose == purpose).map(it => it.id),
+      )
       for offer in proposals(shift).filter(offer => offer.purpose == purpose) {
         if is_compared(shift, offer) { compared.push((offer, shift)) }
       }

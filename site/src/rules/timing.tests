@@ -1,12 +1,6 @@
-import ./helpers { squall_at_six }
-import ./network { Step, close, open }
+import ./helpers { figures, squall_at_six }
+import ./network { close, open }
 import ./proposals { proposals }
-
-fn figures(shift: Shift, steps: [Step]) -> (Int?, Int?) {
-  var plan = Sequence(shift.network, shift.suspects())
-  for step in steps { expect plan.add(step) }
-  (minutes(shift, plan), saving(shift, plan))
-}
 
 test "a proposal saves each customer the rest of the hour, from when they're back" {
   shift = squall_at_six()

@@ -1,6 +1,6 @@
 // A trainee who does things at random, for the tests that play whole shifts.
 import random { Rng }
-import ./helpers { run_written }
+import ./helpers { run_offer, run_written }
 import ./network { Step }
 import ./outlook { flip }
 import ./proposals { proposals }
@@ -27,7 +27,7 @@ pub fn make(edit shift: Shift, move: Move, each_minute: fn(Shift)) {
     :run(pick) => {
       offers = proposals(shift)
       offer = offers.get(Int(pick) % max(offers.size, 1)) else return
-      shift.give_order(offer.purpose, offer.plan.steps())
+      run_offer(edit shift, offer)
     }
     :write(seed) => {
       steps = random_steps(seed, shift)

@@ -2,7 +2,9 @@
 import random { Rng }
 import ./benchmark { Operator, play }
 import ./hazard { Hazard }
-import ./helpers { shift_with, squall_at_six, wait_until }
+import ./helpers {
+  events_since, finish_orders, run_offer, run_proposal, shift_with, squall_at_six, wait_until,
+}
 import ./network { Step, close, open }
 import ./outlook { outlook }
 import ./proposals { proposals }
@@ -51,11 +53,11 @@ test "remote switches that are ordered by hand move a minute apart, oldest first
 
 test "canceling a proposal and running it again doesn't give back its turn" {
   var shift = squall_at_six()
-  shift.give_order(:restoring(:quarry), proposals(shift)[0].plan.steps())
+  run_proposal(edit shift, 0)
   shift.cancel(shift.orders[0].id)
   again = proposals(shift)[0]
   expect again.plan.steps() == [close(:qb), open(:q4), close(:t4)] and again.minutes == 3
-  shift.give_order(again.purpose, again.plan.steps())
+  run_offer(edit shift, again)
   wait_until(edit shift, 12)
   expect taken(shift) == [(6, open(:q2)), (7, close(:qb)), (8, open(:q4)), (9, close(:t4))]
 }
@@ -103,7 +105,7 @@ test "a crew waits for no turn, either to set out or to work its switch" {
 
 test "a Run button adds no wait if a crew has the first step" {
   var shift = squall_at_six()
-  shift.give_order(:restoring(:quarry), proposals(shift)[0].plan.steps())
+  run_proposal(edit shift, 0)
   wait_until(edit shift, 9)
   expect taken(shift).last() == (9, close(:t4))
   expect proposals(shift).map(it => (it.plan.steps()[0], it.minutes)) == [(open(:q3), some(9))]
@@ -133,10 +135,10 @@ test "a trip uses no turn and waits for none, and nor does a step that's passed 
 test "a hand-back waits its turn too, and then keeps it until the dropped are relit" {
   var shift = shift_with([])
   shift.give_order(:by_hand, [open(:q5), open(:m2), close(:t4), open(:a4), close(:t6)])
-  while not shift.orders.is_empty() { shift.advance() }
+  finish_orders(edit shift)
   (now, offer) = (shift.minute(), copy proposals(shift)[0])
   expect offer.purpose == :handing_back and offer.minutes == 3
-  shift.give_order(offer.purpose, offer.plan.steps())
+  run_offer(edit shift, offer)
   by_hand(edit shift, [open(:m5)])
   wait_until(edit shift, now + 4)
   expect taken(shift)[5..]
@@ -147,9 +149,11 @@ fn is_remote(switch: Switch) -> Bool { switch.control is :remote | :breaker }
 
 // The remote switches that have moved without tripping, going by the lines and not by the orders.
 fn moved_remotely(before: Shift, after: Shift) -> List<Switch> {
-  tripped = after.log[before.log.size..].filter_map(
-    entry => if entry.event is :tripped(_, circuit, _) { some(circuit.breaker) } else { none }
-  )
+  tripped = events_since(before, after).filter_map(event => if event is :tripped(_, circuit, _) {
+    some(circuit.breaker)
+  } else {
+    none
+  })
 
   Switch.all.filter(switch => {
     has_moved = before.network.position(switch) != after.network.position(switch)

@@ -1,16 +1,10 @@
 // How an order that the trainee has written is run, and when it stops.
-import ./helpers { checked, run_written, shift_with, squall_at_six, story, wait_until }
-import ./network { Step, close, open }
+import ./helpers { checked, figures, run_written, shift_with, squall_at_six, story, wait_until }
+import ./network { close, open }
 import ./promise { Promise }
 import ./proposals { proposals }
 import ./shift { Shift }
 import ./storm { Scenario }
-import ./timing
-
-fn figures(shift: Shift, steps: [Step]) -> (Int?, Int?) {
-  plan = checked(shift, steps).passed
-  (timing.minutes(shift, plan), timing.saving(shift, plan))
-}
 
 test "a written order takes a step a minute" {
   var shift = squall_at_six()

@@ -2,7 +2,7 @@
 import random { Rng }
 import ./check { Check }
 import ./event { Event }
-import ./helpers { checked, run_written, wait_until }
+import ./helpers { cancel_orders, checked, events_since, finish_orders, run_written, wait_until }
 import ./network { Step, close, open }
 import ./search { lit, only_in }
 import ./sequence { Sequence }
@@ -30,7 +30,7 @@ fn foretold(check: Check) -> List<Event> {
 // Runs a random order on its own, and compares it with its check unless a trip or another crew's
 // job interfered. It says if it did.
 fn is_compared(take shift: Shift, seed: Int) -> Bool {
-  for id in shift.orders.map(order => order.id) { shift.cancel(id) }
+  cancel_orders(edit shift)
   (before, steps) = (copy shift, random_steps(seed, shift))
   check = checked(before, steps)
   minutes = timing.minutes(before, check.passed) else {
@@ -44,7 +44,7 @@ fn is_compared(take shift: Shift, seed: Int) -> Bool {
     if shift.network.tagged != before.network.tagged { return false }
   }
 
-  events = shift.log[before.log.size..].map(entry => entry.event)
+  events = events_since(before, shift)
   if events.any(event => event is :tripped(_, _, _) | :stood_down(_, _)) { return false }
   expect shift.minute() - before.minute() == minutes
   expect events.filter(event => event is :switched(_, _) | :halted(_, _)) == foretold(check)
@@ -104,8 +104,8 @@ fn audit_move(
 ) -> Int {
   var closed = copy before.network.closed, stops = 0
   has_ended = watched.map(it => it.id).filter(id => not after.orders.any(order => order.id == id))
-  for entry in after.log[before.log.size..] {
-    match entry.event {
+  for event in events_since(before, after) {
+    match event {
       :tripped(_, circuit, _) => closed.swap_remove(circuit.breaker)
       :closed_onto_fault(switch, was_known) => {
         expect not (was_known and watched.any(it => it.id == owner(switch)))
@@ -224,7 +224,7 @@ test "some of those orders have to be stopped" {
 // another crew's job interfered, every switch has to end where it began. It says if it was
 // compared.
 fn is_put_back(take shift: Shift, seed: Int) -> Bool {
-  for id in shift.orders.map(order => order.id) { shift.cancel(id) }
+  cancel_orders(edit shift)
   var rng = random.new(seed)
   before = copy shift
   make(
@@ -244,7 +244,7 @@ fn is_put_back(take shift: Shift, seed: Int) -> Bool {
   }
 
   if earlier.network.tagged != before.network.tagged
-      or shift.log[before.log.size..].any(entry => entry.event is :tripped(_, _, _)) {
+      or events_since(before, shift).any(event => event is :tripped(_, _, _)) {
     return false
   }
 
@@ -272,7 +272,7 @@ test "plenty of those are left alone too" { expect [1, 2, 3].sum(runs_put_back) 
 // Runs a proposal or a random order, lets the storm and the trainee change the town, and then backs
 // out with nothing else going on. It says if that stopped rather than black someone out.
 fn stops_to_spare(take shift: Shift, edit rng: Rng) -> Bool {
-  for id in shift.orders.map(order => order.id) { shift.cancel(id) }
+  cancel_orders(edit shift)
   had_power = lit(shift.network.closed)
   if rng.chance(0.2) {
     make(edit shift, :run(u8(rng.below(256))), _ => {})
@@ -288,7 +288,7 @@ fn stops_to_spare(take shift: Shift, edit rng: Rng) -> Bool {
     shift.advance()
   }
 
-  for order in shift.orders.filter(order => order.id != first) { shift.cancel(order.id) }
+  cancel_orders(edit shift, except: [first])
   if not shift.orders.any(order => order.can_back_out()) { return false }
   for index in 0..shift.crews.size {
     if shift.crews[index].section() is not none { shift.call_off(index) }
@@ -296,8 +296,8 @@ fn stops_to_spare(take shift: Shift, edit rng: Rng) -> Bool {
 
   before = copy shift
   shift.back_out(first)
-  while not shift.orders.is_empty() { shift.advance() }
-  events = shift.log[before.log.size..].map(entry => entry.event)
+  finish_orders(edit shift)
+  events = events_since(before, shift)
   if events.any(event => event is :tripped(_, _, _)) { return false }
 
   left_dark = only_in(lit(before.network.closed), lit(shift.network.closed))
