@@ -1,4 +1,3 @@
-import random
 import ./benchmark { follow, play }
 import ./event { Event }
 import ./helpers {
@@ -7,7 +6,7 @@ import ./helpers {
 import ./network { Step, close, open }
 import ./proposals { proposals }
 import ./storm { Scenario }
-import ./trainee { make, reckless_move }
+import ./trainee { make, play_storm, reckless_move }
 
 test "a crew works a switch that's beside it before it drives off to another fault" {
   var shift = shift_with([(1, :bridge_street), (20, :cliff_walk)], crews: 1)
@@ -69,8 +68,7 @@ test "nobody is called off unless the trainee chooses it" {
 // Calls `visit` with each piece of advice in a storm. The trainee takes it or not at random, so
 // that the coach has to deal with crews and orders that it never asked for.
 fn in_a_half_coached_shift(seed: Int, visit: fn(Shift, Advice)) {
-  var shift = Shift(Scenario.unforecast.storm(seed)), rng = random.new(seed)
-  while shift.minute() < 100 {
+  _ = play_storm(seed, 100, (edit shift, edit rng) => {
     next = advice_for(shift)
     visit(shift, next)
     if next.is_action() and rng.chance(0.5) {
@@ -82,9 +80,9 @@ fn in_a_half_coached_shift(seed: Int, visit: fn(Shift, Advice)) {
         reckless_move(edit rng, shift)
       }
 
-      make(edit shift, move, _ => {})
+      make(edit shift, move)
     }
-  }
+  })
 }
 
 // The sections that any of these steps would turn on.
@@ -182,18 +180,17 @@ test "no order waits for a free crew if it had one to begin with, and the coach 
   seed: u16,
 ) {
   set_time_limit(2m)
-  var shift = Shift(Scenario.unforecast.storm(seed)), rng = random.new(seed)
-  while shift.minute() < 150 {
+  _ = play_storm(seed, 150, (edit shift, edit rng) => {
     // Now and then it's the trainee who runs something, with nothing else under way.
     if shift.orders.is_empty() and shift.has_free_crew() and rng.chance(0.1) {
       pick = u8(rng.below(256))
-      make(edit shift, if rng.chance(0.5) { :write(pick) } else { :run(pick) }, _ => {})
+      make(edit shift, if rng.chance(0.5) { :write(pick) } else { :run(pick) })
     }
 
     before = copy shift
     follow_until(edit shift, shift.minute() + 1)
     expect stuck_orders(before, shift) == []
-  }
+  })
 }
 
 test "a crew is kept for each order that will need one, and none for a step that won't" {

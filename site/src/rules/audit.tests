@@ -1,6 +1,5 @@
 // Goes through a shift's log as an inspector would, with the storm's own record and a plain search,
 // to see that each line and each clue was true.
-import random
 import ../log_words { sentence }
 import ./benchmark { play_on }
 import ./event { Event }
@@ -10,9 +9,9 @@ import ./network { Step, close, open }
 import ./reports { indicators }
 import ./search { lit, past }
 import ./shift { Shift }
-import ./storm { Scenario, Strike }
+import ./storm { Strike }
 import ./town { Circuit, Section, Switch, customers_in, districts }
-import ./trainee { make, reckless_move }
+import ./trainee { move_recklessly, play_storm }
 
 fn within_earshot(from: Section) -> List<Section> {
   districts.filter(
@@ -148,11 +147,7 @@ fn audit(ended: Shift) {
 
 test "whatever a trainee does, the log, the clues and the tally are true" (seed: u16) {
   set_time_limit(2m)
-  var shift = Shift(Scenario.unforecast.storm(seed)), rng = random.new(seed)
-  while shift.minute() < 100 {
-    make(edit shift, reckless_move(edit rng, shift), _ => {})
-  }
-
+  shift = play_storm(seed, 100, move_recklessly)
   audit(play_on(shift, :veteran))
 }
 

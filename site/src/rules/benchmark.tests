@@ -32,14 +32,19 @@ fn expect_sound(shift: Shift) {
   expect not shift.suspects().any(section => live.has(section))
 }
 
+// A generated wait is cut to under 16 minutes, and split up so that each of them is checked.
+fn by_the_minute(move: Move) -> List<Move> {
+  if move is :wait(minutes) { List.filled(minutes % 16, Move.wait(1)) } else { [move] }
+}
+
 test "whatever a trainee does, no known fault is left live, and the advice can still end the storm" (
   seed: u8,
   moves: List<Move>,
 ) {
   set_time_limit(2m)
   var shift = Shift(Scenario.unforecast.storm(seed))
-  for move in moves.first_items(30) {
-    make(edit shift, move, each_minute: expect_sound)
+  for move in moves.first_items(30).flat_map(by_the_minute) {
+    make(edit shift, move)
     expect_sound(shift)
   }
 

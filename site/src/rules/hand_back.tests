@@ -12,7 +12,7 @@ import ./proposals { Proposal, proposals }
 import ./shift { Shift }
 import ./storm { Scenario, Storm, Strike }
 import ./town { districts }
-import ./trainee { make, reckless_move }
+import ./trainee { move_recklessly }
 
 // Mill is lending through three ties, and has no amps left for its own Bridge Street.
 fn with_mill_full(strikes: [(Int, Section)], crews: Int = 2) -> Shift {
@@ -296,7 +296,7 @@ test "a hand-back that needs a crew hides no remote restoration but one that wou
     if is_coached or shift.minute() == minute {
       follow_until(edit shift, shift.minute() + 1)
     } else {
-      make(edit shift, reckless_move(edit rng, shift), _ => {})
+      move_recklessly(edit shift, edit rng)
     }
 
     expect_nothing_left_out(shift)

@@ -54,7 +54,7 @@ test "no switch closes onto a known fault unless its order came with a warning" 
     }
 
     logged = shift.log.size
-    make(edit shift, move, _ => {})
+    make(edit shift, move)
     for at in logged..shift.log.size {
       :closed_onto_fault(switch, true) = shift.log[at].event else continue
       :tripped(index, _, _) = shift.log[at + 1].event else panic("a trip follows such a closing")

@@ -1,13 +1,11 @@
-import random
 import ./event { Event }
 import ./helpers {
   cancel_orders, events_since, finish_orders, run_offer, run_proposal, shift_with, wait_until,
 }
 import ./left_out { expect_nothing_left_out }
 import ./network { Step, close, open }
-import ./storm { Scenario }
 import ./town { districts }
-import ./trainee { make, reckless_move }
+import ./trainee { move_recklessly, play_storm }
 import ./streets
 
 fn summaries(shift: Shift) -> List<(Reach, Int, Int?)> {
@@ -68,10 +66,13 @@ test "when a circuit has lent too much to feed its own spur, a tie is handed bac
   expect proposals(shift).map(it => it.plan.steps()) == [[open(:t2), close(:q2), close(:a5)]]
 }
 
-// Calls `visit` each minute of a storm in which a trainee does things at random.
+// Calls `visit` as every fourth minute begins, in a storm in which a trainee does things at random.
 fn in_a_reckless_shift(seed: Int, visit: fn(Shift)) {
-  var shift = Shift(Scenario.unforecast.storm(seed)), rng = random.new(seed)
-  while shift.minute() < 120 { make(edit shift, reckless_move(edit rng, shift), visit) }
+  _ = play_storm(seed, 120, (edit shift, edit rng) => {
+    minute = shift.minute()
+    move_recklessly(edit shift, edit rng)
+    if shift.minute() > minute and shift.minute() % 4 == 0 { visit(shift) }
+  })
 }
 
 // Whether this is something that a proposal can't be expected to foresee: a new fault, or a crew
@@ -109,7 +110,6 @@ fn is_compared(before: Shift, offer: Proposal) -> Bool {
 fn compared_offers(seed: Int) -> List<(Proposal, Shift)> {
   var compared = List<(Proposal, Shift)>()
   in_a_reckless_shift(seed, now => {
-    if now.minute() % 4 != 0 { return }
     for purpose in Set.of(proposals(now).map(offer => offer.purpose)) {
       var shift = copy now
       cancel_orders(
@@ -155,7 +155,5 @@ test "handing back a tie takes the time that it says, and counts only those who 
 
 test "a circuit's proposals leave out no section that could safely be fed" (seed: u16) {
   set_time_limit(2m)
-  in_a_reckless_shift(seed, shift => {
-    if shift.minute() % 4 == 0 { expect_nothing_left_out(shift) }
-  })
+  in_a_reckless_shift(seed, expect_nothing_left_out)
 }

@@ -94,8 +94,8 @@ test "whatever the trainee does, storms with the same log have the same console"
     expect one.faults().map(it => it.clues) == other.faults().map(it => it.clues)
     if one.minute() >= last.minute - 1 { expect_same_console(one, other) }
     move = reckless_move(edit rng, one)
-    make(edit one, move, _ => {})
-    make(edit other, move, _ => {})
+    make(edit one, move)
+    make(edit other, move)
   }
 }
 

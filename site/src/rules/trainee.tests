@@ -6,6 +6,7 @@ import ./outlook { flip }
 import ./proposals { proposals }
 import ./sequence { Sequence }
 import ./shift { Shift }
+import ./storm { Scenario }
 import ./town { Section, Switch }
 
 // Anything that a trainee can do.
@@ -17,9 +18,9 @@ pub type Move =
   | write(seed: u8)
   | cancel
   | back_out
-  | wait(u8)
+  | wait(minutes: u8)
 
-pub fn make(edit shift: Shift, move: Move, each_minute: fn(Shift)) {
+pub fn make(edit shift: Shift, move: Move) {
   match move {
     :flip(switch) => shift.give_order(:by_hand, [flip(shift, switch)])
     :send(section) => shift.send_crew(section) catch _ { return }
@@ -37,11 +38,38 @@ pub fn make(edit shift: Shift, move: Move, each_minute: fn(Shift)) {
     :back_out => if shift.orders.first_where(it => it.can_back_out())?.id is some(id) {
       shift.back_out(id)
     }
-    :wait(minutes) => for _ in 0..minutes % 16 {
-      shift.advance()
-      each_minute(shift)
-    }
+    :wait(minutes) => for _ in 0..minutes { shift.advance() }
   }
+}
+
+// Calls `play` again and again in this seed's Unforecast storm, until it has reached this minute.
+pub fn play_storm(seed: Int, until: Int, play: fn(edit Shift, edit Rng)) -> Shift {
+  var shift = Shift(Scenario.unforecast.storm(seed)), rng = random.new(seed)
+  while shift.minute() < until { play(edit shift, edit rng) }
+  shift
+}
+
+pub fn move_recklessly(edit shift: Shift, edit rng: Rng) {
+  make(edit shift, reckless_move(edit rng, shift))
+}
+
+// Plays a storm recklessly, with this chance of a trial on a copy of it after each move. It returns
+// how many of the trials said yes.
+pub fn count_trials(
+  seed: Int,
+  until: Int,
+  chance: F64,
+  trial: fn(edit Shift, edit Rng) -> Bool,
+) -> Int {
+  var count = 0
+  _ = play_storm(seed, until, (edit shift, edit rng) => {
+    move_recklessly(edit shift, edit rng)
+    if not rng.chance(chance) { return }
+    var spare = copy shift
+    if trial(edit spare, edit rng) { count += 1 }
+  })
+
+  count
 }
 
 // Steps that pass their check. Half are next to the dark, and a few find their switch in position.

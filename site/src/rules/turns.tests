@@ -11,7 +11,7 @@ import ./proposals { proposals }
 import ./shift { Shift }
 import ./storm { Scenario }
 import ./town { Switch }
-import ./trainee { Move, make, reckless_move }
+import ./trainee { Move, make, play_storm, reckless_move }
 
 // Gives a separate order for each step.
 fn by_hand(edit shift: Shift, steps: [Step]) {
@@ -169,11 +169,10 @@ fn hasty_move(edit rng: Rng, shift: Shift) -> Move {
 
 // Plays a hasty trainee, checks each move against the rule, and returns the longest queue.
 fn longest_queue(seed: Int) -> Int {
-  var shift = Shift(Scenario.unforecast.storm(seed)), rng = random.new(seed)
   var this_minute = List<Switch>(), longest = 0
-  while shift.minute() < 60 {
+  _ = play_storm(seed, 60, (edit shift, edit rng) => {
     before = copy shift
-    make(edit shift, hasty_move(edit rng, shift), _ => {})
+    make(edit shift, hasty_move(edit rng, shift))
     is_new_minute = shift.minute() > before.minute()
     if is_new_minute { this_minute.clear() }
     this_minute += moved_remotely(before, shift)
@@ -195,7 +194,7 @@ fn longest_queue(seed: Int) -> Int {
     }
 
     longest = max(longest, shift.orders.count(order => order.is_waiting_turn))
-  }
+  })
 
   longest
 }

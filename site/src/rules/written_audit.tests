@@ -7,10 +7,9 @@ import ./network { Step, close, open }
 import ./search { lit, only_in }
 import ./sequence { Sequence }
 import ./shift { Shift }
-import ./storm { Scenario }
 import ./timing
 import ./town { Circuit, Section, Switch, customers_in }
-import ./trainee { make, random_steps, reckless_move }
+import ./trainee { count_trials, make, play_storm, random_steps, reckless_move }
 
 // What the log should say of the steps, going by their verdicts.
 fn foretold(check: Check) -> List<Event> {
@@ -29,9 +28,9 @@ fn foretold(check: Check) -> List<Event> {
 
 // Runs a random order on its own, and compares it with its check unless a trip or another crew's
 // job interfered. It says if it did.
-fn is_compared(take shift: Shift, seed: Int) -> Bool {
+fn is_compared(edit shift: Shift, edit rng: Rng) -> Bool {
   cancel_orders(edit shift)
-  (before, steps) = (copy shift, random_steps(seed, shift))
+  (before, steps) = (copy shift, random_steps(rng.below(1_000_000), shift))
   check = checked(before, steps)
   minutes = timing.minutes(before, check.passed) else {
     expect steps.is_empty() or not before.has_free_crew()
@@ -59,15 +58,7 @@ fn is_compared(take shift: Shift, seed: Int) -> Bool {
   true
 }
 
-fn runs_compared(seed: Int) -> Int {
-  var shift = Shift(Scenario.unforecast.storm(seed)), rng = random.new(seed), count = 0
-  while shift.minute() < 80 {
-    make(edit shift, reckless_move(edit rng, shift), _ => {})
-    if rng.chance(0.1) and is_compared(copy shift, rng.below(1_000_000)) { count += 1 }
-  }
-
-  count
-}
+fn runs_compared(seed: Int) -> Int { count_trials(seed, 80, 0.1, is_compared) }
 
 test "left alone, a run has the customers, time and saving of its check" (seed: u16) {
   set_time_limit(2m)
@@ -178,14 +169,13 @@ fn cut_by(check: Check) -> List<Section> {
 // Plays a storm with several written orders at once. No two orders share a switch, so that the log
 // shows whose each step was.
 fn stops_among_orders(seed: Int) -> Int {
-  var shift = Shift(Scenario.unforecast.storm(seed)), rng = random.new(seed)
   var watched = List<Watched>(), stops = 0
-  while shift.minute() < 80 {
+  _ = play_storm(seed, 80, (edit shift, edit rng) => {
     before = copy shift
     if shift.orders.size < 4 and rng.chance(0.2) {
       ordered = Switch.all.filter(switch => shift.order_for(switch) is not none)
       steps = random_steps(rng.below(1_000_000), shift, except: ordered)
-      last = steps.last() else continue
+      last = steps.last() else return
       run_written(edit shift, steps)
 
       // One that's over at once is never listed, so it's given an id that no order has.
@@ -194,16 +184,13 @@ fn stops_among_orders(seed: Int) -> Int {
       stops += audit_move(before, shift, edit watched, _ => id)
     } else {
       move = reckless_move(edit rng, shift)
-      if move is :run(_) and not shift.orders.is_empty() { continue }
-      if move == :back_out {
-        audit_back_out(edit shift, edit watched)
-        continue
-      }
+      if move is :run(_) and not shift.orders.is_empty() { return }
+      if move == :back_out { return audit_back_out(edit shift, edit watched) }
 
-      make(edit shift, move, _ => {})
+      make(edit shift, move)
       stops += audit_move(before, shift, edit watched, switch => before.order_for(switch)?.id)
     }
-  }
+  })
 
   stops
 }
@@ -223,15 +210,12 @@ test "some of those orders have to be stopped" {
 // Runs a proposal or a random order on its own for a while, and backs out of it. Unless a trip or
 // another crew's job interfered, every switch has to end where it began. It says if it was
 // compared.
-fn is_put_back(take shift: Shift, seed: Int) -> Bool {
+fn is_put_back(edit shift: Shift, edit storm_rng: Rng) -> Bool {
   cancel_orders(edit shift)
+  seed = storm_rng.below(1_000_000)
   var rng = random.new(seed)
   before = copy shift
-  make(
-    edit shift,
-    if rng.chance(0.5) { :run(u8.wrap(seed)) } else { :write(u8.wrap(seed)) },
-    _ => {},
-  )
+  make(edit shift, if rng.chance(0.5) { :run(u8.wrap(seed)) } else { :write(u8.wrap(seed)) })
   wait_until(edit shift, shift.minute() + rng.below(12))
   if not shift.orders.any(order => order.can_back_out()) { return false }
 
@@ -252,15 +236,7 @@ fn is_put_back(take shift: Shift, seed: Int) -> Bool {
   true
 }
 
-fn runs_put_back(seed: Int) -> Int {
-  var shift = Shift(Scenario.unforecast.storm(seed)), rng = random.new(seed), count = 0
-  while shift.minute() < 80 {
-    make(edit shift, reckless_move(edit rng, shift), _ => {})
-    if rng.chance(0.3) and is_put_back(copy shift, rng.below(1_000_000)) { count += 1 }
-  }
-
-  count
-}
+fn runs_put_back(seed: Int) -> Int { count_trials(seed, 80, 0.3, is_put_back) }
 
 test "left alone, backing out ends with every switch where it was" (seed: u16) {
   set_time_limit(2m)
@@ -271,11 +247,11 @@ test "plenty of those are left alone too" { expect [1, 2, 3].sum(runs_put_back) 
 
 // Runs a proposal or a random order, lets the storm and the trainee change the town, and then backs
 // out with nothing else going on. It says if that stopped rather than black someone out.
-fn stops_to_spare(take shift: Shift, edit rng: Rng) -> Bool {
+fn stops_to_spare(edit shift: Shift, edit rng: Rng) -> Bool {
   cancel_orders(edit shift)
   had_power = lit(shift.network.closed)
   if rng.chance(0.2) {
-    make(edit shift, :run(u8(rng.below(256))), _ => {})
+    make(edit shift, :run(u8(rng.below(256))))
   } else {
     steps = transfers(edit rng, shift)
     if not steps.is_empty() { run_written(edit shift, steps) }
@@ -321,15 +297,7 @@ fn transfers(edit rng: Rng, shift: Shift) -> List<Step> {
   plan.steps()
 }
 
-fn back_outs_stopped(seed: Int) -> Int {
-  var shift = Shift(Scenario.unforecast.storm(seed)), rng = random.new(seed), count = 0
-  while shift.minute() < 60 {
-    make(edit shift, reckless_move(edit rng, shift), _ => {})
-    if rng.chance(0.2) and stops_to_spare(copy shift, edit rng) { count += 1 }
-  }
-
-  count
-}
+fn back_outs_stopped(seed: Int) -> Int { count_trials(seed, 60, 0.2, stops_to_spare) }
 
 test "whatever has changed, backing out leaves nobody dark who had power before the order" (
   seed: u16,
