@@ -8,7 +8,7 @@ import ./helpers {
 }
 import ./left_out { expect_nothing_left_out }
 import ./network { Network, Step, close, open }
-import ./proposals { Proposal, proposals }
+import ./proposals { Proposal, is_compared, proposals, summaries }
 import ./shift { Shift }
 import ./storm { Scenario, Storm, Strike }
 import ./town { districts }
@@ -104,8 +104,30 @@ fn after_switching(steps: [Step]) -> Shift {
 
 fn steps_on_offer(shift: Shift) -> List<List<Step>> { proposals(shift).map(it => it.plan.steps()) }
 
+const abbey_lending: List<Step> = [
+  open(:h4), close(:t6), open(:q4), close(:t4), open(:q2), close(:t2),
+]
+
+// Abbey has no amps left for its own Castle Green, and the last of the switching is long over.
+fn with_abbey_full() -> Shift {
+  var shift = after_switching([open(:a5)] + abbey_lending)
+  wait_until(edit shift, 30)
+  expect shift.network.dark_sections() == [:castle_green] and shift.network.load(:ab) == 445
+  shift
+}
+
+test "when a circuit has lent too much to feed its own spur, a tie is handed back" {
+  expect steps_on_offer(with_abbey_full()) == [[open(:t2), close(:q2), close(:a5)]]
+}
+
+test "handing back a tie takes the time that it says, and counts only those who were dark" {
+  shift = with_abbey_full()
+
+  // The crew is still at A5, so it's two remote steps and three minutes there.
+  expect summaries(shift) == [(:with_crews, 220, 5)] and is_compared(shift, proposals(shift)[0])
+}
+
 test "a tie that's in nobody's way isn't handed back" {
-  abbey_lending: List<Step> = [open(:h4), close(:t6), open(:q4), close(:t4), open(:q2), close(:t2)]
   shift = after_switching([open(:a5), open(:q1), close(:t1)] + abbey_lending)
   expect steps_on_offer(shift) == [[open(:t2), close(:q2), close(:a5)]]
 }

@@ -3,12 +3,12 @@ import ./helpers {
   cancel_orders, events_since, finish_orders, run_offer, run_proposal, shift_with, wait_until,
 }
 import ./left_out { expect_nothing_left_out }
-import ./network { Step, close, open }
+import ./network { close }
 import ./town { districts }
 import ./trainee { move_recklessly, play_storm }
 import ./streets
 
-fn summaries(shift: Shift) -> List<(Reach, Int, Int?)> {
+pub fn summaries(shift: Shift) -> List<(Reach, Int, Int?)> {
   proposals(shift).map(it => (it.reach, it.customers(), it.minutes))
 }
 
@@ -57,15 +57,6 @@ test "a repair opens up a remote plan, which replaces an order that's stuck wait
   expect shift.is_restored() and shift.orders.is_empty() and shift.has_free_crew()
 }
 
-test "when a circuit has lent too much to feed its own spur, a tie is handed back" {
-  var shift = shift_with([])
-  lending: List<Step> = [open(:h4), close(:t6), open(:q4), close(:t4), open(:q2), close(:t2)]
-  shift.give_order(:by_hand, [open(:a5)] + lending)
-  wait_until(edit shift, 30)
-  expect shift.network.dark_sections() == [:castle_green] and shift.network.load(:ab) == 445
-  expect proposals(shift).map(it => it.plan.steps()) == [[open(:t2), close(:q2), close(:a5)]]
-}
-
 // Calls `visit` as every fourth minute begins, in a storm in which a trainee does things at random.
 fn in_a_reckless_shift(seed: Int, visit: fn(Shift)) {
   _ = play_storm(seed, 120, (edit shift, edit rng) => {
@@ -85,7 +76,7 @@ table interferes(event: Event) -> Bool {
 }
 
 // Runs an offer, and compares it with its button unless something interfered. It says if it did.
-fn is_compared(before: Shift, offer: Proposal) -> Bool {
+pub fn is_compared(before: Shift, offer: Proposal) -> Bool {
   minutes = offer.minutes else {
     expect offer.plan.crew_steps() > 0 and not before.has_free_crew()
     return false
@@ -141,16 +132,6 @@ test "those runs include a wait for a turn, several faults, borrowed lines, and 
   expect manual.any(((_, shift)) => shift.crews.any(crew => not crew.is_free()))
   expect manual.any(((_, shift)) => shift.crews.all(crew => crew.place != streets.depot))
   expect manual.any(((offer, _)) => offer.plan.crew_steps() > 1)
-}
-
-test "handing back a tie takes the time that it says, and counts only those who were dark" {
-  var shift = shift_with([])
-  lending: List<Step> = [open(:h4), close(:t6), open(:q4), close(:t4), open(:q2), close(:t2)]
-  shift.give_order(:by_hand, [open(:a5)] + lending)
-  wait_until(edit shift, 30)
-
-  // The crew is still at A5, so it's two remote steps and three minutes there.
-  expect summaries(shift) == [(:with_crews, 220, 5)] and is_compared(shift, proposals(shift)[0])
 }
 
 test "a circuit's proposals leave out no section that could safely be fed" (seed: u16) {
