@@ -47,25 +47,16 @@ pub fn figure(tab: BrowserTab, id: Str) -> Text { tab.texts(css("#{id}")).join("
 // The log's sentences, with the latest first.
 pub fn log_lines(tab: BrowserTab) -> List<Text> { tab.texts(css(".log li > span")) }
 
-// Follows the coach until the clock shows this time, whose own advice is left untaken.
-pub fn follow_until(tab: BrowserTab, time: Str) {
-  while tab.texts(role(:timer)) != [time] {
-    if tab.count(css(".coach.waiting")) > 0 {
-      tab.press_in(css(".primary"), "enter")
-    } else {
-      wait_minutes(1)
-    }
-  }
-}
-
-// Plays to the end at top speed, pressing whichever button the coach points to.
-pub fn follow_the_coach(tab: BrowserTab) {
+// Presses whichever button the coach points to, until the clock shows this time, whose own advice
+// is left untaken. With no time given, it plays to the end at top speed.
+pub fn follow_the_coach(tab: BrowserTab, until: Str? = none) {
   while tab.count(css(".debrief")) == 0 {
+    if until is some(time) and tab.texts(role(:timer)) == [time] { return }
     if tab.count(css(".coach.waiting")) > 0 {
       tab.press_in(css(".primary"), "enter")
     } else {
-      if tab.is_visible("Hurry on") { tab.click("Hurry on") }
-      wait(800ms)
+      if until is none and tab.is_visible("Hurry on") { tab.click("Hurry on") }
+      wait_minutes(1)
     }
   }
 }

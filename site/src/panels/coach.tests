@@ -1,5 +1,5 @@
 import test_tabs { css, open_tab, role, wait }
-import ../playing { begin, figure, follow_until, log_lines, wait_minutes }
+import ../playing { begin, figure, follow_the_coach, log_lines, wait_minutes }
 
 with test_tabs
 
@@ -62,7 +62,7 @@ test "an order that has become unsafe stops, and says why" {
 
 test "the coach says why a crew should be called off, and points to its button" {
   tab = begin("The great storm", waits: true)
-  follow_until(tab, "18:11")
+  follow_the_coach(tab, until: "18:11")
   for (crew, section) in [("Crew 1", "King's Avenue"), ("Crew 2", "Castle Green")] {
     expect tab.is_visible("The clock is waiting for you")
     expect tab.texts(css(".coach p"))
@@ -80,7 +80,7 @@ test "the coach says why a crew should be called off, and points to its button" 
 test "on a phone, the button that calls a crew off is brought into view with its reason" {
   tab = begin("The great storm", waits: true)
   tab.resize(390, 700)
-  follow_until(tab, "18:11")
+  follow_the_coach(tab, until: "18:11")
   bar = tab.bounding_box(css(".console > header"))
   for target in [".crews .primary", ".coach p"] {
     box = tab.bounding_box(css(target))
