@@ -5,6 +5,8 @@ import ./order { Order }
 import ./paths { depends_on, has_power }
 import ./town { Section, Switch }
 
+// No order's step energizes a suspect unless the trainee was warned of it, and an opening has to
+// meet its order's terms.
 pub spec fn is_permitted(step: Step, order: Order, network: Network, suspects: [Section]) -> Bool {
   spares(suspects.filter(section => not order.warned_of.has(section)), step, network)
     and (step.to == :closed or may_open(step.switch, order, network))

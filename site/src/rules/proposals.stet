@@ -172,6 +172,8 @@ fn for_circuit(shift: Shift, circuit: Circuit) -> List<Proposal> {
 // The kinds of plan that a circuit may be offered. One that has a `barred` step isn't offered.
 data Allowance { reaches: List<Reach>, barred: List<Step> = [] }
 
+const nothing_allowed = Allowance { reaches: [] }
+
 // All that the orders under way hold back of a circuit's proposals.
 fn allowance(shift: Shift, circuit: Circuit) -> Allowance {
   claim if needs_proposal(shift, circuit) {
@@ -181,20 +183,20 @@ fn allowance(shift: Shift, circuit: Circuit) -> Allowance {
   var allowed = Allowance { reaches: Reach.all }
   for order in shift.orders {
     match order.purpose {
-      :written(_) | :backing_out(_) if order.will_work_on(circuit) => return Allowance {
-        reaches: [],
-      }
+      :written(_) | :backing_out(_) if order.will_work_on(circuit) => return nothing_allowed
       :restoring(restored) if restored == circuit => {}
 
       // No plan may undo a hand-back by closing a tie that it has opened.
-      :handing_back if order.will_work_on(circuit) => allowed.barred += order.history.undoing()
-        .filter(it => it.switch.is_tie() and it.to == :closed)
+      :handing_back if order.will_work_on(circuit) => {
+        undoing = order.history.undoing()
+        allowed.barred += undoing.filter(step => step.switch.is_tie() and step.to == :closed)
+      }
       else => continue
     }
 
     // While a restoration or a hand-back waits on a crew, a remote plan may open up, as when a
     // repair ends.
-    if not order.is_at_manual_step() { return Allowance { reaches: [] } }
+    if not order.is_at_manual_step() { return nothing_allowed }
     allowed.reaches = [:remote_only]
   }
 

@@ -29,6 +29,7 @@ pub fn objection(order: Order, network: Network, suspects: [Section]) -> (Step, 
   }
 
   // A lockout names a danger that the step would really cause, once those before it were taken.
+  // Only the check gives one, so each of the other reasons' functions claims that it doesn't.
   claim if result is some((step, :unsafe(danger))) {
     any plan: Sequence {
       order.would_take(network, plan)
